@@ -33,12 +33,19 @@ pub data Line {
   round: Round = :no_round,
   // The day on which each box that's on order is due, soonest first.
   boxes_due: List<Int> = [],
+  // The last day on which the till rang one up, or else the day that the line was opened.
+  last_sale: Int = 0,
+  last_search: Search? = none,
 }
+
+pub data Search { day: Int, found: Int }
 
 // A line starts with a level that covers ordinary sales while an order is on its way.
 pub fn Line.new(product: Product) -> Line {
   Line { product, level: (product.weekly * (product.lead + 3) / 7).clamp(0, max_level) }
 }
+
+pub fn Line.was_counted_on(self, day: Int) -> Bool { @stock.counts.last()?.day == day }
 
 // What the computer believes it has, or soon will.
 pub fn Line.expected(self) -> Int { @stock.recorded + @boxes_due.size * box_size }

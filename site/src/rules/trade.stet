@@ -1,0 +1,142 @@
+// What really happens to one line in one day: deliveries, mishaps and customers.
+import random { Rng }
+import ./calendar { month_of }
+import ./gear { Gear, scanner_miss_rate }
+import ./line { Line }
+import ./mistakes { Cause, Mistake }
+import ./products { Product, Weakness, box_size, demand_percent }
+
+// Every game opens with the story in its title. Until this day, or until they're counted, each box
+// of hinges is misplaced and nothing else goes wrong with them.
+const opening_story_days = 60
+
+pub data Today { seed: Int, day: Int, gear: List<Gear> = [] }
+
+pub data Trade {
+  boxes_delivered: Int = 0,
+  sold: Int = 0,
+  rung_as_twin: Int = 0,
+  // Customers who left with nothing while the computer showed stock.
+  missed_unseen: Int = 0,
+  // Customers who left with nothing while it showed none.
+  missed_sold_out: Int = 0,
+}
+
+// The chance of a mistake, in thousandths. It's for each box that's delivered, for each sale of a
+// look-alike, and otherwise for each day.
+table odds(cause: Cause, weakness: Weakness) -> Int {
+  :misplaced                      | :strays   => 110
+  :misplaced                      | :sturdy   => 10
+  :misplaced                      | _         => 20
+  :short_delivery                 | :sturdy   => 30
+  :short_delivery                 | _         => 70
+  :stolen                         | :tempting => 65
+  :stolen                         | :sturdy   => 3
+  :stolen                         | _         => 8
+  :broken                         | :fragile  => 70
+  :broken                         | _         => 0
+  :rung_as_twin or :rung_for_twin | _         => 200
+  :turned_up                      | _         => 4
+}
+
+table scanner_against(cause: Cause) -> Gear? {
+  :misplaced or :short_delivery   => :dock_scanner
+  :stolen                         => :door_scanner
+  :rung_as_twin or :rung_for_twin => :till_scanner
+  :broken or :turned_up           => none
+}
+
+type Dice = customers | deliveries | mishaps | till
+
+// Each day, product and purpose has its own dice. So the same customers come whatever the
+// shopkeeper does, which lets the review run a year again with other choices.
+fn Today.dice(self, product: Product, purpose: Dice) -> Rng {
+  slot = @day * Product.all.size + Int(product)
+  random.stream(@seed, slot * Dice.all.size + Int(purpose))
+}
+
+fn Today.strikes(self, line: Line, cause: Cause, edit dice: Rng) -> Bool {
+  if line.product == :hinges and @day < opening_story_days and line.stock.counts.is_empty() {
+    return cause == :misplaced
+  }
+
+  is_scanned = scanner_against(cause) is some(scanner) and @gear.has(scanner)
+  sides = if is_scanned { 1000 * scanner_miss_rate } else { 1000 }
+  dice.below(sides) < odds(cause, line.product.weakness)
+}
+
+// Each of the day's visitors may want one.
+pub fn Today.customers_for(self, product: Product) -> Int {
+  visitors = 10
+  appeal = product.weekly * demand_percent(product.season, month_of(@day))
+  var dice = @dice(product, :customers), customers = 0
+  for _ in 0..visitors {
+    if dice.below(7 * visitors * 100) < appeal { customers += 1 }
+  }
+
+  customers
+}
+
+fn log(edit line: Line, today: Today, cause: Cause, units: Int) {
+  if units > 0 { line.stock.suffer(Mistake { day: today.day, cause, units }) }
+}
+
+fn take_deliveries(edit line: Line, today: Today) -> Int {
+  boxes = line.boxes_due.count(due => due <= today.day)
+  line.boxes_due.retain(due => due > today.day)
+  var dice = today.dice(line.product, :deliveries)
+  for _ in 0..boxes {
+    line.stock.receive(box_size)
+    if today.strikes(line, :misplaced, edit dice) {
+      log(edit line, today, :misplaced, box_size)
+    } else if today.strikes(line, :short_delivery, edit dice) {
+      log(edit line, today, :short_delivery, dice.between(1, 4))
+    }
+  }
+
+  boxes
+}
+
+fn suffer_mishaps(edit line: Line, today: Today) {
+  var dice = today.dice(line.product, :mishaps)
+  for cause in [Cause.stolen, Cause.broken] {
+    units = min(dice.between(1, 2), line.stock.shelf)
+    if today.strikes(line, cause, edit dice) { log(edit line, today, cause, units) }
+  }
+
+  if line.stock.misplaced >= box_size and today.strikes(line, :turned_up, edit dice) {
+    log(edit line, today, :turned_up, box_size)
+  }
+}
+
+fn mix_up_sales(edit line: Line, today: Today, sold: Int) -> Int {
+  var dice = today.dice(line.product, :till), mixed_up = 0
+  for _ in 0..sold {
+    if today.strikes(line, :rung_as_twin, edit dice) { mixed_up += 1 }
+  }
+
+  log(edit line, today, :rung_as_twin, mixed_up)
+  mixed_up
+}
+
+// The other half of a mix-up, which falls on the look-alike's record.
+pub fn ring_for_twin(edit line: Line, today: Today, units: Int) {
+  log(edit line, today, :rung_for_twin, units)
+}
+
+// `has_twin` says whether the shop also sells this line's look-alike.
+pub fn open_doors(edit line: Line, today: Today, has_twin: Bool = false) -> Trade {
+  boxes_delivered = take_deliveries(edit line, today)
+  suffer_mishaps(edit line, today)
+  wanted = today.customers_for(line.product)
+  sold = line.stock.sell(wanted)
+  missed_unseen = if line.stock.recorded > 0 { wanted - sold } else { 0 }
+  rung_as_twin = if has_twin { mix_up_sales(edit line, today, sold) } else { 0 }
+  Trade {
+    boxes_delivered,
+    sold,
+    rung_as_twin,
+    missed_unseen,
+    missed_sold_out: wanted - sold - missed_unseen,
+  }
+}
