@@ -1,0 +1,104 @@
+// Everything that the shopkeeper can do, what it costs, and when it's allowed.
+import ./calendar { years_in_lease }
+import ./gear { Gear }
+import ./line { Level, Round, Search }
+import ./products { Product }
+import ./shop { Shop, starting_bays }
+
+pub const bays_per_aisle = 3
+pub const max_bays = 12
+pub const search_wage = 30
+
+pub type Decision =
+  | set_level(Product, Level)
+  | set_round(Product, Round)
+  | count(Product)
+  | search(Product)
+  | open_line(Product)
+  | drop_line(Product)
+  | buy(Gear)
+  | extend
+  | next_year
+
+// What the shopkeeper pays at once.
+pub fn price_of(shop: Shop, decision: Decision) -> Int {
+  match decision {
+    :count(product) => product.wage
+    :drop_line(product) => wage_to_be_sure(shop, product)
+    :search(product) => wage_to_be_sure(shop, product) + search_wage
+    :open_line(product) => product.fitting
+    :buy(gear) => gear.price
+    :extend => if shop.bays == starting_bays { 3000 } else { 6000 }
+    :set_level(_, _) | :set_round(_, _) | :next_year => 0
+  }
+}
+
+// A search or a clearance begins with a count, unless there has just been one.
+fn wage_to_be_sure(shop: Shop, product: Product) -> Int {
+  if shop.line(product).was_counted_on(shop.day) { 0 } else { product.wage }
+}
+
+// Investments need cash in hand. Wages can go on the overdraft, or a shop whose records had all
+// stuck could never recover.
+pub fn is_allowed(shop: Shop, decision: Decision) -> Bool {
+  if shop.is_year_over() { return decision is :next_year and shop.year < years_in_lease }
+
+  can_pay = price_of(shop, decision) <= shop.accounts.cash()
+  match decision {
+    :set_level(product, _) | :set_round(product, _) | :drop_line(product) =>
+      shop.on_sale.has(product)
+    :count(product) => shop.on_sale.has(product) and not shop.line(product).was_counted_on(shop.day)
+    :search(product) =>
+      shop.on_sale.has(product) and shop.line(product).last_search?.day != shop.day
+    :open_line(product) =>
+      can_pay and not shop.on_sale.has(product) and shop.on_sale.size < shop.bays
+    :buy(gear) => can_pay and not shop.gear.has(gear)
+    :extend => can_pay and shop.bays < max_bays
+    :next_year => false
+  }
+}
+
+pub fn carry_out(edit shop: Shop, decision: Decision) {
+  if decision is :open_line(_) | :buy(_) | :extend {
+    shop.accounts.investment += price_of(shop, decision)
+  }
+
+  match decision {
+    :set_level(product, level) => shop.line(product).level = level
+    :set_round(product, round) => shop.line(product).round = round
+    :count(product) => shop.count(product)
+    :search(product) => search(edit shop, product)
+    :open_line(product) => open_line(edit shop, product)
+    :drop_line(product) => drop_line(edit shop, product)
+    :buy(gear) => shop.gear.push(gear)
+    :extend => shop.bays += bays_per_aisle
+    :next_year => shop.start_next_year()
+  }
+}
+
+fn make_sure(edit shop: Shop, product: Product) {
+  if not shop.line(product).was_counted_on(shop.day) { shop.count(product) }
+}
+
+fn search(edit shop: Shop, product: Product) {
+  make_sure(edit shop, product)
+  shop.pay_wages(product, search_wage)
+  outcome = Search { day: shop.day, found: shop.line(product).stock.misplaced }
+  shop.line(product).last_search = outcome
+  shop.line(product).stock.recover()
+}
+
+fn open_line(edit shop: Shop, product: Product) {
+  shop.on_sale.push(product)
+  shop.line(product).last_sale = shop.day
+}
+
+// The wholesaler cancels the line's orders, and buys back what's on its shelf at half its cost.
+fn drop_line(edit shop: Shop, product: Product) {
+  make_sure(edit shop, product)
+  shop.on_sale.retain(other => other != product)
+  edit line = shop.line(product)
+  line.boxes_due.clear()
+  returned = line.stock.sell(copy line.stock.shelf)
+  shop.accounts.purchases -= returned * product.cost / 2
+}
