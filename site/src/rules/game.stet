@@ -1,0 +1,71 @@
+// A game is a seed and a list of moves. That's all that is saved, and it lets a year be run again.
+import json { Json }
+import ./calendar { days_in_lease }
+import ./decisions { Decision, carry_out, is_allowed }
+import ./line { Round }
+import ./shop { Shop }
+
+pub data Move { day: Int, decision: Decision }
+
+pub data Saved { seed: Int, day: Int, moves: List<Move> } where 0 <= day <= days_in_lease
+Saved is Json
+
+pub type Game {
+  pub readonly shop: Shop,
+  // The shop as it stood before this year's first move.
+  pub readonly new_year: Shop,
+  earlier_moves: List<Move> = [],
+  moves_this_year: List<Move> = [],
+}
+
+pub fn Game.new(seed: Int) -> Game { Game { shop: Shop(seed), new_year: Shop(seed) } }
+
+// Time stops at the end of the year, until the shopkeeper decides to go on.
+pub fn Game.pass_days(edit self, days: Int) {
+  for _ in 0..days {
+    if @shop.is_year_over() { return }
+    @shop.pass_day()
+  }
+}
+
+// A decision that isn't allowed changes nothing.
+pub fn Game.decide(edit self, decision: Decision) {
+  if not is_allowed(@shop, decision) { return }
+  carry_out(edit @shop, decision)
+  @moves_this_year.push(Move { day: @shop.day, decision })
+  if decision is :next_year {
+    @earlier_moves.append(replace(edit @moves_this_year, []))
+    @new_year = @shop
+  }
+}
+
+pub fn Game.saved(self) -> Saved {
+  Saved { seed: @shop.seed, day: @shop.day, moves: @earlier_moves + @moves_this_year }
+}
+
+pub fn restore(saved: Saved) -> Game {
+  var game = Game(saved.seed)
+  for move in saved.moves {
+    game.pass_days(move.day.clamp(0, saved.day) - game.shop.day)
+    game.decide(move.decision)
+  }
+
+  game.pass_days(saved.day - game.shop.day)
+  game
+}
+
+// Runs this year again, with the same customers and investments, and one counting round for every
+// line in place of the shopkeeper's own counting. An investment goes ahead even if cash is short.
+pub fn Game.rerun_with(self, round: Round) -> Shop {
+  var shop = copy @new_year
+  for edit line in shop.lines { line.round = round }
+  for move in @moves_this_year {
+    while shop.day < move.day { shop.pass_day() }
+    if move.decision is not :count(_) | :search(_) | :set_round(_, _) {
+      carry_out(edit shop, move.decision)
+    }
+  }
+
+  while shop.day < @shop.day { shop.pass_day() }
+  shop
+}

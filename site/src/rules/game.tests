@@ -1,0 +1,42 @@
+test "a saved game comes back exactly as it was" (seed: u32, steps: List<(Decision, u8)>) {
+  set_time_limit(120s)
+  var game = Game(seed)
+  for (decision, days) in steps {
+    game.decide(decision)
+    game.pass_days(Int(days) % 10)
+  }
+
+  expect restore(json.decode<Saved>(json.encode(game.saved()))) == game
+}
+
+test "a save tells the end of one year from the start of the next" {
+  var game = Game(1)
+  game.pass_days(1000)
+  expect game.shop.day == 364 and restore(game.saved()).shop.is_year_over()
+  game.decide(:next_year)
+  game.decide(:next_year)
+  game.decide(:count(:hinges))
+  expect game.shop.year == 2 and restore(game.saved()) == game
+}
+
+test "a rerun with the shopkeeper's own round is the year that really happened" {
+  var game = Game(5)
+  for product in copy game.shop.on_sale { game.decide(:set_round(product, :quarterly)) }
+  game.pass_days(50)
+  game.decide(:open_line(:tapes))
+  game.decide(:set_round(:tapes, :quarterly))
+  game.decide(:set_level(:hinges, 20))
+  game.pass_days(400)
+  rerun = game.rerun_with(:quarterly)
+  expect rerun.accounts == game.shop.accounts and rerun.diaries == game.shop.diaries
+}
+
+test "a rerun leaves out the shopkeeper's own counting" {
+  var game = Game(5)
+  game.decide(:set_round(:hinges, :weekly))
+  game.decide(:count(:hammers))
+  game.decide(:search(:hinges))
+  game.pass_days(364)
+  expect game.rerun_with(:no_round).accounts.wages == 0
+  expect game.rerun_with(:quarterly).accounts.wages == 4 * (20 + 30 + 30 + 15)
+}
