@@ -6,12 +6,12 @@ pub data Accounts {
   purchases: Int = 0,
   wages: Int = 0,
   rent: Int = 0,
-  insurance: Int = 0,
+  storage: Int = 0,
   // Fittings, equipment and extensions.
   investment: Int = 0,
 }
 
-pub fn Accounts.running_costs(self) -> Int { @purchases + @wages + @rent + @insurance }
+pub fn Accounts.running_costs(self) -> Int { @purchases + @wages + @rent + @storage }
 
 pub fn Accounts.cash(self) -> Int { @opening_cash + @sales - @running_costs() - @investment }
 

@@ -38,5 +38,20 @@ test "a rerun leaves out the shopkeeper's own counting" {
   game.decide(:search(:hinges))
   game.pass_days(364)
   expect game.rerun_with(:no_round).accounts.wages == 0
-  expect game.rerun_with(:quarterly).accounts.wages == 4 * (20 + 30 + 30 + 15)
+  expect game.rerun_with(:quarterly).accounts.wages == 4 * (20 + 25 + 25 + 15)
+}
+
+fn cash_over_ten_games(round: Round) -> Int {
+  var total = 0
+  for seed in 0..10 {
+    var game = Game(seed)
+    game.pass_days(364)
+    total += game.rerun_with(round).accounts.cash()
+  }
+
+  total
+}
+
+test "counting is a real choice: every four weeks beats both never and weekly" {
+  expect cash_over_ten_games(:four_weekly) > cash_over_ten_games(each(Round.no_round, Round.weekly))
 }

@@ -10,5 +10,5 @@ pub table Gear  | label: Str         | price: Int {
   till_scanner  | "Till scanner"     | 900
   dock_scanner  | "Delivery scanner" | 2400
   door_scanner  | "Door scanner"     | 3000
-  silence_alarm | "Silence alarm"    | 1500
+  silence_alarm | "Silence alarm"    | 400
 }

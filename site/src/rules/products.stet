@@ -25,19 +25,19 @@ pub table Season | label: Str {
 pub table Product | label: Str | cost: Int | price: Int | weekly: Int | lead: Int | wage: Int
     | fitting: Int | weakness: Weakness | season: Season {
   hinges       | "Hinges"        | 5  | 14  | 8  | 4  | 20 | 300  | :strays   | :all_year
-  short_screws | "Screws #8"     | 3  | 9   | 13 | 4  | 30 | 300  | :twin     | :all_year
-  long_screws  | "Screws #10"    | 3  | 9   | 10 | 4  | 30 | 300  | :twin     | :all_year
+  short_screws | "Screws #8"     | 3  | 9   | 13 | 4  | 25 | 300  | :twin     | :all_year
+  long_screws  | "Screws #10"    | 3  | 9   | 10 | 4  | 25 | 300  | :twin     | :all_year
   hammers      | "Hammers"       | 11 | 24  | 4  | 6  | 15 | 300  | :sturdy   | :all_year
-  bulbs        | "Light bulbs"   | 2  | 7   | 14 | 3  | 20 | 500  | :fragile  | :all_year
-  tapes        | "Tape measures" | 6  | 17  | 7  | 5  | 20 | 700  | :tempting | :all_year
-  pots         | "Clay pots"     | 4  | 13  | 9  | 4  | 25 | 700  | :fragile  | :spring
+  bulbs        | "Light bulbs"   | 2  | 7   | 14 | 3  | 15 | 500  | :fragile  | :all_year
+  tapes        | "Tape measures" | 6  | 17  | 7  | 5  | 15 | 700  | :tempting | :all_year
+  pots         | "Clay pots"     | 4  | 13  | 9  | 4  | 20 | 700  | :fragile  | :spring
   shovels      | "Snow shovels"  | 14 | 34  | 5  | 7  | 15 | 1100 | :sturdy   | :winter
-  hoses        | "Garden hoses"  | 16 | 38  | 5  | 6  | 20 | 1200 | :strays   | :summer
-  padlocks     | "Padlocks"      | 8  | 22  | 8  | 5  | 20 | 1400 | :tempting | :all_year
-  white_paint  | "White paint"   | 19 | 36  | 9  | 6  | 30 | 2000 | :twin     | :all_year
-  ivory_paint  | "Ivory paint"   | 19 | 36  | 7  | 6  | 30 | 1600 | :twin     | :all_year
-  faucets      | "Faucets"       | 34 | 72  | 5  | 9  | 25 | 2800 | :strays   | :all_year
-  drills       | "Pocket drills" | 68 | 129 | 5  | 10 | 25 | 4200 | :tempting | :all_year
+  hoses        | "Garden hoses"  | 16 | 38  | 5  | 6  | 15 | 1200 | :strays   | :summer
+  padlocks     | "Padlocks"      | 8  | 22  | 8  | 5  | 15 | 1400 | :tempting | :all_year
+  white_paint  | "White paint"   | 19 | 36  | 9  | 6  | 25 | 2000 | :twin     | :all_year
+  ivory_paint  | "Ivory paint"   | 19 | 36  | 7  | 6  | 25 | 1600 | :twin     | :all_year
+  faucets      | "Faucets"       | 34 | 72  | 5  | 9  | 20 | 2800 | :strays   | :all_year
+  drills       | "Pocket drills" | 68 | 129 | 5  | 10 | 20 | 4200 | :tempting | :all_year
 }
 
 // The product that a cashier mistakes this one for.

@@ -9,16 +9,16 @@ import ./trade { Today, Trade, open_doors, ring_for_twin }
 
 pub const starting_cash = 2500
 pub const starting_bays = 6
-pub const weekly_rent_per_bay = 25
+pub const weekly_rent_per_bay = 15
 
-// Each week's insurance is this percentage of what the stock on the books cost.
-pub const insurance_percent = 1
+// Each week's storage bill is this percentage of what the stock on the books cost.
+pub const storage_percent = 4
 
 // How a day ended for one line. `rung_up` is what the till says was sold.
 pub data Closing { audit: Audit, misplaced: Int, trade: Trade, rung_up: Int, boxes_ordered: Int }
 
 // A line's year so far. It has a closing for each day on which the line was on sale.
-pub data Diary { closings: List<Closing> = [], wages: Int = 0 }
+pub data Diary { closings: List<Closing> = [], count_days: List<Int> = [], wages: Int = 0 }
 
 // `lines` and `diaries` have an item for every product in the catalog, on sale or not.
 pub data Shop {
@@ -70,6 +70,7 @@ pub fn Shop.count(edit self, product: Product) {
   claim @accounts.cash() == old @accounts.cash() - product.wage
 
   @line(product).stock.count(copy @day)
+  @diary(product).count_days.push(copy @day)
   @pay_wages(product, product.wage)
 }
 
@@ -125,7 +126,7 @@ fn Shop.close_line(edit self, product: Product, today: Today, trade: Trade, rung
 
 fn Shop.pay_weekly_bills(edit self) {
   book_value = @lines.sum(line => max(line.stock.recorded, 0) * line.product.cost)
-  @accounts.insurance += (book_value * insurance_percent).ceil_div(100)
+  @accounts.storage += (book_value * storage_percent).ceil_div(100)
   @accounts.rent += @bays * weekly_rent_per_bay
 }
 

@@ -35,14 +35,14 @@ test "the silence alarm counts a line that shows stock after six days without a 
   expect count_days(shop, :hammers) == [7]
 }
 
-test "a week's bills are the rent on every bay, and insurance on what the books show" {
+test "a week's bills are the rent on every bay, and storage on what the books show" {
   var shop = Shop(1)
   shop.on_sale = []
   shop.line(:hammers).stock.suffer(Mistake { day: 0, cause: :stolen, units: 12 })
   pass_days(edit shop, 13)
 
   // The books show 12 hinges at $5, 48 packs of screws at $3 and 12 hammers at $11, or $336.
-  expect shop.accounts == Accounts { opening_cash: 2500, rent: 150, insurance: 4 }
+  expect shop.accounts == Accounts { opening_cash: 2500, rent: 90, storage: 14 }
 }
 
 test "every customer is served or missed, and the money follows the goods" (

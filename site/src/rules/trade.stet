@@ -25,17 +25,17 @@ pub data Trade {
 // The chance of a mistake, in thousandths. It's for each box that's delivered, for each sale of a
 // look-alike, and otherwise for each day.
 table odds(cause: Cause, weakness: Weakness) -> Int {
-  :misplaced                      | :strays   => 110
+  :misplaced                      | :strays   => 150
   :misplaced                      | :sturdy   => 10
-  :misplaced                      | _         => 20
+  :misplaced                      | _         => 30
   :short_delivery                 | :sturdy   => 30
-  :short_delivery                 | _         => 70
-  :stolen                         | :tempting => 65
+  :short_delivery                 | _         => 110
+  :stolen                         | :tempting => 130
   :stolen                         | :sturdy   => 3
-  :stolen                         | _         => 8
-  :broken                         | :fragile  => 70
+  :stolen                         | _         => 16
+  :broken                         | :fragile  => 150
   :broken                         | _         => 0
-  :rung_as_twin or :rung_for_twin | _         => 200
+  :rung_as_twin or :rung_for_twin | _         => 350
   :turned_up                      | _         => 4
 }
 
