@@ -1,0 +1,46 @@
+// The date, the cash, and the buttons that make time pass.
+import icons { Icon }
+import ../play { Speed }
+import ../rules/accounts { dollars }
+import ../rules/calendar { date, days_in_year, years_in_lease }
+
+pub view ClockBar() {
+  live accounts = play.books.accounts
+
+  <div class="clock-bar">
+    <dl class="figures">
+      <div>
+        <dt>"Year {play.books.year} of {years_in_lease}"</dt>
+        <dd id="date">{date(play.books.day)}</dd>
+      </div>
+      <div>
+        <dt>"Cash"</dt>
+        <dd id="cash" class.danger={@accounts.cash() < 0}>{dollars(@accounts.cash())}</dd>
+      </div>
+      <div><dt>"Sales this year"</dt><dd id="sales">{dollars(@accounts.sales)}</dd></div>
+      <div><dt>"Counting wages"</dt><dd id="wages">{dollars(@accounts.wages)}</dd></div>
+    </dl>
+    <div class="row">
+      <div class="segmented" role="group" aria-label="Speed">
+        for speed in Speed.all {
+          <button aria-pressed={speed == play.speed} on.click={play.set_speed(speed)}>
+            {speed.label}
+          </button>
+        }
+      </div>
+      <button on.click={play.pass_days(7)}>"+1 week"</button>
+      <button class="primary run" on.click={play.set_running(not play.is_running)}>
+        if play.is_running {
+          <Icon name={icons.pause}/> "Pause"
+        } else {
+          <Icon name={icons.play}/> "Trade"
+        }
+      </button>
+    </div>
+    <progress
+      aria-label="The year so far"
+      max={days_in_year}
+      value={play.books.day % days_in_year}
+    ></progress>
+  </div>
+}
