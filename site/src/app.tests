@@ -23,3 +23,32 @@ test "days pass at the chosen speed, and only while the shop is trading" {
   tab.click("+1 week")
   expect tab.texts(css("#date")) == ["Jan 20"]
 }
+
+test "a reload brings back the same game, paused" {
+  tab = open_tab("/")
+  tab.click("+1 week")
+  before = tab.screen()
+  tab.click("Trade")
+  tab.reload()
+  wait(2s)
+  expect tab.screen() == before
+}
+
+test "two tabs share one game, and only one of them keeps time" {
+  first = open_tab("/")
+  second = open_tab("/")
+  first.click("Trade")
+  wait(1s)
+  second.click("Trade")
+  wait(3s)
+  expect first.is_visible("Pause") != second.is_visible("Pause")
+  expect first.texts(css("#date")) == ["Jan 15"]
+  expect first.texts(css("#date, #cash, .bay")) == second.texts(css("#date, #cash, .bay"))
+}
+
+test "a damaged save starts a new game" {
+  tab = open_tab("/")
+  tab.store(:local, "twelve.game", each("nonsense", `{"seed":1,"day":99999999,"moves":[]}`))
+  tab.reload()
+  expect tab.texts(css("#date, #cash")) == ["Jan 1", "$2,500"]
+}

@@ -1,6 +1,7 @@
 // The game in progress. It's private to this file, so the shop's screen can only draw the books.
+import storage
 import ./rules/books { books_of }
-import ./rules/game { Game }
+import ./rules/game { Game, Saved, restore }
 
 pub table Speed | label: Str | day_length: Duration {
   slow          | "Slow"     | 700ms
@@ -8,7 +9,13 @@ pub table Speed | label: Str | day_length: Duration {
   fast          | "Fast"     | 70ms
 }
 
-var game = Game(Random.below(1_000_000))
+live slot = storage.slot(
+  "twelve.game",
+  Saved { seed: 0, day: 0, moves: [] },
+  on.outside_change: follow_other_tab(),
+)
+
+var game = if @slot.found is some(saved) { restore(saved) } else { new_game() }
 
 pub var is_running = false
 pub var speed = Speed.steady
@@ -25,9 +32,20 @@ task keep_time {
   }
 }
 
+fn new_game() -> Game { Game(Random.below(1_000_000)) }
+
+fn save() { @slot.set(@game.saved()) }
+
+// Whichever tab moved last has the game, and this one stops its clock.
+fn follow_other_tab() {
+  @is_running = false
+  if @slot.found is some(saved) { @game.catch_up(saved) }
+}
+
 pub fn pass_days(days: Int) {
   @game.pass_days(days)
   if @game.shop.is_year_over() { @is_running = false }
+  save()
 }
 
 pub fn set_running(is_on: Bool) { @is_running = is_on }

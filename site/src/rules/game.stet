@@ -54,6 +54,16 @@ pub fn restore(saved: Saved) -> Game {
   game
 }
 
+// Follows a save from another tab. Usually only days have passed, so it needn't start from the
+// seed.
+pub fn Game.catch_up(edit self, saved: Saved) {
+  if saved.day >= @shop.day and saved == Saved { ..@saved(), day: saved.day } {
+    @pass_days(saved.day - @shop.day)
+  } else {
+    self = restore(saved)
+  }
+}
+
 // Runs this year again, with the same customers and investments, and one counting round for every
 // line in place of the shopkeeper's own counting. An investment goes ahead even if cash is short.
 pub fn Game.rerun_with(self, round: Round) -> Shop {
