@@ -35,6 +35,7 @@ h1, h2, h3 { font-family: var(--font-heading); }
 
 .masthead h1 { flex: 1; margin: 0; font-size: clamp(0.95rem, 4vw, 1.2rem); }
 .floor { display: grid; grid-template-columns: minmax(0, 1fr); gap: 0.9rem; max-width: 80rem; margin: auto; padding: 0 1rem 3rem; }
+.desk { display: grid; grid-template-columns: minmax(0, 1fr) 23rem; align-items: start; gap: 1.2rem; }
 
 /* The computer */
 .monitor {
@@ -73,6 +74,12 @@ svg.portrait { flex: none; width: 3rem; height: 3rem; }
 .screen .plank { fill: #25563d; }
 .screen .unit path { fill: #17482f; stroke: var(--phosphor); stroke-width: 0.9; }
 .screen .quiet { color: var(--amber); }
+.screen button.bay:hover { background: #7bf0a814; }
+.screen button.bay[aria-pressed="true"] { border-color: var(--phosphor); background: #7bf0a81a; box-shadow: 0 0 0.6rem #4be08a55; }
+
+@media (max-width: 1000px) {
+  .desk { grid-template-columns: minmax(0, 1fr); }
+}
 
 @media (max-width: 640px) {
   .floor { padding-inline: 0.6rem; }

@@ -1,7 +1,9 @@
 // The game in progress. It's private to this file, so the shop's screen can only draw the books.
 import storage
 import ./rules/books { books_of }
+import ./rules/decisions { Decision, is_allowed, price_of }
 import ./rules/game { Game, Saved, restore }
+import ./rules/products { Product }
 
 pub table Speed | label: Str | day_length: Duration {
   slow          | "Slow"     | 700ms
@@ -19,8 +21,10 @@ var game = if @slot.found is some(saved) { restore(saved) } else { new_game() }
 
 pub var is_running = false
 pub var speed = Speed.steady
+var picked = Product.hinges
 
 pub live books = books_of(@game.shop)
+pub live picked_line = @books.lines.get(@books.lines.find_where(it => it.product == @picked) else 0)
 
 task keep_time {
   run while @is_running
@@ -51,3 +55,14 @@ pub fn pass_days(days: Int) {
 pub fn set_running(is_on: Bool) { @is_running = is_on }
 
 pub fn set_speed(chosen: Speed) { @speed = chosen }
+
+pub fn pick(product: Product) { @picked = product }
+
+pub fn can(decision: Decision) -> Bool { is_allowed(@game.shop, decision) }
+
+pub fn price(decision: Decision) -> Int { price_of(@game.shop, decision) }
+
+pub fn decide(decision: Decision) {
+  @game.decide(decision)
+  save()
+}

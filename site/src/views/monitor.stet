@@ -18,7 +18,11 @@ pub view Monitor() {
 }
 
 view Bay(line: LineBook) {
-  <div class="bay bay-{line.product.name}">
+  <button
+    class="plain bay bay-{line.product.name}"
+    aria-pressed={play.picked_line?.product == line.product}
+    on.click={play.pick(line.product)}
+  >
     <span class="bay-title">
       <span>{line.product.label}</span><b class="figure">"{line.recorded}"</b>
     </span>
@@ -33,5 +37,5 @@ view Bay(line: LineBook) {
       }
       if line.quiet_days >= alarm_days { <span class="quiet">"Quiet {line.quiet_days} days"</span> }
     </span>
-  </div>
+  </button>
 }

@@ -1,0 +1,31 @@
+// Helpers for page tests, which pass a known game to the page through its storage.
+import json
+import test_tabs { BrowserTab, css, open_tab }
+import ./rules/game { Game }
+
+pub fn game_on(day: Int) -> Game {
+  var game = Game(1)
+  game.pass_days(day)
+  game
+}
+
+pub fn open_game(game: Game) -> BrowserTab {
+  tab = open_tab("/")
+  tab.store(:local, "twelve.game", json.encode(game.saved()))
+  tab.reload()
+  tab
+}
+
+// Reads figures such as "−$1,200" and "+3".
+pub fn numbers(tab: BrowserTab, selector: Str) -> List<Int> {
+  tab.texts(css(selector)).map(
+    text => text.replace("−", "-").replace("$", "").replace(",", "").to_int()
+      else panic("not a number: {text}")
+  )
+}
+
+// Reads each day's height from a chart's unbroken line.
+pub fn heights(tab: BrowserTab, selector: Str) -> List<Int> {
+  path = tab.attribute(css(selector), "d") else panic("no path")
+  path.replace("M0 ", "").replace("V", "").split_text("h1").list().filter_map(part => part.to_int())
+}

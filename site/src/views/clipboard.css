@@ -1,0 +1,33 @@
+.clipboard {
+  position: relative;
+  display: grid;
+  grid-template-columns: minmax(0, 1fr);
+  gap: 0.7rem;
+  padding: 1.3rem 1rem 0.8rem;
+  border: 0.5rem solid var(--wood);
+  border-radius: 0.7rem;
+  background: var(--sheet);
+  box-shadow: 0 6px 16px #4a35152e;
+  scroll-margin-top: 8rem;
+}
+
+/* The metal clip. */
+.clipboard::before {
+  content: "";
+  position: absolute;
+  inset: -0.8rem 34% auto;
+  height: 1.4rem;
+  border-radius: 0.5rem 0.5rem 0.2rem 0.2rem;
+  background: linear-gradient(#e3e6e8, #98a1a8);
+  box-shadow: 0 2px 3px #0005;
+}
+
+header { display: flex; align-items: center; gap: 0.5rem; }
+h2 { margin: 0; font-size: 1.35rem; }
+h3 { margin: 0 0 0.2rem; font-size: 0.95rem; }
+.hint { margin: 0; color: var(--muted-foreground); font-size: 0.8rem; }
+.looking { display: grid; gap: 0.4rem; }
+.count:enabled { border-color: var(--pine); background: var(--pine); color: var(--sheet); }
+.slip { padding: 0.6rem 0.7rem; border-radius: 0.2rem; background: #fdf5cf; box-shadow: 0 1px 3px #4a351540; }
+.search-result { margin-top: 0.4rem; }
+.level-line { stroke: #d08a1d; stroke-dasharray: 5 3; }

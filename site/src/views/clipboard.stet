@@ -1,0 +1,121 @@
+// One line's page on the clipboard: its record, its settings and its last count.
+import icons { Icon }
+import ../play
+import ../rules/accounts { dollars }
+import ../rules/books { LineBook }
+import ../rules/calendar { date_seen_from, days_in_year }
+import ../rules/line { Level, Round, max_level }
+import ../rules/products { Product }
+import ./chart { Chart, Point, steps }
+import ./goods { Portrait }
+import ./reconciliation { Reconciliation }
+
+pub view LineSheet(line: LineBook) {
+  live product = line.product
+
+  <aside class="clipboard" id="clipboard" aria-label="Clipboard">
+    <header>
+      <Portrait product={@product}/>
+      <div>
+        <h2>{@product.label}</h2>
+        <p class="hint">
+          "Buy at {dollars(@product.cost)}, sell at {dollars(@product.price)}. {@product.weakness.label}."
+        </p>
+      </div>
+    </header>
+    <RecordChart line={line}/>
+    <Looking line={line}/>
+    <Settings line={line}/>
+    <CountSlip line={line}/>
+  </aside>
+}
+
+view RecordChart(line: LineBook) {
+  live figures = line.entries.map(entry => entry.recorded)
+
+  <Chart
+    label="Recorded stock this year"
+    least={@figures.min() else 0}
+    most={@figures.max() else 0}
+    count_days={line.count_days}
+  >
+    <path class="level-line" d="M0 {line.level}H{days_in_year}"/>
+    <path
+      class="recorded-line"
+      d={steps(line.entries.map(it => Point { day: it.day, units: it.recorded }))}
+    />
+  </Chart>
+}
+
+view Looking(line: LineBook) {
+  live product = line.product
+
+  <div class="looking">
+    <button
+      class="count"
+      disabled={not play.can(:count(@product))}
+      on.click={play.decide(:count(@product))}
+    >
+      <Icon name={icons.eye}/>
+      "Count the shelf · {dollars(play.price(:count(@product)))}"
+    </button>
+    <button disabled={not play.can(:search(@product))} on.click={play.decide(:search(@product))}>
+      <Icon name={icons.flashlight}/>
+      "Count and hunt for lost boxes · {dollars(play.price(:search(@product)))}"
+    </button>
+  </div>
+}
+
+view Settings(line: LineBook) {
+  live product = line.product
+
+  <label>
+    <span>"Reorder when the record falls to " <b>"{line.level}"</b></span>
+    <input
+      type="range"
+      aria-label="Reorder level"
+      min="0"
+      max={max_level}
+      value={line.level}
+      on.input={if Level.of(value) is some(level) { play.decide(:set_level(@product, level)) }}
+    />
+    <small>
+      "A dozen takes {@product.lead} days to come. About {@product.weekly} are wanted a week, {@product.season.label}."
+    </small>
+  </label>
+  <label>
+    "Counting round"
+    <RoundPicker label="Counting round" product={@product} round={line.round}/>
+  </label>
+}
+
+pub view RoundPicker(label: Str, product: Product, round: Round) {
+  <select aria-label={label} value={round} on.change={play.decide(:set_round(product, value))}>
+    for choice in Round.all {
+      <option value={choice.name}>
+        "{choice.label} · {dollars(choice.counts_a_year() * product.wage)} a year"
+      </option>
+    }
+  </select>
+}
+
+view CountSlip(line: LineBook) {
+  <section class="slip">
+    if line.last_count is some(count) {
+      <h3>"Counted on {date_seen_from(count.day, play.books.day)}"</h3>
+      <Reconciliation product={line.product} audit={count}/>
+    } else {
+      <p class="hint">"Nobody has looked at this shelf yet."</p>
+    }
+    if line.last_search is some(search) {
+      <p class="hint search-result">
+        "The hunt on {date_seen_from(search.day, play.books.day)} "
+        if search.found > 0 {
+          "found {search.found}, which were shelved and booked in."
+        } else {
+          "found no lost boxes."
+        }
+      </p>
+    }
+  </section>
+}

@@ -1,0 +1,49 @@
+import test_tabs { css }
+import ../helpers { game_on, heights, numbers, open_game }
+
+with test_tabs
+
+test "paying for a count shows the empty shelf and its cause, and sets off an order" {
+  tab = open_game(game_on(30))
+  cash = numbers(tab, "#cash")[0]
+  expect tab.is_visible("Nobody has looked at this shelf yet.")
+  expect numbers(tab, ".bay-hinges .figure") == [12]
+
+  tab.double_click("Count the shelf · $20")
+  expect numbers(tab, "#cash, #wages") == [cash - 20, 20]
+  expect tab.is_disabled("Count the shelf · $20") and tab.is_visible("Counted on Jan 31")
+  expect numbers(tab, ".reconciliation b") == [12, -12, 0]
+  expect tab.has_text(css(".reconciliation li"), "Box left")
+  expect numbers(tab, ".bay-hinges .figure") == [0] and tab.count(css(".bay-hinges .unit")) == 0
+
+  tab.click("Trade")
+  test_tabs.wait(300ms)
+  expect tab.is_visible(css(".bay-hinges .bay-news span", text: "12 due Feb 4"))
+}
+
+test "a hunt brings back the lost box" {
+  tab = open_game(game_on(30))
+  tab.click("Count and hunt for lost boxes · $50")
+  expect tab.is_visible("The hunt on Jan 31 found 12, which were shelved and booked in.")
+  expect numbers(tab, "#wages, .bay-hinges .figure") == [50, 12]
+}
+
+test "settings belong to the line that was picked, and take effect" {
+  tab = open_game(game_on(0))
+  tab.click(css(".bay-hammers"))
+  tab.type("Reorder level", "24")
+  tab.type("Counting round", "Weekly · $780 a year")
+  tab.click(css(".bay-hinges"))
+  expect tab.value("Reorder level") == "8" and tab.value("Counting round") == "no_round"
+  tab.click("+1 week")
+  expect numbers(tab, "#wages") == [15] and numbers(tab, ".bay-hammers .figure")[0] > 24
+}
+
+test "the clipboard's chart draws the record, and not the shelf" {
+  game = game_on(30)
+  tab = open_game(game)
+  expect heights(tab, ".recorded-line")
+    == game.shop.diary(:hinges).closings.map(it => it.audit.recorded)
+  expect heights(tab, ".recorded-line").last() == 12
+  expect tab.attribute(css(".level-line"), "d") == "M0 8H364"
+}
