@@ -20,7 +20,7 @@
   --amber: #ffc35c;
 }
 
-body { background: var(--paper); color: var(--ink); }
+.page { min-height: 100dvh; background: var(--paper); color: var(--ink); }
 h1, h2, h3 { font-family: var(--font-heading); }
 
 .masthead {
@@ -66,6 +66,9 @@ h1, h2, h3 { font-family: var(--font-heading); }
 svg.shelf { display: block; width: 100%; height: auto; }
 .shelf path, .portrait path { stroke: var(--ink); stroke-width: 0.7; stroke-linejoin: round; }
 svg.portrait { flex: none; width: 3rem; height: 3rem; }
+
+.real .plank { fill: var(--wood); }
+.real .phantom path { fill: none; stroke: var(--brick); stroke-dasharray: 1.5 1.5; opacity: 0.75; }
 
 .screen .bay { border-color: #25563d; }
 .screen .bay-title, .screen .bay-news { text-transform: uppercase; }

@@ -1,3 +1,4 @@
+import widgets/tooltips
 import ./views/clipboard { LineSheet }
 import ./views/clock { ClockBar }
 import ./views/monitor { Monitor }
@@ -13,5 +14,6 @@ view Page() {
         if play.picked_line is some(line) { <LineSheet key={line.product} line={line}/> }
       </div>
     </main>
+    <tooltips.Tooltips/>
   </div>
 }

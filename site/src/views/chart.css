@@ -9,5 +9,5 @@ svg :global(path) { vector-effect: non-scaling-stroke; }
 svg :global(.recorded-line) { fill: none; stroke: var(--record); stroke-width: 1.6; }
 
 @container (max-width: 24rem) {
-  .months span:nth-child(even) { visibility: hidden; }
+  .months span:nth-child(even) { color: transparent; }
 }

@@ -26,7 +26,8 @@ header { display: flex; align-items: center; gap: 0.5rem; }
 h2 { margin: 0; font-size: 1.35rem; }
 h3 { margin: 0 0 0.2rem; font-size: 0.95rem; }
 .hint { margin: 0; color: var(--muted-foreground); font-size: 0.8rem; }
-.looking { display: grid; gap: 0.4rem; }
+.looking { display: flex; flex-wrap: wrap; gap: 0.4rem; }
+.looking button { flex: auto; padding-inline: 0.5rem; }
 .count:enabled { border-color: var(--pine); background: var(--pine); color: var(--sheet); }
 .slip { padding: 0.6rem 0.7rem; border-radius: 0.2rem; background: #fdf5cf; box-shadow: 0 1px 3px #4a351540; }
 .search-result { margin-top: 0.4rem; }

@@ -9,6 +9,7 @@ import ../rules/products { Product }
 import ./chart { Chart, Point, steps }
 import ./goods { Portrait }
 import ./reconciliation { Reconciliation }
+import ./shelf { Shelf }
 
 pub view LineSheet(line: LineBook) {
   live product = line.product
@@ -24,8 +25,8 @@ pub view LineSheet(line: LineBook) {
       </div>
     </header>
     <RecordChart line={line}/>
-    <Looking line={line}/>
     <Settings line={line}/>
+    <Looking line={line}/>
     <CountSlip line={line}/>
   </aside>
 }
@@ -57,11 +58,15 @@ view Looking(line: LineBook) {
       on.click={play.decide(:count(@product))}
     >
       <Icon name={icons.eye}/>
-      "Count the shelf · {dollars(play.price(:count(@product)))}"
+      "Count · {dollars(play.price(:count(@product)))}"
     </button>
-    <button disabled={not play.can(:search(@product))} on.click={play.decide(:search(@product))}>
+    <button
+      data-tip="Counts the shelf, then searches the building for misplaced boxes"
+      disabled={not play.can(:search(@product))}
+      on.click={play.decide(:search(@product))}
+    >
       <Icon name={icons.flashlight}/>
-      "Count and hunt for lost boxes · {dollars(play.price(:search(@product)))}"
+      "Hunt lost boxes · {dollars(play.price(:search(@product)))}"
     </button>
   </div>
 }
@@ -103,6 +108,9 @@ view CountSlip(line: LineBook) {
   <section class="slip">
     if line.last_count is some(count) {
       <h3>"Counted on {date_seen_from(count.day, play.books.day)}"</h3>
+      <div class="real">
+        <Shelf product={line.product} units={count.shelf} believed={count.recorded}/>
+      </div>
       <Reconciliation product={line.product} audit={count}/>
     } else {
       <p class="hint">"Nobody has looked at this shelf yet."</p>

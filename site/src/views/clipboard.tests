@@ -9,10 +9,11 @@ test "paying for a count shows the empty shelf and its cause, and sets off an or
   expect tab.is_visible("Nobody has looked at this shelf yet.")
   expect numbers(tab, ".bay-hinges .figure") == [12]
 
-  tab.double_click("Count the shelf · $20")
+  tab.double_click("Count · $20")
   expect numbers(tab, "#cash, #wages") == [cash - 20, 20]
-  expect tab.is_disabled("Count the shelf · $20") and tab.is_visible("Counted on Jan 31")
+  expect tab.is_disabled("Count · $20") and tab.is_visible("Counted on Jan 31")
   expect numbers(tab, ".reconciliation b") == [12, -12, 0]
+  expect tab.count(css(".slip .phantom")) == 12 and tab.count(css(".slip .unit")) == 0
   expect tab.has_text(css(".reconciliation li"), "Box left")
   expect numbers(tab, ".bay-hinges .figure") == [0] and tab.count(css(".bay-hinges .unit")) == 0
 
@@ -23,7 +24,7 @@ test "paying for a count shows the empty shelf and its cause, and sets off an or
 
 test "a hunt brings back the lost box" {
   tab = open_game(game_on(30))
-  tab.click("Count and hunt for lost boxes · $50")
+  tab.click("Hunt lost boxes · $50")
   expect tab.is_visible("The hunt on Jan 31 found 12, which were shelved and booked in.")
   expect numbers(tab, "#wages, .bay-hinges .figure") == [50, 12]
 }
