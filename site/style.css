@@ -79,6 +79,19 @@ svg.portrait { flex: none; width: 3rem; height: 3rem; }
 .screen .quiet { color: var(--amber); }
 .screen button.bay:hover { background: #7bf0a814; }
 .screen button.bay[aria-pressed="true"] { border-color: var(--phosphor); background: #7bf0a81a; box-shadow: 0 0 0.6rem #4be08a55; }
+.screen .free, .screen .extend { place-items: center; border-style: dashed; font-size: 0.8rem; text-align: center; white-space: normal; }
+.screen .free { place-content: center; min-height: 7rem; text-transform: uppercase; }
+.screen .free::before { content: "+" / ""; font-size: 1.8rem; }
+.screen .extend { grid-column: 1 / -1; padding: 0.7rem; }
+
+/* Things to buy */
+.offers { display: grid; grid-template-columns: repeat(auto-fill, minmax(min(12rem, 45%), 1fr)); gap: 0.7rem; margin: 0; padding: 0; list-style: none; }
+.offer { display: flex; flex-direction: column; gap: 0.45rem; margin: 0; padding: 0.75rem; border: 1px solid var(--rule); border-radius: 0.5rem; background: var(--sheet); }
+.offer h3 { display: flex; align-items: center; gap: 0.4rem; margin: 0; font-size: 0.98rem; }
+.offer p { flex: 1; margin: 0; color: var(--muted-foreground); font-size: 0.8rem; }
+.offer .badge { align-self: start; }
+.offer.owned { border-color: var(--record); }
+dialog.catalog { width: 68rem; max-width: calc(100vw - 1.5rem); background: var(--paper); }
 
 @media (max-width: 1000px) {
   .desk { grid-template-columns: minmax(0, 1fr); }

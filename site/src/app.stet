@@ -1,6 +1,8 @@
+import widgets/dialog
 import widgets/tooltips
 import ./views/clipboard { LineSheet }
 import ./views/clock { ClockBar }
+import ./views/equipment { Equipment }
 import ./views/monitor { Monitor }
 import ./play
 
@@ -10,10 +12,15 @@ view Page() {
     <main class="floor">
       <ClockBar/>
       <div class="desk">
-        <Monitor/>
-        if play.picked_line is some(line) { <LineSheet key={line.product} line={line}/> }
+        <div class="stack"><Monitor/><Equipment/></div>
+        if play.picked_line is some(line) {
+          <LineSheet key={line.product} line={line}/>
+        } else {
+          <p class="empty">"Nothing is on sale. Stock a free bay."</p>
+        }
       </div>
     </main>
+    <dialog.ConfirmDialog/>
     <tooltips.Tooltips/>
   </div>
 }

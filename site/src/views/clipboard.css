@@ -23,6 +23,7 @@
 }
 
 header { display: flex; align-items: center; gap: 0.5rem; }
+header div { flex: 1; }
 h2 { margin: 0; font-size: 1.35rem; }
 h3 { margin: 0 0 0.2rem; font-size: 0.95rem; }
 .hint { margin: 0; color: var(--muted-foreground); font-size: 0.8rem; }

@@ -1,5 +1,6 @@
 // One line's page on the clipboard: its record, its settings and its last count.
 import icons { Icon }
+import widgets/dialog
 import ../play
 import ../rules/accounts { dollars }
 import ../rules/books { LineBook }
@@ -10,6 +11,21 @@ import ./chart { Chart, Point, steps }
 import ./goods { Portrait }
 import ./reconciliation { Reconciliation }
 import ./shelf { Shelf }
+
+action offer_to_drop(product: Product) {
+  skip if running
+
+  play.set_running(false)
+  terms = "You pay for a last count, and the wholesaler buys back what's on the shelf at half its cost. The fittings aren't refunded."
+  if await dialog.confirm(
+    "Stop selling {product.label}?",
+    detail: terms,
+    accept: "Drop it",
+    decline: "Keep it",
+  ) {
+    play.decide(:drop_line(product))
+  }
+}
 
 pub view LineSheet(line: LineBook) {
   live product = line.product
@@ -23,6 +39,14 @@ pub view LineSheet(line: LineBook) {
           "Buy at {dollars(@product.cost)}, sell at {dollars(@product.price)}. {@product.weakness.label}."
         </p>
       </div>
+      <button
+        class="ghost icon"
+        aria-label="Drop this line"
+        data-tip="Drop this line"
+        on.click={offer_to_drop(@product)}
+      >
+        <Icon name={icons.package_x}/>
+      </button>
     </header>
     <RecordChart line={line}/>
     <Settings line={line}/>

@@ -1,20 +1,49 @@
 // The shop as the computer believes it to be.
 import ../play
+import ../rules/accounts { dollars }
 import ../rules/books { LineBook }
 import ../rules/calendar { date }
+import ../rules/decisions { bays_per_aisle, max_bays }
 import ../rules/gear { alarm_days }
 import ../rules/products { box_size }
+import ../rules/shop { weekly_rent_per_bay }
+import ./catalog { Catalog }
 import ./shelf { Shelf }
 
 pub view Monitor() {
+  var is_choosing = false
+
+  fn open_catalog() {
+    play.set_running(false)
+    @is_choosing = true
+  }
+
   <section class="monitor" aria-label="The computer">
     <div class="screen">
-      <div class="bays">
-        for line in play.books.lines key line.product { <Bay line={line}/> }
-      </div>
+      <Bays on.stock={open_catalog()}/>
     </div>
     <p class="maker">"Stockmaster 12"</p>
   </section>
+  if @is_choosing { <Catalog on.close={@is_choosing = false}/> }
+}
+
+view Bays(on.stock) {
+  <div class="bays">
+    for line in play.books.lines key line.product { <Bay line={line}/> }
+    for bay in play.books.lines.size..play.books.bays {
+      <button class="plain bay free" on.click={on.stock()}>"Stock bay {bay + 1}"</button>
+    }
+    if play.books.bays < max_bays {
+      <button
+        class="plain bay extend"
+        disabled={not play.can(:extend)}
+        on.click={play.decide(:extend)}
+      >
+        "Take over next door: {bays_per_aisle} more bays for {dollars(play.price(:extend))}, "
+        "and {dollars(bays_per_aisle * weekly_rent_per_bay)} a week in rent"
+      </button>
+    }
+  </div>
 }
 
 view Bay(line: LineBook) {

@@ -1,0 +1,55 @@
+import test_tabs { css, wait }
+import ../helpers { game_on, numbers, open_game }
+
+with test_tabs
+
+test "a new line takes a bay, and is paid for, ordered and delivered" {
+  tab = open_game(game_on(0))
+  tab.click("Stock bay 5")
+  expect tab.count(css("dialog .offer")) == 10 and tab.is_disabled("Stock Faucets for $2,800")
+  tab.click("Stock Light bulbs for $500")
+  expect numbers(tab, "#cash, .bay-bulbs .figure") == [2000, 0]
+  expect tab.texts(css("#clipboard h2")) == ["Light bulbs"]
+  tab.click("Trade")
+  wait(300ms)
+  expect tab.has_text(css(".bay-bulbs"), "24 due Jan 4")
+}
+
+test "the clock stops for the catalog, and closing it buys nothing" {
+  tab = open_game(game_on(0))
+  tab.click("Trade")
+  tab.click("Stock bay 6")
+  wait(5s)
+  tab.press("escape")
+  expect tab.texts(css("#date, #cash")) == ["Jan 1", "$2,500"] and tab.count(css("dialog")) == 0
+}
+
+test "equipment is bought once, and only with cash in hand" {
+  tab = open_game(game_on(0))
+  tab.click("Buy Till scanner for $900")
+  expect numbers(tab, "#cash") == [1600] and tab.texts(css(".owned h3")) == ["Till scanner"]
+  expect tab.is_disabled("Buy Delivery scanner for $2,400")
+}
+
+test "an extension adds three free bays" {
+  tab = open_game(game_on(56))
+  cash = numbers(tab, "#cash")[0]
+  tab.click(css(".extend"))
+  expect numbers(tab, "#cash") == [cash - 3000] and tab.count(css(".bay.free")) == 5
+  expect tab.is_disabled(css(".extend"))
+}
+
+test "dropping a line asks first, and every line can go" {
+  tab = open_game(game_on(0))
+  tab.click("Drop this line")
+  tab.click("Keep it")
+  expect tab.count(css(".bay.free")) == 2
+  for _ in 0..4 {
+    tab.click("Drop this line")
+    tab.click("Drop it")
+  }
+
+  // The stock cost $336, and the four counts cost $85.
+  expect numbers(tab, "#cash") == [2500 + 168 - 85] and tab.count(css(".bay.free")) == 6
+  expect tab.is_visible("Nothing is on sale. Stock a free bay.")
+}
