@@ -1,25 +1,13 @@
 import widgets/dialog
 import widgets/tooltips
-import ./views/clipboard { LineSheet }
-import ./views/clock { ClockBar }
-import ./views/equipment { Equipment }
-import ./views/monitor { Monitor }
 import ./play
+import ./views/shop_floor { ShopFloor }
+import ./views/year_end { YearEnd }
 
 view Page() {
   <div class="light page">
     <header class="masthead"><h1>"The Computer Says Twelve"</h1></header>
-    <main class="floor">
-      <ClockBar/>
-      <div class="desk">
-        <div class="stack"><Monitor/><Equipment/></div>
-        if play.picked_line is some(line) {
-          <LineSheet key={line.product} line={line}/>
-        } else {
-          <p class="empty">"Nothing is on sale. Stock a free bay."</p>
-        }
-      </div>
-    </main>
+    if play.review is some(review) { <YearEnd review={review}/> } else { <ShopFloor/> }
     <dialog.ConfirmDialog/>
     <tooltips.Tooltips/>
   </div>

@@ -4,6 +4,7 @@ import ./rules/books { books_of }
 import ./rules/decisions { Decision, is_allowed, price_of }
 import ./rules/game { Game, Saved, restore }
 import ./rules/products { Product }
+import ./rules/review { review_of }
 
 pub table Speed | label: Str | day_length: Duration {
   slow          | "Slow"     | 700ms
@@ -24,6 +25,7 @@ pub var speed = Speed.steady
 var picked = Product.hinges
 
 pub live books = books_of(@game.shop)
+pub live review = review_of(@game)
 pub live picked_line = @books.lines.get(@books.lines.find_where(it => it.product == @picked) else 0)
 
 task keep_time {

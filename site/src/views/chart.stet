@@ -26,7 +26,15 @@ expect steps([
 ]) == "M0 12h1V-1h1M6 3h1"
 
 // The scale runs in whole boxes, and takes in both `least` and `most`.
-pub view Chart(label: Str, least: Int, most: Int, count_days: [Int], children: view()) {
+pub view Chart(
+  label: Str,
+  least: Int,
+  most: Int,
+  count_days: [Int],
+  shaded_days: [Int] = [],
+  today: Int? = none,
+  children: view(),
+) {
   live top = max(most.ceil_div(box_size), 2) * box_size
   live bottom = min(least.floor_div(box_size), 0) * box_size
   live span = @top - @bottom
@@ -46,10 +54,17 @@ pub view Chart(label: Str, least: Int, most: Int, count_days: [Int], children: v
         aria-label={label}
       >
         <g transform="scale(1 -1)">
+          <path
+            class="shaded"
+            d={shaded_days.map(day => "M{day % days_in_year} {@bottom}h1V{@top}h-1z").join("")}
+          />
           for day in count_days {
             <path class="count-mark" d="M{day % days_in_year} {@bottom}V{@top}"/>
           }
           children()
+          if today is some(day) {
+            <path class="today" d="M{day % days_in_year}.5 {@bottom}V{@top}"/>
+          }
         </g>
       </svg>
     </div>

@@ -8,7 +8,7 @@ import ../rules/gear { alarm_days }
 import ../rules/products { box_size }
 import ../rules/shop { weekly_rent_per_bay }
 import ./catalog { Catalog }
-import ./shelf { Shelf }
+import ./shelf { BayTitle, Shelf }
 
 pub view Monitor() {
   var is_choosing = false
@@ -52,9 +52,7 @@ view Bay(line: LineBook) {
     aria-pressed={play.picked_line?.product == line.product}
     on.click={play.pick(line.product)}
   >
-    <span class="bay-title">
-      <span>{line.product.label}</span><b class="figure">"{line.recorded}"</b>
-    </span>
+    <BayTitle product={line.product} figure="{line.recorded}"/>
     <Shelf product={line.product} units={line.recorded}/>
     <span class="bay-news">
       if line.boxes_due.last() is some(due) {

@@ -25,3 +25,7 @@ pub view Shelf(product: Product, units: Int, believed: Int = 0) {
     }
   </svg>
 }
+
+pub view BayTitle(product: Product, figure: Str) {
+  <span class="bay-title"><span>{product.label}</span><b class="figure">{figure}</b></span>
+}

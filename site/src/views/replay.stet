@@ -1,0 +1,63 @@
+// Plays the year again, a day at a time.
+import icons { Icon }
+import ../rules/accounts { dollars }
+import ../rules/calendar { date, days_in_year }
+import ../rules/review { Review }
+import ./line_story { LineStory }
+import ./walls { Walls }
+
+const last_day = days_in_year - 1
+const day_length = 70ms
+
+pub view Replay(review: Review) {
+  var day_of_year = 0
+  var is_playing = true
+  var picked = review.worst_line()?.product
+  live day = (review.year - 1) * days_in_year + @day_of_year
+
+  task roll {
+    run while @is_playing
+
+    while @day_of_year < last_day {
+      await sleep(day_length)
+      @day_of_year += 1
+    }
+
+    @is_playing = false
+  }
+
+  fn play_or_pause() {
+    if @day_of_year == last_day { @day_of_year = 0 }
+    @is_playing = not @is_playing
+  }
+
+  <div class="replay stack">
+    <div class="transport">
+      <button
+        class="icon"
+        aria-label={if @is_playing { "Pause the replay" } else { "Play the replay" }}
+        on.click={play_or_pause()}
+      >
+        if @is_playing { <Icon name={icons.pause}/> } else { <Icon name={icons.play}/> }
+      </button>
+      <b id="replay-date">{date(@day)}</b>
+      <input
+        type="range"
+        aria-label="Day of the replay"
+        aria-valuetext={date(@day)}
+        min="0"
+        max={last_day}
+        value={edit @day_of_year}
+        on.input={@is_playing = false}
+      />
+      <p>
+        <b id="missed-so-far">{dollars(review.lines.sum(line => line.unseen_by(@day)))}</b>
+        " missed so far"
+      </p>
+    </div>
+    <Walls lines={review.lines} day={@day} picked={@picked} on.pick={@picked = value}/>
+    for line in review.lines key line.product {
+      if @picked == line.product { <LineStory line={line} day={@day}/> }
+    }
+  </div>
+}

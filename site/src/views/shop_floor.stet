@@ -1,0 +1,20 @@
+// The screen on which a year is played.
+import ../play
+import ./clipboard { LineSheet }
+import ./clock { ClockBar }
+import ./equipment { Equipment }
+import ./monitor { Monitor }
+
+pub view ShopFloor() {
+  <main class="floor">
+    <ClockBar/>
+    <div class="desk">
+      <div class="stack"><Monitor/><Equipment/></div>
+      if play.picked_line is some(line) {
+        <LineSheet key={line.product} line={line}/>
+      } else {
+        <p class="empty">"Nothing is on sale. Stock a free bay."</p>
+      }
+    </div>
+  </main>
+}

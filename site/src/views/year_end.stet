@@ -1,0 +1,31 @@
+// The screen that ends each year.
+import ../play
+import ../rules/accounts { dollars }
+import ../rules/review { Review }
+import ./replay { Replay }
+
+pub view YearEnd(review: Review) {
+  <main class="floor">
+    <header class="headline">
+      <p>"December 31, year {review.year}. The doors are locked, and the tape is rewound."</p>
+      <h2 tabindex="-1" autofocus>
+        "You sold {dollars(review.outcome.sales)}. "
+        if review.outcome.unseen > 0 {
+          <em>"Another {dollars(review.outcome.unseen)} walked out"</em>
+          " while the computer said it was in stock."
+        } else {
+          "Nobody was turned away from stock that was on the books."
+        }
+      </h2>
+    </header>
+    <Replay review={review}/>
+    if play.can(:next_year) {
+      <footer class="onward">
+        <p>"The replay doesn't correct the books. Only a count does."</p>
+        <button class="primary" on.click={play.decide(:next_year)}>
+          "Open year {review.year + 1}"
+        </button>
+      </footer>
+    }
+  </main>
+}
