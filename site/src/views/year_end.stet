@@ -2,7 +2,9 @@
 import ../play
 import ../rules/accounts { dollars }
 import ../rules/review { Review }
+import ./line_results { LineResults }
 import ./replay { Replay }
+import ./verdict { Verdict, YearAccounts }
 
 pub view YearEnd(review: Review) {
   <main class="floor">
@@ -19,6 +21,8 @@ pub view YearEnd(review: Review) {
       </h2>
     </header>
     <Replay review={review}/>
+    <div class="desk"><Verdict review={review}/><YearAccounts review={review}/></div>
+    <LineResults lines={review.lines}/>
     if play.can(:next_year) {
       <footer class="onward">
         <p>"The replay doesn't correct the books. Only a count does."</p>

@@ -1,0 +1,57 @@
+import test_tabs { css }
+import ../helpers { game_on, numbers, open_game }
+import ../rules/game { Game }
+import ../rules/line { Round }
+
+with test_tabs
+
+fn year_with(round: Round) -> Game {
+  var game = game_on(0)
+  for product in copy game.shop.on_sale { game.decide(:set_round(product, round)) }
+  game.pass_days(364)
+  game
+}
+
+// The shop begins with $2,500, and stock that cost $336.
+fn profit_with(round: Round) -> Int {
+  shop = year_with(round).shop
+  shop.accounts.cash() + shop.lines.sum(line => line.stock.shelf * line.product.cost) - 2836
+}
+
+test "each bar is the profit of really playing the year with that round" {
+  tab = open_game(year_with(:weekly))
+  profits = [profit_with(:weekly)] + Round.all.map(profit_with)
+  expect numbers(tab, ".verdict li b") == profits
+  for i, profit in profits {
+    bar = css(".verdict li:nth-child({i + 1}) rect")
+    expect tab.attribute(bar, "width") == "{profit.abs()}"
+    expect tab.attribute(bar, "x") == "{min(profit, 0)}"
+  }
+
+  best = Round.all.max_by(profit_with) else panic("there are rounds")
+  gain = (profit_with(best) - profits[0]).with_commas()
+  expect tab.is_visible(
+    "Counting everything {best.label.lower_ascii()} would have made you ${gain} more."
+  )
+}
+
+test "the accounts add up to the profit" {
+  game = year_with(:weekly)
+  sums = numbers(open_game(game), ".accounts dd")
+  expect sums[..6].sum() == sums[6] and sums[6] == profit_with(:weekly)
+  expect (sums[3], sums[5], sums[7], sums[8]) == (-52 * 85, -52 * 90, 0, game.shop.accounts.cash())
+}
+
+test "the table puts the worst line first, and its columns add up to the year" {
+  game = year_with(:quarterly)
+  tab = open_game(game)
+  unseen = numbers(tab, ".line-results td b")
+  expect unseen.size == 4 and unseen == unseen.sorted().reversed()
+  expect tab.has_text(css(".headline"), "Another ${unseen.sum().with_commas()} walked")
+  expect numbers(tab, ".line-results tbody tr > :nth-child(2)").sum() == game.shop.accounts.sales
+  sold_out = game.shop.on_sale.sum(
+    product => product.price * game.shop.diary(product).closings.sum(it => it.trade.missed_sold_out)
+  )
+  expect numbers(tab, ".line-results tbody tr > :nth-child(4)").sum() == sold_out
+  expect numbers(tab, ".line-results tbody tr > :nth-child(6)").sorted() == [60, 80, 100, 100]
+}
