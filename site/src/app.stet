@@ -1,4 +1,5 @@
 import widgets/dialog
+import widgets/toasts
 import widgets/tooltips
 import ./play
 import ./views/shop_floor { ShopFloor }
@@ -9,6 +10,7 @@ view Page() {
     <header class="masthead"><h1>"The Computer Says Twelve"</h1></header>
     if play.review is some(review) { <YearEnd review={review}/> } else { <ShopFloor/> }
     <dialog.ConfirmDialog/>
+    <toasts.ToastList/>
     <tooltips.Tooltips/>
   </div>
 }

@@ -1,5 +1,7 @@
 // The game in progress. It's private to this file, so the shop's screen can only draw the books.
 import storage
+import widgets/toasts
+import ./rules/advice { needs_first_count }
 import ./rules/books { books_of }
 import ./rules/decisions { Decision, is_allowed, price_of }
 import ./rules/game { Game, Saved, restore }
@@ -34,7 +36,12 @@ task keep_time {
 
   loop {
     await sleep(@speed.day_length)
+    was_warned = needs_first_count(@books)
     pass_days(1)
+    if needs_first_count(@books) and not was_warned {
+      toasts.show("Marge has stopped the clock for a word.")
+      @is_running = false
+    }
   }
 }
 

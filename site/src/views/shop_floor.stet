@@ -3,13 +3,14 @@ import ../play
 import ./clipboard { LineSheet }
 import ./clock { ClockBar }
 import ./equipment { Equipment }
+import ./marge { Marge }
 import ./monitor { Monitor }
 
 pub view ShopFloor() {
   <main class="floor">
     <ClockBar/>
     <div class="desk">
-      <div class="stack"><Monitor/><Equipment/></div>
+      <div class="stack"><Marge/><Monitor/><Equipment/></div>
       if play.picked_line is some(line) {
         <LineSheet key={line.product} line={line}/>
       } else {
