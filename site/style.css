@@ -20,7 +20,7 @@
   --amber: #ffc35c;
 }
 
-.page { min-height: 100dvh; background: var(--paper); color: var(--ink); }
+.page { --secondary: #eadfc4; --accent: #dfd1b0; --border: var(--rule); min-height: 100dvh; background: var(--paper); color: var(--ink); }
 h1, h2, h3 { font-family: var(--font-heading); }
 
 .masthead {

@@ -5,7 +5,7 @@ import ./stock { Stock }
 // A bay holds three boxes, so there has to be room for one more at the reorder level.
 pub const max_level = 2 * box_size
 
-pub type Level = Int where 0 <= it <= max_level
+pub type Level = Int where 0 <= it <= max_level, "A reorder level is from 0 to 24."
 
 pub table Round | label: Str      | weeks: Int? {
   no_round      | "Never"         | none

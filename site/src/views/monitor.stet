@@ -1,4 +1,5 @@
 // The shop as the computer believes it to be.
+import widgets/tabs
 import ../play
 import ../rules/accounts { dollars }
 import ../rules/books { LineBook }
@@ -9,8 +10,15 @@ import ../rules/products { box_size }
 import ../rules/shop { weekly_rent_per_bay }
 import ./catalog { Catalog }
 import ./shelf { BayTitle, Shelf }
+import ./stock_book { RoundForAll, StockBook }
+
+table Program | label: Str {
+  shelves     | "Shelves"
+  stock_book  | "Stock book"
+}
 
 pub view Monitor() {
+  var program = Program.shelves
   var is_choosing = false
 
   fn open_catalog() {
@@ -20,7 +28,24 @@ pub view Monitor() {
 
   <section class="monitor" aria-label="The computer">
     <div class="screen">
-      <Bays on.stock={open_catalog()}/>
+      <div class="menu-bar">
+        <tabs.Tabs
+          id="program"
+          aria-label="The computer's screens"
+          items={Program.all}
+          selected={@program}
+          on.select={@program = value}
+        >
+          view label(program) { {program.label} }
+        </tabs.Tabs>
+        <RoundForAll/>
+      </div>
+      <tabs.Panel id="program">
+        match @program {
+          :shelves => <Bays on.stock={open_catalog()}/>
+          :stock_book => <StockBook/>
+        }
+      </tabs.Panel>
     </div>
     <p class="maker">"Stockmaster 12"</p>
   </section>

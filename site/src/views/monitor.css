@@ -1,0 +1,20 @@
+/* Stet's tabs, fields and table take their colors from these. */
+.screen {
+  --background: var(--glass);
+  --card: var(--glass);
+  --popover: var(--glass);
+  --muted: #123324;
+  --secondary: #123324;
+  --accent: #17482f;
+  --border: #25563d;
+  --input: var(--phosphor-dim);
+  --foreground: var(--phosphor);
+  --muted-foreground: var(--phosphor-dim);
+  --primary: var(--phosphor);
+  --ring: var(--amber);
+}
+
+.menu-bar { display: flex; flex-wrap: wrap; align-items: center; justify-content: space-between; gap: 0.4rem; margin-bottom: 0.6rem; }
+.screen :global([role="tabpanel"]) { margin: 0; padding: 0; }
+.screen :global(.round-for-all) { display: flex; align-items: center; gap: 0.6rem; font-size: 0.8rem; white-space: nowrap; }
+.screen :global(:is(select, input, option)) { width: auto; background-color: var(--glass); color: var(--phosphor); font-size: 0.8rem; }

@@ -1,0 +1,28 @@
+import test_tabs { css }
+import ../helpers { game_on, numbers, open_game }
+
+with test_tabs
+
+test "the stock book lists the records, and shares its settings with the clipboard" {
+  tab = open_game(game_on(30))
+  records = numbers(tab, ".bay .figure")
+  tab.click("Stock book")
+  expect numbers(tab, "tbody tr > :nth-child(2)") == records
+  expect numbers(tab, "tbody tr > :nth-child(3)")[0] == 12
+
+  tab.type("Round for Hinges", "Quarterly · $80 a year")
+  for entry in ["15", "99", "-1", ""] {
+    tab.type("Level for Hinges", entry)
+    tab.press("tab")
+    expect tab.value("Reorder level") == "15" and tab.value("Counting round") == "quarterly"
+  }
+}
+
+test "one choice puts every line on a round" {
+  tab = open_game(game_on(0))
+  tab.type("Count every line", "Weekly")
+  tab.click("+1 week")
+  expect numbers(tab, "#wages") == [20 + 25 + 25 + 15] and tab.value("Count every line") == "weekly"
+  tab.type("Counting round", "Never · $0 a year")
+  expect tab.value("Count every line") == ""
+}
