@@ -4,6 +4,7 @@ with test_tabs
 
 test "the computer draws the stock that it has on record" {
   tab = open_tab("/")
+  tab.click("Take the keys")
   expect tab.texts(css(".bay .figure")) == ["12", "24", "24", "12"]
   expect tab.count(css(".bay-hinges .unit")) == 12
   expect tab.count(css(".bay-long_screws .unit")) == 24
@@ -11,6 +12,7 @@ test "the computer draws the stock that it has on record" {
 
 test "days pass at the chosen speed, and only while the shop is trading" {
   tab = open_tab("/")
+  tab.click("Take the keys")
   wait(5s)
   tab.click("Trade")
   wait(2900ms)
@@ -26,6 +28,7 @@ test "days pass at the chosen speed, and only while the shop is trading" {
 
 test "a reload brings back the same game, paused" {
   tab = open_tab("/")
+  tab.click("Take the keys")
   tab.click("+1 week")
   before = tab.screen()
   tab.click("Trade")
@@ -37,6 +40,7 @@ test "a reload brings back the same game, paused" {
 test "two tabs share one game, and only one of them keeps time" {
   first = open_tab("/")
   second = open_tab("/")
+  first.click("Take the keys")
   first.click("Trade")
   wait(1s)
   second.click("Trade")
@@ -50,5 +54,6 @@ test "a damaged save starts a new game" {
   tab = open_tab("/")
   tab.store(:local, "twelve.game", each("nonsense", `{"seed":1,"day":99999999,"moves":[]}`))
   tab.reload()
+  tab.click("Take the keys")
   expect tab.texts(css("#date, #cash")) == ["Jan 1", "$2,500"]
 }

@@ -22,6 +22,7 @@ live slot = storage.slot(
 
 var game = if @slot.found is some(saved) { restore(saved) } else { new_game() }
 
+pub var has_started = @slot.found is not none
 pub var is_running = false
 pub var speed = Speed.steady
 var picked = Product.hinges
@@ -52,7 +53,14 @@ fn save() { @slot.set(@game.saved()) }
 // Whichever tab moved last has the game, and this one stops its clock.
 fn follow_other_tab() {
   @is_running = false
-  if @slot.found is some(saved) { @game.catch_up(saved) }
+  saved = @slot.found else return
+  @game.catch_up(saved)
+  @has_started = true
+}
+
+pub fn start() {
+  @has_started = true
+  save()
 }
 
 pub fn pass_days(days: Int) {
