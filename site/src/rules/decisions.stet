@@ -28,7 +28,7 @@ pub fn price_of(shop: Shop, decision: Decision) -> Int {
     :search(product) => wage_to_be_sure(shop, product) + search_wage
     :open_line(product) => product.fitting
     :buy(gear) => gear.price
-    :extend => if shop.bays == starting_bays { 3000 } else { 6000 }
+    :extend => if shop.bays == starting_bays { 8000 } else { 18_000 }
     :set_level(_, _) | :set_round(_, _) | :next_year => 0
   }
 }

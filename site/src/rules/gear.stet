@@ -9,6 +9,6 @@ pub const scanner_miss_rate = 5
 pub table Gear  | label: Str         | price: Int {
   till_scanner  | "Till scanner"     | 900
   dock_scanner  | "Delivery scanner" | 2400
-  door_scanner  | "Door scanner"     | 3000
+  door_scanner  | "Door scanner"     | 5000
   silence_alarm | "Silence alarm"    | 400
 }

@@ -37,7 +37,7 @@ pub table Product | label: Str | cost: Int | price: Int | weekly: Int | lead: In
   white_paint  | "White paint"   | 19 | 36  | 9  | 6  | 25 | 2000 | :twin     | :all_year
   ivory_paint  | "Ivory paint"   | 19 | 36  | 7  | 6  | 25 | 1600 | :twin     | :all_year
   faucets      | "Faucets"       | 34 | 72  | 5  | 9  | 20 | 2800 | :strays   | :all_year
-  drills       | "Pocket drills" | 68 | 129 | 5  | 10 | 20 | 4200 | :tempting | :all_year
+  drills       | "Pocket drills" | 68 | 129 | 5  | 10 | 20 | 8000 | :tempting | :all_year
 }
 
 // The product that a cashier mistakes this one for.

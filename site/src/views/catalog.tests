@@ -32,10 +32,14 @@ test "equipment is bought once, and only with cash in hand" {
 }
 
 test "an extension adds three free bays" {
-  tab = open_game(game_on(56))
+  var game = game_on(0)
+  game.decide(:open_line(:padlocks))
+  for product in copy game.shop.on_sale { game.decide(:set_round(product, :four_weekly)) }
+  game.pass_days(360)
+  tab = open_game(game)
   cash = numbers(tab, "#cash")[0]
   tab.click(css(".extend"))
-  expect numbers(tab, "#cash") == [cash - 3000] and tab.count(css(".bay.free")) == 5
+  expect numbers(tab, "#cash") == [cash - 8000] and tab.count(css(".bay.free")) == 1 + 3
   expect tab.is_disabled(css(".extend"))
 }
 
