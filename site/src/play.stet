@@ -63,6 +63,13 @@ pub fn start() {
   save()
 }
 
+pub fn start_over() {
+  @game = new_game()
+  @is_running = false
+  @picked = :hinges
+  save()
+}
+
 pub fn pass_days(days: Int) {
   @game.pass_days(days)
   if @game.shop.is_year_over() { @is_running = false }

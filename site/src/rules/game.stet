@@ -3,6 +3,7 @@ import json { Json }
 import ./calendar { days_in_lease }
 import ./decisions { Decision, carry_out, is_allowed }
 import ./line { Round }
+import ./outcome { Outcome, outcome_of }
 import ./shop { Shop }
 
 pub data Move { day: Int, decision: Decision }
@@ -14,6 +15,7 @@ pub type Game {
   pub readonly shop: Shop,
   // The shop as it stood before this year's first move.
   pub readonly new_year: Shop,
+  pub readonly earlier_years: List<Outcome> = [],
   earlier_moves: List<Move> = [],
   moves_this_year: List<Move> = [],
 }
@@ -31,6 +33,7 @@ pub fn Game.pass_days(edit self, days: Int) {
 // A decision that isn't allowed changes nothing.
 pub fn Game.decide(edit self, decision: Decision) {
   if not is_allowed(@shop, decision) { return }
+  if decision is :next_year { @earlier_years.push(outcome_of(@new_year, @shop)) }
   carry_out(edit @shop, decision)
   @moves_this_year.push(Move { day: @shop.day, decision })
   if decision is :next_year {

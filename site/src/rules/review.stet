@@ -21,6 +21,8 @@ pub data Review {
   worth: Int,
   outcome: Outcome,
   reruns: List<Rerun>,
+  // Every year so far, ending with this one.
+  years: List<Outcome>,
 }
 
 pub fn review_of(game: Game) -> Review? {
@@ -30,13 +32,15 @@ pub fn review_of(game: Game) -> Review? {
   traded = Product.all.filter(
     product => not shop.diary(product).closings.is_empty() or shop.diary(product).wages > 0
   )
+  outcome = outcome_of(game.new_year, shop)
   Review {
     year: shop.year,
     lines: traded.map(product => LineReview { product, diary: shop.diary(product) }),
     accounts: shop.accounts,
     stock_change: shelf_value(shop) - shelf_value(game.new_year),
     worth: shop.accounts.cash() + shelf_value(shop),
-    outcome: outcome_of(game.new_year, shop),
+    outcome,
+    years: game.earlier_years + [outcome],
     reruns: Round.all.map(round => Rerun {
       round,
       outcome: outcome_of(game.new_year, game.rerun_with(round)),

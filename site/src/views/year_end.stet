@@ -2,6 +2,7 @@
 import ../play
 import ../rules/accounts { dollars }
 import ../rules/review { Review }
+import ./finale { Finale }
 import ./line_results { LineResults }
 import ./replay { Replay }
 import ./verdict { Verdict, YearAccounts }
@@ -30,6 +31,8 @@ pub view YearEnd(review: Review) {
           "Open year {review.year + 1}"
         </button>
       </footer>
+    } else {
+      <Finale review={review}/>
     }
   </main>
 }

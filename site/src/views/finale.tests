@@ -1,0 +1,26 @@
+import test_tabs { css }
+import ../helpers { game_on, numbers, open_game }
+
+with test_tabs
+
+test "the fifth year ends the lease, with each year's figures and a fresh start" {
+  var game = game_on(0), years = List<Text>()
+  for _ in 0..5 {
+    game.pass_days(364)
+    missed = game.shop.on_sale.sum(
+      product => product.price * game.shop.diary(product).closings.sum(it => it.trade.missed_unseen)
+    )
+    years.push("${game.shop.accounts.sales.with_commas()} sold, ${missed.with_commas()} missed")
+    game.decide(:next_year)
+  }
+
+  tab = open_game(game)
+  stock = game.shop.lines.sum(line => line.stock.shelf * line.product.cost)
+  expect numbers(tab, "#worth") == [game.shop.accounts.cash() + stock]
+  expect tab.texts(css(".finale li span")) == years
+  expect tab.is_visible("“A museum of empty shelves”") and tab.count(css(".onward")) == 0
+
+  tab.click("Play again")
+  tab.reload()
+  expect tab.is_visible("Year 1 of 5") and tab.texts(css("#date, #cash")) == ["Jan 1", "$2,500"]
+}
