@@ -34,6 +34,9 @@ h1, h2, h3 { font-family: var(--font-heading); }
 }
 
 .masthead h1 { flex: 1; margin: 0; font-size: clamp(0.95rem, 4vw, 1.2rem); }
+.masthead button { color: inherit; }
+.masthead button:hover { background: #fff2; }
+dialog.help { width: 36rem; max-width: calc(100vw - 1.5rem); }
 .floor { display: grid; grid-template-columns: minmax(0, 1fr); gap: 0.9rem; max-width: 80rem; margin: auto; padding: 0 1rem 3rem; }
 .desk { display: grid; grid-template-columns: minmax(0, 1fr) var(--side-width, 23rem); align-items: start; gap: 1.2rem; }
 .sheet { min-width: 0; padding: 1rem; border: 1px solid var(--rule); border-radius: 0.5rem; background: var(--sheet); }

@@ -1,15 +1,36 @@
 import widgets/dialog
+import widgets/shortcuts
 import widgets/toasts
 import widgets/tooltips
+import ./keys
 import ./play
+import ./views/masthead { Masthead }
 import ./views/shop_floor { ShopFloor }
 import ./views/welcome { Welcome }
 import ./views/year_end { YearEnd }
 
+live is_on_shop_floor = play.has_started and play.review is none
+
+task start_each_screen_at_its_top {
+  run while play.has_started
+  restart on @is_on_shop_floor
+
+  Window.scroll_to("top")
+}
+
 view Page() {
-  <div class="light page">
+  var listener = shortcuts.Listener()
+
+  <div
+    class="light page"
+    on.keydown={
+      if @is_on_shop_floor and @listener.press(event, keys.commands) is some(shortcut) {
+        keys.run(shortcut)
+      }
+    }
+  >
     if play.has_started {
-      <header class="masthead"><h1>"The Computer Says Twelve"</h1></header>
+      <Masthead/>
       if play.review is some(review) { <YearEnd review={review}/> } else { <ShopFloor/> }
     } else {
       <Welcome/>

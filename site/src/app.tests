@@ -1,4 +1,5 @@
 import test_tabs { css, open_tab, wait }
+import ./helpers { game_on, open_game }
 
 with test_tabs
 
@@ -56,4 +57,44 @@ test "a damaged save starts a new game" {
   tab.reload()
   tab.click("Take the keys")
   expect tab.texts(css("#date, #cash")) == ["Jan 1", "$2,500"]
+}
+
+test "a new game asks first" {
+  tab = open_game(game_on(31))
+  tab.click("New game")
+  tab.press("escape")
+  expect tab.texts(css("#date")) == ["Feb 1"]
+  tab.click("New game")
+  tab.click("Start over")
+  expect tab.texts(css("#date, #cash")) == ["Jan 1", "$2,500"]
+}
+
+test "the keys count, skip and trade, but not behind the instructions" {
+  tab = open_game(game_on(0))
+  for key in ["c", "c", "w", "p"] { tab.press(key) }
+  expect tab.texts(css("#date, #wages")) == ["Jan 8", "$20"] and tab.is_visible("Pause")
+  tab.click("How to play")
+  tab.press("w")
+  wait(2s)
+  tab.click("Back to the shop")
+  expect tab.texts(css("#date")) == ["Jan 8"]
+}
+
+test "a key pressed in the replay doesn't start the next year's clock" {
+  tab = open_game(game_on(364))
+  tab.press("p")
+  tab.click("Open year 2")
+  wait(1s)
+  expect tab.texts(css("#date")) == ["Jan 1"] and tab.bounding_box(css("#top")).y == 0.0
+}
+
+test "random clicks never break the page" {
+  set_time_limit(120s)
+  open_game(game_on(each(20, 357))).run_random_steps(60)
+}
+
+test "the shop and the replay fit a phone" {
+  tab = open_game(game_on(each(40, 364)))
+  tab.resize(360, 740)
+  expect not tab.overflows_horizontally(css("html"))
 }

@@ -1,0 +1,70 @@
+// The bar along the top, with the instructions and a way to start again.
+import icons { Icon }
+import widgets/dialog
+import widgets/shortcuts
+import ../keys
+import ../play
+import ../rules/accounts { dollars }
+import ../rules/calendar { years_in_lease }
+import ../rules/shop { storage_percent, weekly_rent_per_bay }
+
+action offer_new_game() {
+  skip if running
+
+  play.set_running(false)
+  if await dialog.confirm(
+    "Start a new game?",
+    detail: "This shop will be lost.",
+    accept: "Start over",
+    is_destructive: true,
+  ) {
+    play.start_over()
+  }
+}
+
+pub view Masthead() {
+  var shows_help = false
+
+  fn show_help() {
+    play.set_running(false)
+    @shows_help = true
+  }
+
+  <header class="masthead" id="top">
+    <h1>"The Computer Says Twelve"</h1>
+    <button class="ghost" aria-label="How to play" on.click={show_help()}>
+      <Icon name={icons.book_open}/><span class="wide-only">"How to play"</span>
+    </button>
+    <button class="ghost" aria-label="New game" on.click={offer_new_game()}>
+      <Icon name={icons.rotate_ccw}/><span class="wide-only">"New game"</span>
+    </button>
+  </header>
+  if @shows_help { <Help on.close={@shows_help = false}/> }
+}
+
+view Help(on.close) {
+  <dialog.Dialog class="help" aria-label="How to play" on.close={on.close()}>
+    <h2>"How to play"</h2>
+    <p>"Leave after {years_in_lease} years with as much cash and real stock as you can."</p>
+    <ul>
+      <li>
+        <b>"The computer orders from its records. "</b>
+        "Each evening, if the record plus what's on order is at or below the reorder level, it orders by the dozen."
+      </li>
+      <li>
+        <b>"Customers buy from the shelf. "</b>"If it's bare they leave, and nobody tells you."
+      </li>
+      <li>
+        <b>"A count corrects the record, "</b>
+        "and lists the mistakes that put it wrong. It moves no goods. A hunt also brings back lost boxes."
+      </li>
+      <li>
+        <b>"Each week you pay "</b>
+        "{dollars(weekly_rent_per_bay)} a bay in rent, and {storage_percent}% of the recorded stock's cost for storage."
+      </li>
+      <li><b>"Each year ends with a replay "</b>"of what was really on the shelves."</li>
+    </ul>
+    <shortcuts.Sheet commands={keys.commands}/>
+    <button class="primary" on.click={on.close()}>"Back to the shop"</button>
+  </dialog.Dialog>
+}
