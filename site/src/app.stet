@@ -31,7 +31,11 @@ view Page() {
   >
     if play.has_started {
       <Masthead/>
-      if play.review is some(review) { <YearEnd review={review}/> } else { <ShopFloor/> }
+      if play.review is some(review) {
+        <YearEnd key={review.year} review={review}/>
+      } else {
+        <ShopFloor/>
+      }
     } else {
       <Welcome/>
     }

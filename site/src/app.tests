@@ -98,3 +98,11 @@ test "the shop and the replay fit a phone" {
   tab.resize(360, 740)
   expect not tab.overflows_horizontally(css("html"))
 }
+
+test "on a phone, picking a bay brings its clipboard into sight" {
+  tab = open_game(game_on(40))
+  tab.resize(360, 740)
+  tab.click(css(".bay-short_screws"))
+  wait(1s)
+  expect 0.0 < tab.bounding_box("Count · $25").y < 700.0
+}

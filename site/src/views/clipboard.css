@@ -8,7 +8,6 @@
   border-radius: 0.7rem;
   background: var(--sheet);
   box-shadow: 0 6px 16px #4a35152e;
-  scroll-margin-top: 8rem;
 }
 
 /* The metal clip. */
@@ -24,7 +23,7 @@
 
 header { display: flex; align-items: center; gap: 0.5rem; }
 header div { flex: 1; }
-h2 { margin: 0; font-size: 1.35rem; }
+h2 { margin: 0; font-size: 1.35rem; scroll-margin-top: 7rem; }
 h3 { margin: 0 0 0.2rem; font-size: 0.95rem; }
 .hint { margin: 0; color: var(--muted-foreground); font-size: 0.8rem; }
 .looking { display: flex; flex-wrap: wrap; gap: 0.4rem; }
@@ -33,3 +32,11 @@ h3 { margin: 0 0 0.2rem; font-size: 0.95rem; }
 .slip { padding: 0.6rem 0.7rem; border-radius: 0.2rem; background: #fdf5cf; box-shadow: 0 1px 3px #4a351540; }
 .search-result { margin-top: 0.4rem; }
 .level-line { stroke: #d08a1d; stroke-dasharray: 5 3; }
+
+@media (min-width: 1001px) {
+  .clipboard { position: sticky; top: 5.5rem; grid-area: 1 / 2 / 3; }
+}
+
+@media (max-width: 1000px) {
+  h2 { scroll-margin-bottom: 65vh; }
+}

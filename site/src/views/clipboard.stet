@@ -34,7 +34,7 @@ pub view LineSheet(line: LineBook) {
     <header>
       <Portrait product={@product}/>
       <div>
-        <h2>{@product.label}</h2>
+        <h2 id="line-title">{@product.label}</h2>
         <p class="hint">
           "Buy at {dollars(@product.cost)}, sell at {dollars(@product.price)}. {@product.weakness.label}."
         </p>

@@ -23,7 +23,7 @@ pub view Finale(review: Review) {
   live widest = max(review.years.map(year => year.sales + year.unseen).max() else 0, 1)
 
   <section class="sheet finale">
-    <Storefront bays={play.books.bays} products={play.books.lines.map(line => line.product)}/>
+    <Storefront/>
     <p>"The lease is up. What the town says about your store:"</p>
     <h2>"“{@rank.title}”"</h2>
     <p>

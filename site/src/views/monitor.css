@@ -18,3 +18,10 @@
 .screen :global([role="tabpanel"]) { margin: 0; padding: 0; }
 .screen :global(.round-for-all) { display: flex; align-items: center; gap: 0.6rem; font-size: 0.8rem; white-space: nowrap; }
 .screen :global(:is(select, input, option)) { width: auto; background-color: var(--glass); color: var(--phosphor); font-size: 0.8rem; }
+.screen :global(:is(table, thead, tbody, tr, th, td)) { --row-background: transparent; background: none; }
+.screen :global(td select) { max-width: 100%; font-size: 0.7rem; }
+.screen .extend:disabled { color: var(--phosphor-dim); opacity: 1; }
+
+@media (min-width: 1200px) {
+  .bays.full-size { grid-template-columns: repeat(4, minmax(0, 1fr)); }
+}

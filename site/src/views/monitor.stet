@@ -53,7 +53,7 @@ pub view Monitor() {
 }
 
 view Bays(on.stock) {
-  <div class="bays">
+  <div class="bays" class.full-size={play.books.bays == max_bays}>
     for line in play.books.lines key line.product { <Bay line={line}/> }
     for bay in play.books.lines.size..play.books.bays {
       <button class="plain bay free" on.click={on.stock()}>"Stock bay {bay + 1}"</button>
@@ -72,10 +72,16 @@ view Bays(on.stock) {
 }
 
 view Bay(line: LineBook) {
+  // On a narrow screen, the clipboard is out of sight below the computer.
+  fn pick() {
+    play.pick(line.product)
+    Window.scroll_into_view("line-title")
+  }
+
   <button
     class="plain bay bay-{line.product.name}"
     aria-pressed={play.picked_line?.product == line.product}
-    on.click={play.pick(line.product)}
+    on.click={pick()}
   >
     <BayTitle product={line.product} figure="{line.recorded}"/>
     <Shelf product={line.product} units={line.recorded}/>
@@ -87,7 +93,7 @@ view Bay(line: LineBook) {
           if line.recorded > line.level { "Stock OK" } else { "To order" }
         </span>
       }
-      if line.quiet_days >= alarm_days { <span class="quiet">"Quiet {line.quiet_days} days"</span> }
+      if line.quiet_days >= alarm_days { <span class="quiet">"Quiet {line.quiet_days}d"</span> }
     </span>
   </button>
 }

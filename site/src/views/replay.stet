@@ -56,6 +56,9 @@ pub view Replay(review: Review) {
       </p>
     </div>
     <Walls lines={review.lines} day={@day} picked={@picked} on.pick={@picked = value}/>
+    <small class="muted">
+      "Dotted outlines are stock that was only on the books. Pick a bay to trace its mistakes."
+    </small>
     for line in review.lines key line.product {
       if @picked == line.product { <LineStory line={line} day={@day}/> }
     }

@@ -10,12 +10,13 @@ pub view ShopFloor() {
   <main class="floor">
     <ClockBar/>
     <div class="desk">
-      <div class="stack"><Marge/><Monitor/><Equipment/></div>
+      <div class="stack"><Marge/><Monitor/></div>
       if play.picked_line is some(line) {
         <LineSheet key={line.product} line={line}/>
       } else {
         <p class="empty">"Nothing is on sale. Stock a free bay."</p>
       }
+      <Equipment/>
     </div>
   </main>
 }

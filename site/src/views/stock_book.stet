@@ -33,12 +33,12 @@ fn row_of(line: LineBook) -> Row {
 
 pub view StockBook() {
   live columns = [
-    column("line", "Line"),
-    column("recorded", "Stock"),
-    column("sold", "Sold"),
-    column("quiet", "Quiet days"),
-    column("level", "Reorder at", sortable: false),
-    column("round", "Counting round", sortable: false),
+    column("line", "Line", width: 160),
+    column("recorded", "Stock", width: 85),
+    column("sold", "Sold", width: 80),
+    column("quiet", "Quiet days", width: 120),
+    column("level", "Reorder at", sortable: false, width: 115),
+    column("round", "Counting round", sortable: false, width: 250),
   ]
   live table =
     data_table.table(play.books.lines.map(row_of), row => row.line, @columns, is_paged: false)

@@ -26,3 +26,12 @@ test "one choice puts every line on a round" {
   tab.type("Counting round", "Never · $0 a year")
   expect tab.value("Count every line") == ""
 }
+
+test "a half-typed level survives the passing days" {
+  tab = open_game(game_on(30))
+  tab.click("Stock book")
+  tab.click("Trade")
+  tab.type("Level for Hammers", "2")
+  test_tabs.wait(2s)
+  expect tab.value("Level for Hammers") == "2"
+}

@@ -1,23 +1,27 @@
 // The shop from the street. It takes over its neighbors as it grows.
+import ../play
 import ../rules/decisions { bays_per_aisle }
 import ../rules/products { Product }
 import ../rules/shop { starting_bays }
 import ./goods { Item }
 
-pub view Storefront(bays: Int, products: [Product]) {
+pub view Storefront() {
+  live bays = play.books.bays
+  live products = play.books.lines.map(line => line.product)
+
   <svg
     class="storefront"
     viewBox="0 0 760 270"
     role="img"
-    aria-label="A hardware store with {bays} bays"
+    aria-label="A hardware store with {@bays} bays"
   >
     for i, left in [530, 20] key i {
       first_bay = starting_bays + i * bays_per_aisle
       <g transform="translate({left} 0)">
-        <Annex is_ours={bays > first_bay} products={products} first_bay={first_bay}/>
+        <Annex is_ours={@bays > first_bay} products={@products} first_bay={first_bay}/>
       </g>
     }
-    <g transform="translate(230 0)"><MainShop products={products}/></g>
+    <g transform="translate(230 0)"><MainShop products={@products}/></g>
     <rect y="256" width="760" height="10" rx="5" fill="#a99f8b"/>
   </svg>
 }

@@ -17,7 +17,7 @@ pub view Verdict(review: Review) {
             == :no_round => "With no counting rounds, you'd have made {dollars(best.outcome.profit - review.outcome.profit)} more."
         some(
           best
-        ) => "Counting everything {best.round.label.lower_ascii()} would have made you {dollars(best.outcome.profit - review.outcome.profit)} more."
+        ) => "Counting each line {best.round.label.lower_ascii()} would have made you {dollars(best.outcome.profit - review.outcome.profit)} more."
         none => "You judged it well. No single round for the whole shop would have made more."
       }
     </p>

@@ -31,7 +31,7 @@ test "each bar is the profit of really playing the year with that round" {
   best = Round.all.max_by(profit_with) else panic("there are rounds")
   gain = (profit_with(best) - profits[0]).with_commas()
   expect tab.is_visible(
-    "Counting everything {best.label.lower_ascii()} would have made you ${gain} more."
+    "Counting each line {best.label.lower_ascii()} would have made you ${gain} more."
   )
 }
 

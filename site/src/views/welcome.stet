@@ -8,7 +8,7 @@ import ./storefront { Storefront }
 
 pub view Welcome() {
   <main class="welcome">
-    <Storefront bays={play.books.bays} products={play.books.lines.map(line => line.product)}/>
+    <Storefront/>
     <h1>"The Computer Says Twelve"</h1>
     <p>
       "You have a hardware store, {dollars(starting_cash)} and a {years_in_lease}-year lease. "

@@ -5,6 +5,7 @@ import ../rules/review { Review }
 import ./finale { Finale }
 import ./line_results { LineResults }
 import ./replay { Replay }
+import ./storefront { Storefront }
 import ./verdict { Verdict, YearAccounts }
 
 pub view YearEnd(review: Review) {
@@ -26,6 +27,7 @@ pub view YearEnd(review: Review) {
     <LineResults lines={review.lines}/>
     if play.can(:next_year) {
       <footer class="onward">
+        <Storefront/>
         <p>"The replay doesn't correct the books. Only a count does."</p>
         <button class="primary" on.click={play.decide(:next_year)}>
           "Open year {review.year + 1}"
