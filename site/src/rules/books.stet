@@ -1,8 +1,8 @@
 // All that the shopkeeper can know during the year. The shop's screen is drawn from this, so the
-// only real figures on it are ones that a count or a search has paid for.
+// only real figures on it are ones that a count or a hunt has paid for.
 import ./accounts { Accounts }
 import ./gear { Gear }
-import ./line { Level, Round, Search }
+import ./line { Level, Round, Hunt }
 import ./products { Product }
 import ./shop { Shop }
 import ./stock { Audit }
@@ -21,7 +21,7 @@ pub data LineBook {
   count_days: List<Int>,
   wages: Int,
   last_count: Audit?,
-  last_search: Search?,
+  last_hunt: Hunt?,
 }
 
 pub data Books {
@@ -63,6 +63,6 @@ fn book_of(shop: Shop, product: Product) -> LineBook {
     count_days: diary.count_days,
     wages: diary.wages,
     last_count: line.stock.counts.last(),
-    last_search: line.last_search,
+    last_hunt: line.last_hunt,
   }
 }

@@ -1,19 +1,19 @@
 // Everything that the shopkeeper can do, what it costs, and when it's allowed.
 import ./calendar { years_in_lease }
 import ./gear { Gear }
-import ./line { Level, Round, Search }
+import ./line { Level, Round, Hunt }
 import ./products { Product }
 import ./shop { Shop, starting_bays }
 
 pub const bays_per_aisle = 3
 pub const max_bays = 12
-pub const search_wage = 30
+pub const hunt_wage = 30
 
 pub type Decision =
   | set_level(Product, Level)
   | set_round(Product, Round)
   | count(Product)
-  | search(Product)
+  | hunt(Product)
   | open_line(Product)
   | drop_line(Product)
   | buy(Gear)
@@ -25,7 +25,7 @@ pub fn price_of(shop: Shop, decision: Decision) -> Int {
   match decision {
     :count(product) => product.wage
     :drop_line(product) => wage_to_be_sure(shop, product)
-    :search(product) => wage_to_be_sure(shop, product) + search_wage
+    :hunt(product) => wage_to_be_sure(shop, product) + hunt_wage
     :open_line(product) => product.fitting
     :buy(gear) => gear.price
     :extend => if shop.bays == starting_bays { 8000 } else { 18_000 }
@@ -33,7 +33,7 @@ pub fn price_of(shop: Shop, decision: Decision) -> Int {
   }
 }
 
-// A search or a clearance begins with a count, unless there has just been one.
+// A hunt or a clearance begins with a count, unless there has just been one.
 fn wage_to_be_sure(shop: Shop, product: Product) -> Int {
   if shop.line(product).was_counted_on(shop.day) { 0 } else { product.wage }
 }
@@ -48,8 +48,7 @@ pub fn is_allowed(shop: Shop, decision: Decision) -> Bool {
     :set_level(product, _) | :set_round(product, _) | :drop_line(product) =>
       shop.on_sale.has(product)
     :count(product) => shop.on_sale.has(product) and not shop.line(product).was_counted_on(shop.day)
-    :search(product) =>
-      shop.on_sale.has(product) and shop.line(product).last_search?.day != shop.day
+    :hunt(product) => shop.on_sale.has(product) and shop.line(product).last_hunt?.day != shop.day
     :open_line(product) =>
       can_pay and not shop.on_sale.has(product) and shop.on_sale.size < shop.bays
     :buy(gear) => can_pay and not shop.gear.has(gear)
@@ -67,7 +66,7 @@ pub fn carry_out(edit shop: Shop, decision: Decision) {
     :set_level(product, level) => shop.line(product).level = level
     :set_round(product, round) => shop.line(product).round = round
     :count(product) => shop.count(product)
-    :search(product) => search(edit shop, product)
+    :hunt(product) => hunt(edit shop, product)
     :open_line(product) => open_line(edit shop, product)
     :drop_line(product) => drop_line(edit shop, product)
     :buy(gear) => shop.gear.push(gear)
@@ -80,11 +79,11 @@ fn make_sure(edit shop: Shop, product: Product) {
   if not shop.line(product).was_counted_on(shop.day) { shop.count(product) }
 }
 
-fn search(edit shop: Shop, product: Product) {
+fn hunt(edit shop: Shop, product: Product) {
   make_sure(edit shop, product)
-  shop.pay_wages(product, search_wage)
-  outcome = Search { day: shop.day, found: shop.line(product).stock.misplaced }
-  shop.line(product).last_search = outcome
+  shop.pay_wages(product, hunt_wage)
+  outcome = Hunt { day: shop.day, found: shop.line(product).stock.misplaced }
+  shop.line(product).last_hunt = outcome
   shop.line(product).stock.recover()
 }
 

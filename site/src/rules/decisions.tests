@@ -5,13 +5,13 @@ fn stuck_shop() -> Shop {
   shop
 }
 
-test "a search counts the shelf, brings out the lost box, and can't be paid for twice" {
+test "a hunt counts the shelf, brings out the lost box, and can't be paid for twice" {
   var shop = stuck_shop()
-  carry_out(edit shop, :search(:hinges))
+  carry_out(edit shop, :hunt(:hinges))
   stock = shop.line(:hinges).stock
   expect (stock.recorded, stock.shelf, stock.misplaced) == (12, 12, 0)
   expect shop.accounts.wages == 50
-  expect not is_allowed(shop, :search(:hinges)) and not is_allowed(shop, :count(:hinges))
+  expect not is_allowed(shop, :hunt(:hinges)) and not is_allowed(shop, :count(:hinges))
 }
 
 test "the wholesaler pays only for stock that's really on the shelf" {

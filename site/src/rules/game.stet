@@ -74,7 +74,7 @@ pub fn Game.rerun_with(self, round: Round) -> Shop {
   for edit line in shop.lines { line.round = round }
   for move in @moves_this_year {
     while shop.day < move.day { shop.pass_day() }
-    if move.decision is not :count(_) | :search(_) | :set_round(_, _) {
+    if move.decision is not :count(_) | :hunt(_) | :set_round(_, _) {
       carry_out(edit shop, move.decision)
     }
   }

@@ -35,7 +35,7 @@ test "a rerun leaves out the shopkeeper's own counting" {
   var game = Game(5)
   game.decide(:set_round(:hinges, :weekly))
   game.decide(:count(:hammers))
-  game.decide(:search(:hinges))
+  game.decide(:hunt(:hinges))
   game.pass_days(364)
   expect game.rerun_with(:no_round).accounts.wages == 0
   expect game.rerun_with(:quarterly).accounts.wages == 4 * (20 + 25 + 25 + 15)

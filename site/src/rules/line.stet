@@ -35,10 +35,10 @@ pub data Line {
   boxes_due: List<Int> = [],
   // The last day on which the till rang one up, or else the day that the line was opened.
   last_sale: Int = 0,
-  last_search: Search? = none,
+  last_hunt: Hunt? = none,
 }
 
-pub data Search { day: Int, found: Int }
+pub data Hunt { day: Int, found: Int }
 
 // A line starts with a level that covers ordinary sales while an order is on its way.
 pub fn Line.new(product: Product) -> Line {

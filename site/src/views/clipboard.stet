@@ -86,11 +86,11 @@ view Looking(line: LineBook) {
     </button>
     <button
       data-tip="Counts the shelf, then searches the building for misplaced boxes"
-      disabled={not play.can(:search(@product))}
-      on.click={play.decide(:search(@product))}
+      disabled={not play.can(:hunt(@product))}
+      on.click={play.decide(:hunt(@product))}
     >
       <Icon name={icons.flashlight}/>
-      "Hunt lost boxes · {dollars(play.price(:search(@product)))}"
+      "Hunt lost boxes · {dollars(play.price(:hunt(@product)))}"
     </button>
   </div>
 }
@@ -139,11 +139,11 @@ view CountSlip(line: LineBook) {
     } else {
       <p class="hint">"Nobody has looked at this shelf yet."</p>
     }
-    if line.last_search is some(search) {
-      <p class="hint search-result">
-        "The hunt on {date_seen_from(search.day, play.books.day)} "
-        if search.found > 0 {
-          "found {search.found}, which were shelved and booked in."
+    if line.last_hunt is some(hunt) {
+      <p class="hint hunt-result">
+        "The hunt on {date_seen_from(hunt.day, play.books.day)} "
+        if hunt.found > 0 {
+          "found {hunt.found}, which were shelved and booked in."
         } else {
           "found no lost boxes."
         }

@@ -33,10 +33,10 @@ fn row_of(line: LineBook) -> Row {
 
 pub view StockBook() {
   live columns = [
-    column("line", "Line", width: 160),
+    column("line", "Line", width: 140),
     column("recorded", "Stock", width: 85),
     column("sold", "Sold", width: 80),
-    column("quiet", "Quiet days", width: 120),
+    column("quiet", "Quiet days", width: 135),
     column("level", "Reorder at", sortable: false, width: 115),
     column("round", "Counting round", sortable: false, width: 250),
   ]

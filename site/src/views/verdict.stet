@@ -34,7 +34,7 @@ pub view Verdict(review: Review) {
       }
     </ol>
     <small class="muted">
-      "Each bar is the profit from this year, run again with the same customers, lines, levels and equipment."
+      "Each bar is a profit. The year was run again with the same customers, lines, levels and equipment, and one round in place of your counts and hunts."
     </small>
   </section>
 }
