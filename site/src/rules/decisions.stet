@@ -80,6 +80,11 @@ fn make_sure(edit shop: Shop, product: Product) {
 }
 
 fn hunt(edit shop: Shop, product: Product) {
+  // A hunt can only find what was lost.
+  spec before = (old shop).line(product).stock
+  claim shop.line(product).stock.shelf == before.shelf + before.misplaced
+  claim shop.line(product).stock.misplaced == 0
+
   make_sure(edit shop, product)
   shop.pay_wages(product, hunt_wage)
   outcome = Hunt { day: shop.day, found: shop.line(product).stock.misplaced }

@@ -126,6 +126,10 @@ pub fn ring_for_twin(edit line: Line, today: Today, units: Int) {
 
 // `has_twin` says whether the shop also sells this line's look-alike.
 pub fn open_doors(edit line: Line, today: Today, has_twin: Bool = false) -> Trade {
+  // Nobody is turned away from a shelf that has goods on it, whatever the record says.
+  claim result.missed_unseen + result.missed_sold_out == 0 or line.stock.shelf == 0
+  claim result.missed_unseen >= 0 and result.missed_sold_out >= 0
+
   boxes_delivered = take_deliveries(edit line, today)
   suffer_mishaps(edit line, today)
   wanted = today.customers_for(line.product)
