@@ -35,7 +35,7 @@ a number outgrew 64 bits.
 | Customers buy only real stock. | A sale is the lesser of what's wanted and what's on the shelf. A shelf never goes below zero, and nobody is turned away from one that has goods. | stock.stet, trade.stet |
 | Every difference adds up. | The record minus the shelf always equals the sum of the mistakes logged since the last count. So it does in the figures kept for each count slip and each day of the replay. | stock.stet |
 | Counting moves no goods. | A count sets the record to the shelf, keeps the mistakes that it settled and costs its wage. No line's goods change. | stock.stet, shop.stet |
-| Goods are conserved. | What's on the shelf or misplaced is what arrived less what left. A hunt adds to the shelf just what was misplaced. | stock.stet, decisions.stet |
+| Goods are conserved. | What's on the shelf or misplaced equals the running total of arrivals less that of departures. A hunt adds to the shelf just what was misplaced. | stock.stet, decisions.stet |
 
 These are only tested:
 

@@ -29,3 +29,10 @@ pub fn heights(tab: BrowserTab, selector: Str) -> List<Int> {
   path = tab.attribute(css(selector), "d") else panic("no path")
   path.replace("M0 ", "").replace("V", "").split_text("h1").list().filter_map(part => part.to_int())
 }
+
+// The price of this year's unseen missed sales, worked out apart from the review.
+pub fn missed_in(game: Game) -> Int {
+  game.shop.on_sale.sum(
+    product => product.price * game.shop.diary(product).closings.sum(it => it.trade.missed_unseen)
+  )
+}

@@ -47,4 +47,6 @@ test "the clipboard's chart draws the record, and not the shelf" {
     == game.shop.diary(:hinges).closings.map(it => it.audit.recorded)
   expect heights(tab, ".recorded-line").last() == 12
   expect tab.attribute(css(".level-line"), "d") == "M0 8H364"
+  expect tab.attribute(css(".plot svg"), "viewBox") == "0 -24 364 24"
+  expect numbers(tab, ".tick") == [0, 12, 24]
 }

@@ -1,5 +1,5 @@
 import test_tabs { css }
-import ../helpers { game_on, numbers, open_game }
+import ../helpers { game_on, missed_in, numbers, open_game }
 
 with test_tabs
 
@@ -7,9 +7,7 @@ test "the fifth year ends the lease, with each year's figures and a fresh start"
   var game = game_on(0), years = List<Text>()
   for _ in 0..5 {
     game.pass_days(364)
-    missed = game.shop.on_sale.sum(
-      product => product.price * game.shop.diary(product).closings.sum(it => it.trade.missed_unseen)
-    )
+    missed = missed_in(game)
     years.push("${game.shop.accounts.sales.with_commas()} sold, ${missed.with_commas()} missed")
     game.decide(:next_year)
   }

@@ -1,5 +1,5 @@
 import test_tabs { css, wait }
-import ../helpers { game_on, heights, numbers, open_game }
+import ../helpers { game_on, heights, missed_in, numbers, open_game }
 import ../rules/products { Product }
 import ../rules/trade { Today }
 
@@ -7,9 +7,7 @@ with test_tabs
 
 test "the year ends in a replay, which stops on its last day at the headline's total" {
   game = game_on(364)
-  missed = game.shop.on_sale.sum(
-    product => game.shop.diary(product).closings.sum(it => it.trade.missed_unseen * product.price)
-  )
+  missed = missed_in(game)
   tab = open_game(game_on(360))
   expect tab.count(css(".real")) == 0
   tab.click("+1 week")

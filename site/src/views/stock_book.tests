@@ -35,3 +35,13 @@ test "a half-typed level survives the passing days" {
   test_tabs.wait(2s)
   expect tab.value("Level for Hammers") == "2"
 }
+
+test "the bay and the stock book both give the days since the last sale" {
+  game = game_on(30)
+  quiet = game.shop.diary(:hinges).closings.reversed().find_where(it => it.trade.sold > 0)
+    else panic("some were sold")
+  tab = open_game(game)
+  expect tab.texts(css(".bay-hinges .quiet")) == ["Quiet {quiet}d"]
+  tab.click("Stock book")
+  expect numbers(tab, "tbody tr > :nth-child(4)")[0] == quiet
+}

@@ -1,5 +1,5 @@
 import test_tabs { css }
-import ../helpers { game_on, numbers, open_game }
+import ../helpers { game_on, missed_in, numbers, open_game }
 import ../rules/game { Game }
 import ../rules/line { Round }
 
@@ -54,4 +54,29 @@ test "the table puts the worst line first, and its columns add up to the year" {
   )
   expect numbers(tab, ".line-results tbody tr > :nth-child(4)").sum() == sold_out
   expect numbers(tab, ".line-results tbody tr > :nth-child(6)").sorted() == [60, 80, 100, 100]
+}
+
+test "each bar is labeled with its own wages and missed sales" {
+  labels = open_game(year_with(:weekly)).texts(css(".verdict li small"))
+  for i, wages in ["$0", "$340", "$1,105", "$2,210", "$4,420"] {
+    missed = missed_in(year_with(Round.all[i]))
+    expect labels[i + 1] == "{wages} in wages, ${missed.with_commas()} missed"
+  }
+
+  expect labels[0] == labels[5]
+}
+
+test "the table and the chart's legend give the days on which stock was only on the books" {
+  game = year_with(:quarterly)
+  days =
+    game.shop.diary(:hinges).closings.count(it => it.audit.recorded > 0 and it.audit.shelf == 0)
+  tab = open_game(game)
+  row = tab.texts(css(".line-results tbody tr > :nth-child(1)"))
+      .filter(it => it != "")
+      .find("Hinges")
+    else panic("no hinges")
+  expect numbers(tab, ".line-results tbody tr > :nth-child(5)")[row] == days
+  tab.click(css(".real .bay-hinges"))
+  expect tab.texts(css(".for-phantom, .for-count"))
+    == ["In stock, but not there: {days} days", "4 counts"]
 }
