@@ -11,7 +11,7 @@
   background: var(--paper);
 }
 
-.figures { display: grid; grid-template-columns: repeat(4, minmax(0, 9.5rem)); margin: 0; }
+.figures { display: grid; flex: 1 1 32rem; grid-template-columns: repeat(4, minmax(0, 9.5rem)); margin: 0; }
 dt { font-size: 0.78rem; color: var(--muted-foreground); }
 dd { margin: 0; font: 700 1.5rem/1.2 var(--font-heading); font-variant-numeric: lining-nums tabular-nums; }
 .run { min-width: 7rem; }
