@@ -134,8 +134,10 @@ pub fn open_doors(edit line: Line, today: Today, has_twin: Bool = false) -> Trad
   suffer_mishaps(edit line, today)
   wanted = today.customers_for(line.product)
   sold = line.stock.sell(wanted)
-  missed_unseen = if line.stock.recorded > 0 { wanted - sold } else { 0 }
   rung_as_twin = if has_twin { mix_up_sales(edit line, today, sold) } else { 0 }
+
+  // Those who are turned away come last, so they see the record as the till has left it.
+  missed_unseen = if line.stock.recorded > 0 { wanted - sold } else { 0 }
   Trade {
     boxes_delivered,
     sold,

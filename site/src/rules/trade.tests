@@ -52,3 +52,11 @@ test "a missed sale is unseen only if the computer showed stock" (seed: u32) {
   line.boxes_due = [0]
   expect open_doors(edit line, today) == Trade { boxes_delivered: 1, missed_unseen: wanted }
 }
+
+test "if the last one is rung up as its look-alike, the next customer is missed unseen" {
+  var line = Line(:short_screws)
+  line.stock.receive(1)
+  trade = open_doors(edit line, Today { seed: 22, day: 0 }, has_twin: true)
+  expect (line.stock.recorded, line.stock.shelf) == (1, 0)
+  expect trade == Trade { sold: 1, rung_as_twin: 1, missed_unseen: 2 }
+}
