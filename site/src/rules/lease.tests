@@ -1,13 +1,16 @@
 // Plays whole games beside the model, and compares the two after every day and every decision.
+import json
 import random { Rng }
 import ./books { books_of }
 import ./decisions { Decision, is_allowed, price_of }
-import ./game { Game }
+import ./game { Game, Saved, restore }
 import ./gear { Gear }
 import ./line { Round }
 import ./mistakes { Cause }
 import ./model { Model, logged_on, units }
+import ./outcome { Outcome }
 import ./products { Product }
+import ./review { review_of }
 
 const look_alikes: List<(Product, Product)> = [
   (:short_screws, :long_screws), (:long_screws, :short_screws),
@@ -15,7 +18,14 @@ const look_alikes: List<(Product, Product)> = [
 ]
 
 // `met` has each kind of mistake that has befallen each product.
-type Lease { game: Game, model: Model = Model(), met: Set<(Product, Cause)> = Set() }
+type Lease {
+  game: Game,
+  model: Model = Model(),
+  met: Set<(Product, Cause)> = Set(),
+  years: List<Outcome> = [],
+  // The shop begins with $2,500, and stock that cost $336.
+  opening_worth: Int = 2836,
+}
 
 fn Lease.compare(self) {
   expect books_of(@game.shop) == @model.books()
@@ -78,6 +88,28 @@ fn Lease.check_closing(self, product: Product, day: Int) {
   expect closing.trade == line.trades.last()
 }
 
+fn Lease.check_review(edit self) {
+  review = review_of(@game) else panic("the year is over")
+  var unseen = 0, worth = @model.accounts.cash()
+  for product in Product.all {
+    line = @model.line(product)
+    missed = product.price * line.trades.sum(trade => trade.missed_unseen)
+    told = review.lines.filter(it => it.product == product)
+    expect told.flat_map(it => it.diary.closings.map(closing => closing.trade)) == line.trades
+    expect (told.sum(it => it.unseen()), told.sum(it => it.diary.wages))
+      == (missed, line.book.wages)
+    unseen += missed
+    worth += line.shelf * product.cost
+  }
+
+  accounts = copy @model.accounts
+  profit = worth - @opening_worth + accounts.investment
+  @years.push(Outcome { sales: accounts.sales, unseen, wages: accounts.wages, profit })
+  @opening_worth = worth
+  expect (review.worth, review.accounts, review.years) == (worth, accounts, @years)
+  expect review.outcome == @years.last()
+}
+
 fn pick<T: Copy>(edit dice: Rng, items: [T]) -> T { items[dice.below(items.size)] }
 
 // Lines are opened more often than they're dropped, so that the shop can afford to grow.
@@ -102,14 +134,16 @@ fn Lease.meddle(edit self, edit dice: Rng) {
   while dice.below(2) == 0 { @decide(whim(edit dice, product)) }
 }
 
-fn play_lease(seed: Int) -> Lease {
+fn play_lease(seed: Int, years: Int = 5) -> Lease {
   var lease = Lease { game: Game(seed) }, dice = random.new(seed)
   lease.compare()
-  for _ in 0..5 {
+  for _ in 0..years {
     for _ in 0..364 {
       lease.meddle(edit dice)
       lease.pass_day()
     }
+
+    lease.check_review()
 
     // Nothing can be done during the replay, however much it gives away.
     for product in Product.all {
@@ -135,4 +169,48 @@ test "such a game can grow to full size, sell everything and meet every mistake"
   expect Product.all.all(product => Cause.all.any(cause => lease.met.has((product, cause))))
   expect Cause.all.all(cause => Product.all.any(product => lease.met.has((product, cause))))
   expect look_alikes.all(pair => lease.met.has((pair.0, :rung_for_twin)))
+}
+
+test "a whole game comes back from its save, and a tab with any other game catches up" (seed: Int) {
+  set_time_limit(120s)
+  game = play_lease(seed).game
+  saved = json.decode<Saved>(json.encode(game.saved()))
+  expect restore(saved) == game
+
+  // These have fewer moves, another seed, an earlier day and a later one.
+  last_move = saved.moves.last() else panic("there are moves")
+  earlier = Saved { ..saved, day: last_move.day }
+  other_seed = if seed == 0 { 1 } else { 0 }
+  for (from, to) in [
+    (play_lease(seed, years: 1).game.saved(), saved),
+    (Saved { seed: other_seed, day: 3, moves: [] }, Saved { seed, day: 9, moves: [] }),
+    (earlier, saved),
+    (saved, earlier),
+  ] {
+    var tab = restore(from)
+    tab.catch_up(to)
+    expect tab == restore(to)
+  }
+}
+
+test "in a grown shop too, the rerun with the shopkeeper's own round is the year itself" (
+  seed: Int,
+  round: Round,
+) {
+  set_time_limit(120s)
+  var game = play_lease(seed, years: 3).game, dice = random.stream(seed, 1)
+  for _ in 0..364 {
+    product = pick(edit dice, Product.all)
+    decision = whim(edit dice, product)
+    if decision is not :count(_) | :hunt(_) { game.decide(decision) }
+    for line in books_of(game.shop).lines {
+      if line.round != round { game.decide(:set_round(line.product, round)) }
+    }
+
+    game.pass_days(1)
+  }
+
+  expect game.rerun_with(round).diaries == game.shop.diaries
+  review = review_of(game) else panic("the year is over")
+  expect review.reruns.first_where(it => it.round == round)?.outcome == review.outcome
 }
