@@ -5,6 +5,7 @@ import ./gear { Gear, scanner_miss_rate }
 import ./line { Line }
 import ./mistakes { Cause, Mistake }
 import ./products { Product, Weakness, box_size, demand_percent }
+import ./promises { has_traded, serves_from_shelf }
 
 // Every game opens with the story in its title. Until this day, or until they're counted, each box
 // of hinges is misplaced and nothing else goes wrong with them.
@@ -82,10 +83,17 @@ fn log(edit line: Line, today: Today, cause: Cause, units: Int) {
 }
 
 fn take_deliveries(edit line: Line, today: Today) -> Int {
+  claim has_traded(old line, line, today.day, Trade { boxes_delivered: result })
+  claim result == old line.boxes_due.count(due => due <= today.day)
+  claim line.boxes_due == old line.boxes_due.filter(due => due > today.day)
+
   boxes = line.boxes_due.count(due => due <= today.day)
   line.boxes_due.retain(due => due > today.day)
   var dice = today.dice(line.product, :deliveries)
-  for _ in 0..boxes {
+  for unpacked in 0..boxes {
+    invariant has_traded(old line, line, today.day, Trade { boxes_delivered: unpacked })
+    invariant line.boxes_due == old line.boxes_due.filter(due => due > today.day)
+
     line.stock.receive(box_size)
     if today.strikes(line, :misplaced, edit dice) {
       log(edit line, today, :misplaced, box_size)
@@ -98,8 +106,13 @@ fn take_deliveries(edit line: Line, today: Today) -> Int {
 }
 
 fn suffer_mishaps(edit line: Line, today: Today) {
+  claim has_traded(old line, line, today.day, Trade {}) and line.boxes_due == old line.boxes_due
+
   var dice = today.dice(line.product, :mishaps)
   for cause in [Cause.stolen, Cause.broken] {
+    invariant has_traded(old line, line, today.day, Trade {})
+      and line.boxes_due == old line.boxes_due
+
     units = min(dice.between(1, 2), line.stock.shelf)
     if today.strikes(line, cause, edit dice) { log(edit line, today, cause, units) }
   }
@@ -110,6 +123,10 @@ fn suffer_mishaps(edit line: Line, today: Today) {
 }
 
 fn mix_up_sales(edit line: Line, today: Today, sold: Int) -> Int {
+  claim has_traded(old line, line, today.day, Trade { rung_as_twin: result })
+  claim line.stock.shelf == old line.stock.shelf and line.boxes_due == old line.boxes_due
+  claim 0 <= result <= max(sold, 0)
+
   var dice = today.dice(line.product, :till), mixed_up = 0
   for _ in 0..sold {
     if today.strikes(line, :rung_as_twin, edit dice) { mixed_up += 1 }
@@ -129,6 +146,17 @@ pub fn open_doors(edit line: Line, today: Today, has_twin: Bool = false) -> Trad
   // Nobody is turned away from a shelf that has goods on it, whatever the record says.
   claim result.missed_unseen + result.missed_sold_out == 0 or line.stock.shelf == 0
   claim result.missed_unseen >= 0 and result.missed_sold_out >= 0
+  claim if line.stock.recorded > 0 {
+    result.missed_sold_out == 0
+  } else {
+    result.missed_unseen == 0
+  }
+
+  claim serves_from_shelf(result, today.customers_for(line.product), line.stock)
+  claim has_traded(old line, line, today.day, result)
+  claim result.boxes_delivered == old line.boxes_due.count(due => due <= today.day)
+  claim line.boxes_due == old line.boxes_due.filter(due => due > today.day)
+  claim 0 <= result.rung_as_twin <= if has_twin { result.sold } else { 0 }
 
   boxes_delivered = take_deliveries(edit line, today)
   suffer_mishaps(edit line, today)
