@@ -3,6 +3,7 @@ import ./calendar { years_in_lease }
 import ./gear { Gear }
 import ./line { Level, Round, Hunt }
 import ./products { Product }
+import ./promises { is_in_order }
 import ./shop { Shop, starting_bays }
 
 pub const bays_per_aisle = 3
@@ -58,6 +59,9 @@ pub fn is_allowed(shop: Shop, decision: Decision) -> Bool {
 }
 
 pub fn carry_out(edit shop: Shop, decision: Decision) {
+  proved require is_in_order(shop)
+  claim is_in_order(shop)
+
   if decision is :open_line(_) | :buy(_) | :extend {
     shop.accounts.investment += price_of(shop, decision)
   }
@@ -76,10 +80,14 @@ pub fn carry_out(edit shop: Shop, decision: Decision) {
 }
 
 fn make_sure(edit shop: Shop, product: Product) {
+  proved require is_in_order(shop)
+
   if not shop.line(product).was_counted_on(shop.day) { shop.count(product) }
 }
 
 fn hunt(edit shop: Shop, product: Product) {
+  proved require is_in_order(shop)
+
   // A hunt can only find what was lost.
   spec before = (old shop).line(product).stock
   claim shop.line(product).stock.shelf == before.shelf + before.misplaced
@@ -93,12 +101,16 @@ fn hunt(edit shop: Shop, product: Product) {
 }
 
 fn open_line(edit shop: Shop, product: Product) {
+  require not shop.on_sale.has(product)
+
   shop.on_sale.push(product)
   shop.line(product).last_sale = shop.day
 }
 
 // The wholesaler cancels the line's orders, and buys back what's on its shelf at half its cost.
 fn drop_line(edit shop: Shop, product: Product) {
+  proved require is_in_order(shop)
+
   make_sure(edit shop, product)
   shop.on_sale.retain(other => other != product)
   edit line = shop.line(product)

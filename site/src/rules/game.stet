@@ -4,6 +4,7 @@ import ./calendar { days_in_lease }
 import ./decisions { Decision, carry_out, is_allowed }
 import ./line { Round }
 import ./outcome { Outcome, outcome_of }
+import ./promises { is_in_order }
 import ./shop { Shop }
 
 pub data Move { day: Int, decision: Decision }
@@ -19,6 +20,7 @@ pub type Game {
   earlier_moves: List<Move> = [],
   moves_this_year: List<Move> = [],
 }
+  claim is_in_order(@shop) and is_in_order(@new_year)
 
 pub fn Game.new(seed: Int) -> Game { Game { shop: Shop(seed), new_year: Shop(seed) } }
 

@@ -2,9 +2,120 @@
 // apart from the code that it judges, so that one slip can't change both.
 import ./line { Line }
 import ./mistakes { Cause, Mistake }
-import ./products { box_size }
-import ./stock { Stock }
-import ./trade { Trade }
+import ./products { Product, box_size, twin_of }
+import ./shop { Closing, Diary, Shop }
+import ./stock { Audit, Stock, has_same_goods }
+import ./trade { Today, Trade }
+
+// All that the shop holds about one product.
+pub data Bay { line: Line, diary: Diary }
+
+pub spec fn bay(shop: Shop, product: Product) -> Bay {
+  require has_every_line(shop)
+
+  Bay { line: shop.lines[Int(product)], diary: shop.diaries[Int(product)] }
+}
+
+pub spec fn has_every_line(shop: Shop) -> Bool {
+  shop.lines.size == Product.all.size and shop.diaries.size == Product.all.size
+}
+
+// Each product has its own line, none is on sale twice, and each wage is charged to some line.
+pub spec fn is_in_order(shop: Shop) -> Bool {
+  has_every_line(shop)
+    and (every product: Product { bay(shop, product).line.product == product })
+    and (every i, product in shop.on_sale {
+      every j in 0..i { shop.on_sale[j] != product }
+    })
+    and shop.accounts.wages == shop.diaries.sum(diary => diary.wages)
+}
+
+// Only the lines, their diaries and the accounts may change.
+pub spec fn keeps_premises(was: Shop, now: Shop) -> Bool {
+  identical(now, Shop { ..was, lines: now.lines, diaries: now.diaries, accounts: now.accounts })
+}
+
+pub spec fn touches_only(product: Product, was: Shop, now: Shop) -> Bool {
+  has_every_line(was) and is_in_order(now) and keeps_premises(was, now) and every other: Product {
+    other == product or identical(bay(now, other), bay(was, other))
+  }
+}
+
+// Each line that's on sale has a fair day, and the others are left alone. Nothing is mixed up with
+// a look-alike that isn't on sale.
+pub spec fn is_fair_day(was: Shop, now: Shop) -> Bool {
+  has_every_line(was)
+    and is_in_order(now)
+    and now.day == was.day + 1
+    and keeps_premises(Shop { ..was, day: now.day }, now)
+    and (every product: Product {
+      was.on_sale.has(product) or identical(bay(now, product), bay(was, product))
+    })
+    and (every product in was.on_sale {
+      sells_twin_of(was, product) or mixed_up(now, product) == 0
+    })
+    and every product in was.on_sale {
+      is_fair_day_for(
+        bay(was, product),
+        bay(now, product),
+        was.day,
+        customers(was, product),
+        mixed_up_by_twin(now, product),
+      )
+    }
+}
+
+// `from_twin` is how many of the look-alike's sales were rung up as this line's.
+pub spec fn is_fair_day_for(was: Bay, now: Bay, day: Int, customers: Int, from_twin: Int) -> Bool {
+  opaque
+  closing = now.diary.closings.last() else return false
+  trade = closing.trade
+  stock = now.line.stock
+  earlier: [Mistake] = if was_counted(was, now) { [] } else { was.line.stock.mistakes }
+  opening_record = if was_counted(was, now) {
+    was.line.stock.shelf
+  } else {
+    was.line.stock.recorded
+  }
+
+  pays_for_any_count(was, now, day)
+    and trade.boxes_delivered == was.line.boxes_due.count(due => due <= day)
+    and only_adds_to_log(earlier, stock, day)
+    and accounts_for_goods(was.line.stock, stock, earlier, trade)
+    and serves_from_shelf(trade, customers, stock)
+    and logged(earlier, stock, :rung_as_twin) == trade.rung_as_twin
+    and logged(earlier, stock, :rung_for_twin) == from_twin
+    and closing.rung_up == trade.sold - trade.rung_as_twin + from_twin
+    and stock.recorded == opening_record + trade.boxes_delivered * box_size - closing.rung_up
+    and orders_from_record(
+      now.line,
+      was.line.boxes_due.filter(due => due > day),
+      day,
+      closing.boxes_ordered,
+    )
+    and is_written_up(was, now, day, closing)
+}
+
+pub spec fn customers(shop: Shop, product: Product) -> Int {
+  Today { seed: shop.seed, day: shop.day, gear: shop.gear }.customers_for(product)
+}
+
+pub spec fn sells_twin_of(shop: Shop, product: Product) -> Bool {
+  twin_of(product) is some(twin) and shop.on_sale.has(twin)
+}
+
+// How many of this line's sales were rung up as its look-alike, on the day that has just ended.
+pub spec fn mixed_up(shop: Shop, product: Product) -> Int {
+  require has_every_line(shop)
+
+  bay(shop, product).diary.closings.last()?.trade.rung_as_twin else 0
+}
+
+pub spec fn mixed_up_by_twin(shop: Shop, product: Product) -> Int {
+  require has_every_line(shop)
+
+  if twin_of(product) is some(twin) and shop.on_sale.has(twin) { mixed_up(shop, twin) } else { 0 }
+}
 
 // How many units were logged under this cause, after the mistakes in `earlier`.
 pub spec fn logged(earlier: [Mistake], now: Stock, cause: Cause) -> Int {
@@ -23,7 +134,7 @@ pub spec fn only_adds_to_log(earlier: [Mistake], now: Stock, day: Int) -> Bool {
 }
 
 // Goods move only by a delivery, a sale or a logged mistake.
-spec fn accounts_for_goods(was: Stock, now: Stock, earlier: [Mistake], trade: Trade) -> Bool {
+pub spec fn accounts_for_goods(was: Stock, now: Stock, earlier: [Mistake], trade: Trade) -> Bool {
   strayed = logged(earlier, now, :misplaced) - logged(earlier, now, :turned_up)
   lost = logged(earlier, now, :short_delivery)
     + logged(earlier, now, :stolen)
@@ -41,15 +152,68 @@ pub spec fn serves_from_shelf(trade: Trade, customers: Int, now: Stock) -> Bool 
     and (trade.sold == customers or now.shelf == 0)
 }
 
-// All that has happened to the line's stock is this trade, and some logged mistakes.
-pub spec fn has_traded(was: Line, now: Line, day: Int, trade: Trade) -> Bool {
-  earlier = was.stock.mistakes
-  identical(now, Line { ..was, stock: now.stock, boxes_due: now.boxes_due })
-    and now.stock.counts == was.stock.counts
-    and only_adds_to_log(earlier, now.stock, day)
-    and accounts_for_goods(was.stock, now.stock, earlier, trade)
-    and logged(earlier, now.stock, :rung_as_twin) == trade.rung_as_twin
-    and logged(earlier, now.stock, :rung_for_twin) == 0
-    and now.stock.recorded
-      == was.stock.recorded + trade.boxes_delivered * box_size - trade.sold + trade.rung_as_twin
+// The fewest boxes are ordered that lift the record, with what's on its way, above the level.
+pub spec fn orders_from_record(now: Line, on_its_way: [Int], day: Int, boxes: Int) -> Bool {
+  expected = now.stock.recorded + on_its_way.size * box_size
+  boxes >= 0
+    and expected + boxes * box_size > now.level
+    and (boxes == 0 or expected + (boxes - 1) * box_size <= now.level)
+    and now.boxes_due.size == on_its_way.size + boxes
+    and every i, due in now.boxes_due {
+      due == if i < on_its_way.size { on_its_way[i] } else { day + now.product.lead }
+    }
+}
+
+// The diary gains a true closing, and the line's last sale goes by the till.
+pub spec fn is_written_up(was: Bay, now: Bay, day: Int, closing: Closing) -> Bool {
+  last_sale = if closing.rung_up > 0 { day } else { was.line.last_sale }
+  now.diary.closings == was.diary.closings + [closing]
+    and is_true_of(closing.audit, now.line.stock, day)
+    and closing.misplaced == now.line.stock.misplaced
+    and identical(now.line, Line {
+      ..was.line,
+      stock: now.line.stock,
+      boxes_due: now.line.boxes_due,
+      last_sale,
+    })
+}
+
+spec fn is_true_of(audit: Audit, stock: Stock, day: Int) -> Bool {
+  audit.day == day
+    and audit.recorded == stock.recorded
+    and audit.shelf == stock.shelf
+    and audit.mistakes == stock.mistakes
+}
+
+pub spec fn was_counted(was: Bay, now: Bay) -> Bool {
+  now.line.stock.counts.size > was.line.stock.counts.size
+}
+
+// Either there was no count, or there was one, which was paid for and left a true slip.
+pub spec fn pays_for_any_count(was: Bay, now: Bay, day: Int) -> Bool {
+  counts = now.line.stock.counts
+  if was_counted(was, now) {
+    slip = counts[counts.size - 1]
+    counts == was.line.stock.counts + [slip]
+      and is_true_of(slip, was.line.stock, day)
+      and now.diary.count_days == was.diary.count_days + [day]
+      and now.diary.wages == was.diary.wages + was.line.product.wage
+  } else {
+    counts == was.line.stock.counts
+      and now.diary.count_days == was.diary.count_days
+      and now.diary.wages == was.diary.wages
+  }
+}
+
+// A count corrects the record, and does nothing else.
+pub spec fn is_fair_count(was: Bay, now: Bay, day: Int) -> Bool {
+  opaque
+  stock = now.line.stock
+  was_counted(was, now)
+    and pays_for_any_count(was, now, day)
+    and stock.recorded == stock.shelf
+    and stock.mistakes.is_empty()
+    and has_same_goods(was.line.stock, stock)
+    and identical(now.line, Line { ..was.line, stock })
+    and now.diary.closings == was.diary.closings
 }

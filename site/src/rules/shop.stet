@@ -4,6 +4,12 @@ import ./calendar { days_in_year }
 import ./gear { Gear, alarm_days }
 import ./line { Line }
 import ./products { Product, box_size, twin_of }
+import ./promises {
+  bay, is_fair_count, is_fair_day, is_in_order, keeps_premises, mixed_up, touches_only,
+}
+import ./stages {
+  has_closed, has_closed_lines, has_made_rounds, has_opened_lines, stages_make_a_day,
+}
 import ./stock { Audit, has_same_goods }
 import ./trade { Today, Trade, open_doors, ring_for_twin }
 
@@ -35,6 +41,8 @@ pub data Shop {
 }
 
 pub fn Shop.new(seed: Int) -> Shop {
+  claim is_in_order(result)
+
   var shop = Shop {
     seed,
     on_sale: [:hinges, :short_screws, :long_screws, :hammers],
@@ -44,6 +52,8 @@ pub fn Shop.new(seed: Int) -> Shop {
   }
 
   for product in copy shop.on_sale {
+    invariant is_in_order(shop)
+
     boxes = if product.weekly >= 10 { 2 } else { 1 }
     shop.lines[Int(product)].stock.receive(boxes * box_size)
   }
@@ -64,6 +74,9 @@ pub fn Shop.pay_wages(edit self, product: Product, amount: Int) {
 
 // Every count goes through here, whether it's by hand, on a round or for the alarm.
 pub fn Shop.count(edit self, product: Product) {
+  proved require is_in_order(self)
+  claim touches_only(product, old self, self)
+  claim is_fair_count(bay(old self, product), bay(self, product), @day)
   claim @line(product).stock.recorded == @line(product).stock.shelf
   claim @lines.size == old @lines.size
   claim every i in 0..@lines.size { has_same_goods(@lines[i].stock, (old @lines)[i].stock) }
@@ -76,25 +89,61 @@ pub fn Shop.count(edit self, product: Product) {
 
 pub fn Shop.pass_day(edit self) {
   require not @is_year_over()
-
-  for product in copy @on_sale {
-    if @is_due_a_count(@line(product)) { @count(product) }
-  }
+  proved require is_in_order(self)
+  claim is_fair_day(old self, self)
 
   today = Today { seed: @seed, day: @day, gear: @gear }
+  @make_rounds()
+  spec morning = self
+  trades = @open_lines(today)
+  spec evening = self
+  @close_lines(today, trades)
+  @day += 1
+  if @day % 7 == 0 { @pay_weekly_bills() }
+  proof stages_make_a_day(old self, morning, evening, self, trades)
+}
+
+fn Shop.make_rounds(edit self) {
+  proved require is_in_order(self)
+  claim keeps_premises(old self, self) and has_made_rounds(old self, self, @on_sale)
+
+  for at, product in copy @on_sale {
+    invariant keeps_premises(old self, self)
+    invariant has_made_rounds(old self, self, @on_sale[..at])
+
+    if @is_due_a_count(@line(product)) { @count(product) }
+  }
+}
+
+fn Shop.open_lines(edit self, today: Today) -> Map<Product, Trade> {
+  proved require is_in_order(self)
+    and identical(today, Today { seed: @seed, day: @day, gear: @gear })
+  claim keeps_premises(old self, self) and has_opened_lines(old self, self, @on_sale, result)
+
   var trades = Map<Product, Trade>()
-  for product in copy @on_sale {
+  for at, product in copy @on_sale {
+    invariant keeps_premises(old self, self)
+    invariant has_opened_lines(old self, self, @on_sale[..at], trades)
+
     has_twin = twin_of(product) is some(twin) and @on_sale.has(twin)
     trades[product] = open_doors(edit @line(product), today, has_twin: has_twin)
   }
 
-  for product, trade in trades {
-    twin_trade = if twin_of(product) is some(twin) { trades.get(twin) } else { none }
-    @close_line(product, today, trade, twin_trade?.rung_as_twin else 0)
-  }
+  trades
+}
 
-  @day += 1
-  if @day % 7 == 0 { @pay_weekly_bills() }
+fn Shop.close_lines(edit self, today: Today, trades: Map<Product, Trade>) {
+  proved require is_in_order(self) and today.day == @day
+  proved require every _, trade in trades { trade.rung_as_twin >= 0 }
+  claim keeps_premises(old self, self) and has_closed_lines(old self, self, @on_sale, trades)
+
+  for at, product in copy @on_sale {
+    invariant keeps_premises(old self, self)
+    invariant has_closed_lines(old self, self, @on_sale[..at], trades)
+
+    twin_trade = if twin_of(product) is some(twin) { trades.get(twin) } else { none }
+    @close_line(product, today, trades[product], twin_trade?.rung_as_twin else 0)
+  }
 }
 
 fn Shop.is_due_a_count(self, line: Line) -> Bool {
@@ -105,6 +154,11 @@ fn Shop.is_due_a_count(self, line: Line) -> Bool {
 }
 
 fn Shop.close_line(edit self, product: Product, today: Today, trade: Trade, rung_for_twin: Int) {
+  proved require is_in_order(self) and rung_for_twin >= 0
+  claim touches_only(product, old self, self)
+  claim has_closed(bay(old self, product), bay(self, product), today.day, trade, rung_for_twin)
+  claim mixed_up(self, product) == trade.rung_as_twin
+
   @accounts.sales += trade.sold * product.price
   @accounts.purchases += trade.boxes_delivered * box_size * product.cost
 

@@ -5,7 +5,7 @@ import ./gear { Gear, scanner_miss_rate }
 import ./line { Line }
 import ./mistakes { Cause, Mistake }
 import ./products { Product, Weakness, box_size, demand_percent }
-import ./promises { has_traded, serves_from_shelf }
+import ./stages { has_opened, has_traded }
 
 // Every game opens with the story in its title. Until this day, or until they're counted, each box
 // of hinges is misplaced and nothing else goes wrong with them.
@@ -152,10 +152,8 @@ pub fn open_doors(edit line: Line, today: Today, has_twin: Bool = false) -> Trad
     result.missed_unseen == 0
   }
 
-  claim serves_from_shelf(result, today.customers_for(line.product), line.stock)
-  claim has_traded(old line, line, today.day, result)
-  claim result.boxes_delivered == old line.boxes_due.count(due => due <= today.day)
-  claim line.boxes_due == old line.boxes_due.filter(due => due > today.day)
+  claim has_opened(old line, line, today.day, today.customers_for(old line.product), result)
+  claim line.product == old line.product
   claim 0 <= result.rung_as_twin <= if has_twin { result.sold } else { 0 }
 
   boxes_delivered = take_deliveries(edit line, today)
