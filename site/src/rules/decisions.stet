@@ -3,7 +3,9 @@ import ./calendar { years_in_lease }
 import ./gear { Gear }
 import ./line { Level, Round, Hunt }
 import ./products { Product }
-import ./promises { is_in_order }
+import ./promises {
+  bay, is_fair_clearance, is_fair_decision, is_fair_hunt, is_in_order, touches_only,
+}
 import ./shop { Shop, starting_bays }
 
 pub const bays_per_aisle = 3
@@ -58,9 +60,21 @@ pub fn is_allowed(shop: Shop, decision: Decision) -> Bool {
   }
 }
 
+// The cash falls by the price that was shown. A clearance then earns half of what the shelf cost.
+pub spec fn costs_its_price(was: Shop, now: Shop, decision: Decision) -> Bool {
+  refund = if decision is :drop_line(product) {
+    was.line(product).stock.shelf * product.cost / 2
+  } else {
+    0
+  }
+
+  now.accounts.cash() == was.accounts.cash() - price_of(was, decision) + refund
+}
+
 pub fn carry_out(edit shop: Shop, decision: Decision) {
   proved require is_in_order(shop)
-  claim is_in_order(shop)
+  claim is_fair_decision(old shop, shop, decision)
+  claim costs_its_price(old shop, shop, decision)
 
   if decision is :open_line(_) | :buy(_) | :extend {
     shop.accounts.investment += price_of(shop, decision)
@@ -87,6 +101,8 @@ fn make_sure(edit shop: Shop, product: Product) {
 
 fn hunt(edit shop: Shop, product: Product) {
   proved require is_in_order(shop)
+  claim touches_only(product, old shop, shop)
+  claim is_fair_hunt(bay(old shop, product), bay(shop, product), shop.day)
 
   // A hunt can only find what was lost.
   spec before = (old shop).line(product).stock
@@ -110,6 +126,8 @@ fn open_line(edit shop: Shop, product: Product) {
 // The wholesaler cancels the line's orders, and buys back what's on its shelf at half its cost.
 fn drop_line(edit shop: Shop, product: Product) {
   proved require is_in_order(shop)
+  claim touches_only(product, Shop { ..old shop, on_sale: shop.on_sale }, shop)
+  claim is_fair_clearance(bay(old shop, product), bay(shop, product), shop.day)
 
   make_sure(edit shop, product)
   shop.on_sale.retain(other => other != product)

@@ -1,10 +1,10 @@
 // A game is a seed and a list of moves. That's all that is saved, and it lets a year be run again.
 import json { Json }
 import ./calendar { days_in_lease }
-import ./decisions { Decision, carry_out, is_allowed }
+import ./decisions { Decision, carry_out, costs_its_price, is_allowed }
 import ./line { Round }
 import ./outcome { Outcome, outcome_of }
-import ./promises { is_in_order }
+import ./promises { is_fair_decision, is_in_order }
 import ./shop { Shop }
 
 pub data Move { day: Int, decision: Decision }
@@ -34,6 +34,12 @@ pub fn Game.pass_days(edit self, days: Int) {
 
 // A decision that isn't allowed changes nothing.
 pub fn Game.decide(edit self, decision: Decision) {
+  claim if is_allowed(old @shop, decision) {
+    is_fair_decision(old @shop, @shop, decision) and costs_its_price(old @shop, @shop, decision)
+  } else {
+    identical(self, old self)
+  }
+
   if not is_allowed(@shop, decision) { return }
   if decision is :next_year { @earlier_years.push(outcome_of(@new_year, @shop)) }
   carry_out(edit @shop, decision)

@@ -1,6 +1,7 @@
 // The brief's rules, as what a step of the game may do to a shop. None of this runs. It's written
 // apart from the code that it judges, so that one slip can't change both.
-import ./line { Line }
+import ./decisions { Decision, hunt_wage }
+import ./line { Hunt, Line }
 import ./mistakes { Cause, Mistake }
 import ./products { Product, box_size, twin_of }
 import ./shop { Closing, Diary, Shop }
@@ -78,7 +79,7 @@ pub spec fn is_fair_day_for(was: Bay, now: Bay, day: Int, customers: Int, from_t
     was.line.stock.recorded
   }
 
-  pays_for_any_count(was, now, day)
+  pays_for_any_count(was, now, day, 0)
     and trade.boxes_delivered == was.line.boxes_due.count(due => due <= day)
     and only_adds_to_log(earlier, stock, day)
     and accounts_for_goods(was.line.stock, stock, earlier, trade)
@@ -190,18 +191,18 @@ pub spec fn was_counted(was: Bay, now: Bay) -> Bool {
 }
 
 // Either there was no count, or there was one, which was paid for and left a true slip.
-pub spec fn pays_for_any_count(was: Bay, now: Bay, day: Int) -> Bool {
+pub spec fn pays_for_any_count(was: Bay, now: Bay, day: Int, other_wages: Int) -> Bool {
   counts = now.line.stock.counts
   if was_counted(was, now) {
     slip = counts[counts.size - 1]
     counts == was.line.stock.counts + [slip]
       and is_true_of(slip, was.line.stock, day)
       and now.diary.count_days == was.diary.count_days + [day]
-      and now.diary.wages == was.diary.wages + was.line.product.wage
+      and now.diary.wages == was.diary.wages + other_wages + was.line.product.wage
   } else {
     counts == was.line.stock.counts
       and now.diary.count_days == was.diary.count_days
-      and now.diary.wages == was.diary.wages
+      and now.diary.wages == was.diary.wages + other_wages
   }
 }
 
@@ -210,10 +211,71 @@ pub spec fn is_fair_count(was: Bay, now: Bay, day: Int) -> Bool {
   opaque
   stock = now.line.stock
   was_counted(was, now)
-    and pays_for_any_count(was, now, day)
+    and pays_for_any_count(was, now, day, 0)
     and stock.recorded == stock.shelf
     and stock.mistakes.is_empty()
     and has_same_goods(was.line.stock, stock)
     and identical(now.line, Line { ..was.line, stock })
     and now.diary.closings == was.diary.closings
+}
+
+// Only a count, a hunt or a clearance moves a record or any goods, and only those of its own line.
+pub spec fn is_fair_decision(was: Shop, now: Shop, decision: Decision) -> Bool {
+  year = if decision is :next_year { was.year + 1 } else { was.year }
+  has_every_line(was)
+    and is_in_order(now)
+    and now.seed == was.seed
+    and now.day == was.day
+    and now.year == year
+    and every product: Product {
+      (before, after) = (bay(was, product), bay(now, product))
+      match decision {
+        :count(chosen) if chosen == product => is_fair_count(before, after, was.day)
+        :hunt(chosen) if chosen == product => is_fair_hunt(before, after, was.day)
+        :drop_line(chosen) if chosen == product => is_fair_clearance(before, after, was.day)
+        :next_year => identical(after, Bay { line: before.line, diary: Diary {} })
+        else => moves_nothing(before, after)
+      }
+    }
+}
+
+spec fn moves_nothing(was: Bay, now: Bay) -> Bool {
+  identical(now.line.stock, was.line.stock)
+    and now.line.boxes_due == was.line.boxes_due
+    and now.line.last_hunt == was.line.last_hunt
+    and identical(now.diary, was.diary)
+}
+
+// The line has been counted today, and the goods that have moved since then are on its record.
+spec fn follows_a_count(was: Bay, now: Bay, day: Int, other_wages: Int) -> Bool {
+  stock = now.line.stock
+  pays_for_any_count(was, now, day, other_wages)
+    and stock.counts.last()?.day == day
+    and now.diary.closings == was.diary.closings
+    and if was_counted(was, now) {
+      stock.mistakes.is_empty()
+    } else {
+      stock.mistakes == was.line.stock.mistakes
+    }
+}
+
+// A hunt is paid for, and shelves just what was misplaced.
+pub spec fn is_fair_hunt(was: Bay, now: Bay, day: Int) -> Bool {
+  found = was.line.stock.misplaced
+  follows_a_count(was, now, day, hunt_wage)
+    and now.line.stock.shelf == was.line.stock.shelf + found
+    and now.line.stock.misplaced == 0
+    and identical(now.line, Line {
+      ..was.line,
+      stock: now.line.stock,
+      last_hunt: Hunt { day, found },
+    })
+}
+
+// Dropping a line empties its shelf and cancels its orders. Its lost boxes stay lost.
+pub spec fn is_fair_clearance(was: Bay, now: Bay, day: Int) -> Bool {
+  follows_a_count(was, now, day, 0)
+    and now.line.stock.shelf == 0
+    and now.line.stock.misplaced == was.line.stock.misplaced
+    and identical(now.line, Line { ..was.line, stock: now.line.stock, boxes_due: [] })
 }

@@ -39,7 +39,7 @@ pub spec fn has_closed(was: Bay, now: Bay, day: Int, trade: Trade, from_twin: In
   is_written_up(was, now, day, closing)
     and closing.trade == trade
     and not was_counted(was, now)
-    and pays_for_any_count(was, now, day)
+    and pays_for_any_count(was, now, day, 0)
     and only_adds_to_log(earlier, stock, day)
     and accounts_for_goods(was.line.stock, stock, earlier, Trade {})
     and stock.shelf == was.line.stock.shelf
