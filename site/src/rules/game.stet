@@ -1,10 +1,10 @@
 // A game is a seed and a list of moves. That's all that is saved, and it lets a year be run again.
 import json { Json }
-import ./calendar { days_in_lease }
+import ./calendar { days_in_lease, days_in_year }
 import ./decisions { Decision, carry_out, costs_its_price, is_allowed }
 import ./line { Round }
 import ./outcome { Outcome, outcome_of }
-import ./promises { is_fair_decision, is_in_order }
+import ./promises { is_fair_day, is_fair_decision, is_in_order, is_untouched }
 import ./shop { Shop }
 
 pub data Move { day: Int, decision: Decision }
@@ -20,15 +20,62 @@ pub type Game {
   earlier_moves: List<Move> = [],
   moves_this_year: List<Move> = [],
 }
-  claim is_in_order(@shop) and is_in_order(@new_year)
+  claim @shop.day >= 0 and is_in_order(@shop) and is_in_order(@new_year)
+  // However a game was made, loaded or played, nothing else has ever happened to its shop.
+  claim is_fairly_reached(@shop, @earlier_moves + @moves_this_year)
+
+// The shop has come from its opening by fair days, and by just these moves.
+spec fn is_fairly_reached(shop: Shop, moves: [Move]) -> Bool {
+  decreases max(shop.day, 0) + moves.size
+
+  if moves.is_empty() and is_untouched(shop) { return true }
+  by_a_day = shop.day > 0 and any was: Shop {
+    was.day == shop.day - 1 and is_fair_day(was, shop) and is_fairly_reached(was, moves)
+  }
+
+  by_a_move = moves.last() is some(move) and any was: Shop {
+    was.day == shop.day
+      and is_fair_move(was, shop, move)
+      and is_fairly_reached(was, moves[..moves.size - 1])
+  }
+
+  by_a_day or by_a_move
+}
+
+spec fn is_fair_move(was: Shop, now: Shop, move: Move) -> Bool {
+  opaque
+  move.day == was.day and is_fair_decision(was, now, move.decision)
+}
+
+proof fn reached_by_a_day(was: Shop, now: Shop, moves: [Move]) {
+  require is_fairly_reached(was, moves) and was.day >= 0 and is_fair_day(was, now)
+  claim is_fairly_reached(now, moves)
+}
+
+proof fn reached_by_a_move(was: Shop, now: Shop, moves: [Move], move: Move) {
+  require is_fairly_reached(was, moves) and is_fair_move(was, now, move)
+  claim is_fairly_reached(now, moves + [move])
+
+  prove (moves + [move])[..moves.size] == moves
+}
 
 pub fn Game.new(seed: Int) -> Game { Game { shop: Shop(seed), new_year: Shop(seed) } }
 
 // Time stops at the end of the year, until the shopkeeper decides to go on.
 pub fn Game.pass_days(edit self, days: Int) {
-  for _ in 0..days {
+  spec days_left = max(old @shop.year * days_in_year - old @shop.day, 0)
+  claim @shop.day == old @shop.day + min(max(days, 0), days_left)
+
+  for passed in 0..days {
+    invariant is_in_order(@shop) and is_fairly_reached(@shop, @earlier_moves + @moves_this_year)
+    invariant @shop.year == old @shop.year
+      and @shop.day == old @shop.day + passed
+      and passed <= days_left
+
     if @shop.is_year_over() { return }
+    spec was = @shop
     @shop.pass_day()
+    proof reached_by_a_day(was, @shop, @earlier_moves + @moves_this_year)
   }
 }
 
@@ -43,6 +90,11 @@ pub fn Game.decide(edit self, decision: Decision) {
   if not is_allowed(@shop, decision) { return }
   if decision is :next_year { @earlier_years.push(outcome_of(@new_year, @shop)) }
   carry_out(edit @shop, decision)
+  proof reached_by_a_move(old @shop, @shop, @earlier_moves + @moves_this_year, Move {
+    day: @shop.day,
+    decision,
+  })
+
   @moves_this_year.push(Move { day: @shop.day, decision })
   if decision is :next_year {
     @earlier_moves.append(replace(edit @moves_this_year, []))

@@ -31,6 +31,13 @@ pub spec fn is_in_order(shop: Shop) -> Bool {
     and shop.accounts.wages == shop.diaries.sum(diary => diary.wages)
 }
 
+// The shop opens with true records and nothing misplaced.
+pub spec fn is_untouched(shop: Shop) -> Bool {
+  shop.day == 0 and shop.year == 1 and every line in shop.lines {
+    line.stock.mistakes.is_empty() and line.stock.counts.is_empty() and line.stock.misplaced == 0
+  }
+}
+
 // Only the lines, their diaries and the accounts may change.
 pub spec fn keeps_premises(was: Shop, now: Shop) -> Bool {
   identical(now, Shop { ..was, lines: now.lines, diaries: now.diaries, accounts: now.accounts })

@@ -5,7 +5,8 @@ import ./gear { Gear, alarm_days }
 import ./line { Line }
 import ./products { Product, box_size, twin_of }
 import ./promises {
-  bay, is_fair_count, is_fair_day, is_in_order, keeps_premises, mixed_up, touches_only,
+  bay, is_fair_count, is_fair_day, is_in_order, is_untouched, keeps_premises, mixed_up,
+  touches_only,
 }
 import ./stages {
   has_closed, has_closed_lines, has_made_rounds, has_opened_lines, stages_make_a_day,
@@ -41,7 +42,7 @@ pub data Shop {
 }
 
 pub fn Shop.new(seed: Int) -> Shop {
-  claim is_in_order(result)
+  claim is_in_order(result) and is_untouched(result)
 
   var shop = Shop {
     seed,
@@ -52,7 +53,7 @@ pub fn Shop.new(seed: Int) -> Shop {
   }
 
   for product in copy shop.on_sale {
-    invariant is_in_order(shop)
+    invariant is_in_order(shop) and is_untouched(shop)
 
     boxes = if product.weekly >= 10 { 2 } else { 1 }
     shop.lines[Int(product)].stock.receive(boxes * box_size)
