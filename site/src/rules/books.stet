@@ -1,9 +1,11 @@
 // All that the shopkeeper can know during the year. The shop's screen is drawn from this, so the
 // only real figures on it are ones that a count or a hunt has paid for.
 import ./accounts { Accounts }
+import ./decisions { Decision, is_allowed, price_of }
 import ./gear { Gear }
 import ./line { Level, Round, Hunt }
 import ./products { Product }
+import ./promises { Bay, bay, has_every_line }
 import ./shop { Shop }
 import ./stock { Audit }
 
@@ -65,4 +67,50 @@ fn book_of(shop: Shop, product: Product) -> LineBook {
     last_count: line.stock.counts.last(),
     last_hunt: line.last_hunt,
   }
+}
+
+// Put any other shelves, lost boxes, mistakes and real sales behind the same paperwork, and the
+// shopkeeper gets the same books, choices and prices.
+pub proof fn gives_nothing_away(a: Shop, b: Shop, decision: Decision) {
+  require has_same_paperwork(a, b)
+  claim if books_of(a) returns ours and books_of(b) returns theirs { ours == theirs }
+  claim is_allowed(a, decision) == is_allowed(b, decision)
+  claim price_of(a, decision) == price_of(b, decision)
+
+  prove every product in a.on_sale {
+    if book_of(a, product) returns ours and book_of(b, product) returns theirs { ours == theirs }
+  }
+}
+
+// This lists what isn't secret, so a field that's added later is secret until it's listed.
+pub spec fn has_same_paperwork(a: Shop, b: Shop) -> Bool {
+  has_every_line(a)
+    and has_every_line(b)
+    and a.year == b.year
+    and a.day == b.day
+    and a.bays == b.bays
+    and a.on_sale == b.on_sale
+    and a.gear == b.gear
+    and a.accounts == b.accounts
+    and every product: Product { has_same_pages(bay(a, product), bay(b, product)) }
+}
+
+spec fn has_same_pages(a: Bay, b: Bay) -> Bool {
+  a.line.product == b.line.product
+    and a.line.stock.recorded == b.line.stock.recorded
+    and a.line.level == b.line.level
+    and a.line.round == b.line.round
+    and a.line.boxes_due == b.line.boxes_due
+    and a.line.last_sale == b.line.last_sale
+    and a.line.stock.counts == b.line.stock.counts
+    and a.line.last_hunt == b.line.last_hunt
+    and a.diary.count_days == b.diary.count_days
+    and a.diary.wages == b.diary.wages
+    and a.diary.closings.size == b.diary.closings.size
+    and every i, closing in a.diary.closings {
+      other = b.diary.closings[i]
+      closing.audit.day == other.audit.day
+        and closing.audit.recorded == other.audit.recorded
+        and closing.rung_up == other.rung_up
+    }
 }

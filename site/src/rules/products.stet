@@ -49,9 +49,11 @@ pub table twin_of(product: Product) -> Product? {
   else          => none
 }
 
-// Look-alikes cost the same, so the cash in the till never gives a mix-up away.
+// Look-alikes come in pairs and cost the same, so the cash in the till never gives a mix-up away.
 claim every product: Product {
-  if twin_of(product) is some(twin) { twin != product and twin.price == product.price }
+  if twin_of(product) is some(twin) {
+    twin != product and twin_of(twin) == product and twin.price == product.price
+  }
 }
 
 // A month's demand, as a percentage of an ordinary month's.

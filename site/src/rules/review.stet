@@ -1,5 +1,6 @@
 // The truth about a year, which is only told once it's over.
 import ./accounts { Accounts }
+import ./calendar { days_in_year }
 import ./game { Game }
 import ./line { Round }
 import ./outcome { Outcome, outcome_of, shelf_value }
@@ -26,6 +27,8 @@ pub data Review {
 }
 
 pub fn review_of(game: Game) -> Review? {
+  claim (result is none) == (game.shop.day < game.shop.year * days_in_year)
+
   shop = game.shop
   if not shop.is_year_over() { return none }
 

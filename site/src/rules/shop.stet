@@ -1,5 +1,6 @@
 // The whole shop, and how a day passes in it.
 import ./accounts { Accounts }
+import ./books { has_same_paperwork }
 import ./calendar { days_in_year }
 import ./gear { Gear, alarm_days }
 import ./line { Line }
@@ -152,6 +153,12 @@ fn Shop.is_due_a_count(self, line: Line) -> Bool {
   last_news = max(line.last_sale, line.stock.counts.last()?.day else 0)
   is_silent = line.stock.recorded > 0 and @day - last_news > alarm_days
   line.round.falls_on(@day) or (is_silent and @gear.has(:silence_alarm))
+}
+
+// A round or the alarm can't hint at the shelf by when it sends someone to look.
+pub proof fn counts_ignore_the_shelf(a: Shop, b: Shop, product: Product) {
+  require has_same_paperwork(a, b)
+  claim a.is_due_a_count(a.line(product)) == b.is_due_a_count(b.line(product))
 }
 
 fn Shop.close_line(edit self, product: Product, today: Today, trade: Trade, rung_for_twin: Int) {
