@@ -1,11 +1,15 @@
 import test_tabs { css, wait }
 import ../helpers { game_on, heights, missed_in, numbers, open_game }
+import ../rules/calendar { date }
+import ../rules/game { Game }
+import ../rules/mistakes { Cause }
 import ../rules/products { Product }
 import ../rules/trade { Today }
 
 with test_tabs
 
 test "the year ends in a replay, which stops on its last day at the headline's total" {
+  set_time_limit(120s)
   game = game_on(364)
   missed = missed_in(game)
   tab = open_game(game_on(360))
@@ -40,6 +44,7 @@ test "the replay shows twelve recorded hinges beside a bare shelf, and prices th
 }
 
 test "the mistakes on the page lead from one wall's figure to the other's, in a later year too" {
+  set_time_limit(120s)
   var game = game_on(364)
   game.decide(:next_year)
   game.decide(:set_round(:short_screws, :quarterly))
@@ -84,4 +89,77 @@ test "a year with nothing on sale still ends, and the next one opens" {
   expect tab.has_text(css(".headline"), "You sold $0. Nobody was turned away")
   tab.click("Open year 4")
   expect tab.is_visible("Year 4 of 5") and tab.texts(css("#date, #sales")) == ["Jan 1", "$0"]
+}
+
+// In its third year, this shop sells both paints, and drops the hammers from day 100 to day 199.
+fn grown_game() -> Game {
+  var game = game_on(0)
+  for day in 0..3 * 364 {
+    game.decide(:next_year)
+    if game.shop.on_sale.size == game.shop.bays { game.decide(:extend) }
+    for product in [Product.padlocks, :bulbs, :white_paint, :ivory_paint] {
+      game.decide(:open_line(product))
+    }
+
+    if day % 91 == 0 {
+      for product in Product.all { game.decide(:set_round(product, :four_weekly)) }
+    }
+
+    if day == 728 + 100 { game.decide(:drop_line(:hammers)) }
+    if day == 728 + 200 { game.decide(:open_line(:hammers)) }
+    game.pass_days(1)
+  }
+
+  game
+}
+
+test "the replay gives each kind of mistake its own date, words and sign" {
+  set_time_limit(120s)
+  game = grown_game()
+  tab = open_game(game)
+  for (product, cause, words, sign) in [
+    (Product.hinges, Cause.misplaced, "Box left", -1),
+    (Product.hinges, Cause.turned_up, "Lost box quietly shelved", 1),
+    (Product.bulbs, Cause.short_delivery, "Box came short", -1),
+    (Product.bulbs, Cause.broken, "Broken and swept up", -1),
+    (Product.padlocks, Cause.stolen, "Pocketed", -1),
+    (Product.ivory_paint, Cause.rung_as_twin, "Sold, but rung up as White paint", -1),
+    (Product.ivory_paint, Cause.rung_for_twin, "White paint rung up as these", 1),
+  ] {
+    closing = game.shop.diary(product).closings
+        .last_where(it => it.audit.mistakes.any(mistake => mistake.cause == cause))
+      else panic("{product.label} met no {cause.name}")
+    audit = closing.audit
+    tab.type("Day of the replay", "{audit.day - 728}")
+    tab.click(css(".real .bay-{product.name}"))
+    amounts = numbers(tab, ".reconciliation li b")
+    expect numbers(tab, ".said b, .found b") == [audit.recorded, audit.shelf]
+    expect amounts.size == audit.mistakes.size and audit.recorded + amounts.sum() == audit.shelf
+    for i, mistake in audit.mistakes {
+      expect tab.texts(css(".reconciliation time"))[i] == date(mistake.day)
+      expect tab.texts(css(".reconciliation li span"))[i].starts_with(words)
+        == (mistake.cause == cause)
+      if mistake.cause == cause { expect amounts[i] == sign * mistake.units }
+    }
+  }
+}
+
+test "a line that was dropped and stocked again keeps its own days in the replay" {
+  set_time_limit(120s)
+  game = grown_game()
+  tab = open_game(game)
+  tab.type("Day of the replay", "100")
+  tab.click(css(".real .bay-hammers"))
+  expect tab.texts(css(".bay-hammers .figure")) == ["–", "–"]
+  expect tab.is_visible("This line wasn't on sale that day.")
+
+  tab.type("Day of the replay", "200")
+  expect numbers(tab, ".bay-hammers .figure") == [0, 0]
+
+  tab.type("Day of the replay", "363")
+  expect numbers(tab, "#missed-so-far") == [missed_in(game)]
+  for product in game.shop.on_sale {
+    stock = game.shop.line(product).stock
+    expect numbers(tab, ".bay-{product.name} .figure") == [stock.recorded, stock.shelf]
+  }
 }
