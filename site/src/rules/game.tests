@@ -19,6 +19,34 @@ test "a save tells the end of one year from the start of the next" {
   expect game.shop.year == 2 and restore(game.saved()) == game
 }
 
+// A save holds no figures, so this fails if a change to the rules rewrites games in progress.
+test "a save from the first release still has the cash, records and shelves that it had then" {
+  moves = [
+    `{"day":0,"decision":{"open_line":"padlocks"}}`,
+    `{"day":0,"decision":{"buy":"silence_alarm"}}`,
+    `{"day":0,"decision":{"set_round":["short_screws","four_weekly"]}}`,
+    `{"day":30,"decision":{"hunt":"hinges"}}`,
+    `{"day":30,"decision":{"set_level":["hinges",14]}}`,
+    `{"day":364,"decision":"next_year"}`,
+    `{"day":364,"decision":"extend"}`,
+    `{"day":400,"decision":{"count":"padlocks"}}`,
+    `{"day":400,"decision":{"drop_line":"hammers"}}`,
+  ]
+  text = `{"seed":77,"day":700,"moves":[` + moves.join(",") + "]\}"
+  shop = restore(json.decode<Saved>(text)).shop
+  stocks = shop.on_sale.map(product => shop.line(product).stock)
+  expect shop.accounts.cash() == 6889
+  expect stocks.map(stock => (stock.recorded, stock.shelf)) == [(11, 9), (8, 8), (2, 26), (11, 8)]
+}
+
+test "a save whose moves are out of order, far off or not allowed loads as a game that saves" (
+  saved: Saved,
+) {
+  set_time_limit(120s)
+  game = restore(saved)
+  expect game.shop.day <= saved.day and restore(game.saved()) == game
+}
+
 test "a rerun with the shopkeeper's own round is the year that really happened" {
   var game = Game(5)
   for product in copy game.shop.on_sale { game.decide(:set_round(product, :quarterly)) }
