@@ -33,6 +33,20 @@ test "customers come about as often as the catalog says" {
   expect (in_a_century - product.weekly * 5200).abs() < product.weekly * 5200 / 30
 }
 
+test "a seasonal line's customers come in its season" {
+  // Each is the first day of four weeks, and how many customers those should bring in a century.
+  (product, first_day, expected) = each(
+    (Product.shovels, 0, 6000),
+    (Product.shovels, 181, 500),
+    (Product.hoses, 181, 4800),
+    (Product.pots, 90, 8640),
+    (Product.pots, 273, 1800),
+  )
+  days = List.filled_by(2800, i => i / 28 * 364 + first_day + i % 28)
+  came = days.sum(day => Today { seed: 1, day }.customers_for(product))
+  expect (came - expected).abs() < expected / 10
+}
+
 test "every game's hinges end up as twelve on the books and none on the shelf" (seed: u32) {
   var line = Line(:hinges)
   line.stock.receive(12)
