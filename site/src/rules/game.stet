@@ -55,8 +55,6 @@ proof fn reached_by_a_day(was: Shop, now: Shop, moves: [Move]) {
 proof fn reached_by_a_move(was: Shop, now: Shop, moves: [Move], move: Move) {
   require is_fairly_reached(was, moves) and is_fair_move(was, now, move)
   claim is_fairly_reached(now, moves + [move])
-
-  prove (moves + [move])[..moves.size] == moves
 }
 
 pub fn Game.new(seed: Int) -> Game { Game { shop: Shop(seed), new_year: Shop(seed) } }
@@ -67,7 +65,6 @@ pub fn Game.pass_days(edit self, days: Int) {
   claim @shop.day == old @shop.day + min(max(days, 0), days_left)
 
   for passed in 0..days {
-    invariant is_in_order(@shop) and is_fairly_reached(@shop, @earlier_moves + @moves_this_year)
     invariant @shop.year == old @shop.year
       and @shop.day == old @shop.day + passed
       and passed <= days_left

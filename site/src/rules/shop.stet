@@ -54,8 +54,6 @@ pub fn Shop.new(seed: Int) -> Shop {
   }
 
   for product in copy shop.on_sale {
-    invariant is_in_order(shop) and is_untouched(shop)
-
     boxes = if product.weekly >= 10 { 2 } else { 1 }
     shop.lines[Int(product)].stock.receive(boxes * box_size)
   }
@@ -110,7 +108,6 @@ fn Shop.make_rounds(edit self) {
   claim keeps_premises(old self, self) and has_made_rounds(old self, self, @on_sale)
 
   for at, product in copy @on_sale {
-    invariant keeps_premises(old self, self)
     invariant has_made_rounds(old self, self, @on_sale[..at])
 
     if @is_due_a_count(@line(product)) { @count(product) }
@@ -140,7 +137,6 @@ fn Shop.close_lines(edit self, today: Today, trades: Map<Product, Trade>) {
   claim keeps_premises(old self, self) and has_closed_lines(old self, self, @on_sale, trades)
 
   for at, product in copy @on_sale {
-    invariant keeps_premises(old self, self)
     invariant has_closed_lines(old self, self, @on_sale[..at], trades)
 
     twin_trade = if twin_of(product) is some(twin) { trades.get(twin) } else { none }

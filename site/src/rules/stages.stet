@@ -149,10 +149,6 @@ pub proof fn stages_make_a_day(
   claim is_fair_day(dawn, night)
 
   prove every product in dawn.on_sale {
-    mixed_up_by_twin(night, product) == twins_share(trades, product)
-  }
-
-  prove every product in dawn.on_sale {
     is_fair_day_for(
       bay(dawn, product),
       bay(night, product),
