@@ -26,30 +26,53 @@ Your score is the cash and real stock that you leave with. The game is saved in 
 
 ## The rules that it keeps
 
-These are proved, in site/src/rules. A proof says nothing about a call that panics, as one would if
-a number outgrew 64 bits.
+### Proved
 
-| Rule | What's proved | Where |
+The page changes a game only by passing days and making decisions. site/src/rules/promises.stet says
+what each may do, and that's proved of `Shop.pass_day` and `Game.decide`, for every product. A claim
+on the type `Game` adds that nothing else has happened to its shop since it opened, whether it was
+played, loaded from a save or followed from another tab. A proof says nothing about a call that
+panics, as one would if a number outgrew 64 bits.
+
+| Rule | What's proved | Where the proof stops |
 |-|-|-|
-| Orders use recorded stock. | The ordering rule orders exactly when the record plus what's on order is at or below the reorder level, and orders the fewest boxes that lift it above. Any other shelf behind the same record gets the same order. | line.stet |
-| Customers buy only real stock. | A sale is the lesser of what's wanted and what's on the shelf. A shelf never goes below zero, and nobody is turned away from one that has goods. | stock.stet, trade.stet |
-| Every difference adds up. | The record minus the shelf always equals the sum of the mistakes logged since the last count. So it does in the figures kept for each count slip and each day of the replay. | stock.stet |
-| Counting moves no goods. | A count sets the record to the shelf, keeps the mistakes that it settled and costs its wage. No line's goods change. | stock.stet, shop.stet |
-| Goods are conserved. | What's on the shelf or misplaced equals the running total of arrivals less that of departures. A hunt adds to the shelf just what was misplaced. | stock.stet, decisions.stet |
+| Orders use recorded stock. | Each evening, each line on sale orders the fewest boxes that lift its record, plus what's on order, above its reorder level. Any other shelf behind the same record gets the same order. | That the level is the one that you set. |
+| Customers buy only real stock. | Every customer is served or missed, and each sale comes off the shelf. A shelf never goes below zero, and nobody is turned away from one that has goods. | How many customers come. |
+| Every difference adds up. | The record minus the shelf always equals the sum of the mistakes logged since the last count. Each count slip and each day's closing is written with the true record, shelf and log. | Which mistakes happen, and how often. That the replay picks the right closing. |
+| A mix-up has two halves. | Each day, what one look-alike logs as rung up wrongly, the other logs as rung up for it. Nothing is mixed up unless both are on sale. | Which products look alike. |
+| Counting moves no goods. | Every count, whether by hand, on a round or for the alarm, sets the record to the shelf, keeps the mistakes that it settled and is charged its wage. No line's goods change. | The days on which the rounds and the alarm count. |
+| Nothing moves without a cause. | Goods move only by a delivery, a sale, a logged mistake, a hunt or the clearance of a dropped line. A record moves only by a delivery, the till, a count, a hunt or a clearance. A hunt is paid for, and shelves just what was misplaced. A new year moves nothing. | How much stock the shop opens with. |
+| You see only the books. | Two shops with the same records, orders, till totals, accounts, settings and paid looks give the same books, allow the same decisions at the same prices, and are due the same counts, whatever their shelves and logs hold. There's no review until the year is over. | That the accounts give nothing away. That the page shows only these. |
+| A decision costs its price. | One that's allowed takes its price from the cash, and a clearance gives back half of what the shelf cost. One that isn't allowed changes nothing. | What's allowed, and what each price is. |
 
-These are only tested:
+### Only tested
 
-- That a day applies those rules to every line, and logs each mistake under the right cause.
-- That the books give nothing away about the shelf until someone pays to look.
-- The rounds, the scanners, the alarm, the other prices and the accounts.
-- The price of the missed sales, and the reruns of a year.
-- Saving, reloading and playing in two tabs.
-- What the page shows. Page tests read back its main figures, shelves, charts and lists.
+All of the last column above is tested, and so are these.
+
+- **Whole games.** rules/lease.tests plays five years of random decisions beside a plain model. After
+  each day and decision it compares the books, and every product's record, shelf, lost boxes and log.
+  The model's accounts go only by the paperwork, so a leak through the cash would show.
+  It also checks each year's review, with the price of the missed sales.
+- **The luck,** which the model takes on trust: the customers, the seasons, the scanners and the
+  opening story. The exact odds of each mistake aren't tested.
+- **The reruns** of a year.
+- **Saving,** reloading and playing in two tabs, and that one save from the first release still plays
+  as it did.
+- **What the page shows.** Page tests read back its main figures, shelves, charts and lists, and each
+  kind of mistake in the replay. views/shop_floor.tests opens pairs of games that have the same books
+  and different shelves, and expects the same text, prices, buttons and number of items drawn.
+
+### Checked as it runs
+
+A mistake can't move goods that aren't there, a line can't be opened twice, and a day can't pass
+once the year is over. Each of these is a `require`, which panics if it's broken. A save's day and
+reorder levels are checked as it's read, and a save that can't be read starts a new game.
 
 ## Choices that the brief left open
 
 - A sale is *missed unseen* if the shelf was bare while the record was above zero, and is priced at
   what the customer would have paid. Sales missed while the record showed none are listed apart.
+  That's the record after the line's own sales are rung up, and before its look-alike's are.
 - A count looks only at the shelf, so it writes a misplaced box off. The box stays in the building
   until a hunt finds it, or someone shelves it without telling the computer, which is a new mistake.
 - The replay doesn't correct the records. A record can go below zero.
@@ -65,7 +88,8 @@ These are only tested:
 ## The code
 
 site/src/rules has the game, with no vars or views. site/src/play.stet holds the game in progress,
-and gives the views in site/src/views only the books until the year is over.
+and until the year is over, gives the views in site/src/views only the books, and whether each
+decision is allowed and what it costs.
 
 The page uses Stet's look, icons, data table, dialogs, tabs, toasts, tooltips and shortcuts. It leaves
 out menus and the combobox, since its only lists to pick from are five plain choices, and the range
