@@ -36,3 +36,46 @@ test "an impossible record matters more than an overdraft" {
   shop.line(:long_screws).stock.suffer(Mistake { day: 0, cause: :rung_for_twin, units: 25 })
   expect advice_on(books_of(shop)) == :below_zero(:long_screws)
 }
+
+// Every line is on a round, so that she has nothing more urgent to say.
+fn grow(edit game: Game) {
+  game.decide(:next_year)
+  if game.shop.on_sale.size == game.shop.bays { game.decide(:extend) }
+  for product in [Product.padlocks, :shovels, :faucets, :pots, :hoses, :ivory_paint] {
+    game.decide(:open_line(product))
+  }
+
+  for line in books_of(game.shop).lines {
+    if line.round == :no_round { game.decide(:set_round(line.product, :four_weekly)) }
+  }
+}
+
+test "she suspects a line just when six customers should have bought what its record showed" (
+  seed: Int,
+) {
+  set_time_limit(120s)
+
+  // Each line's tally is in 700ths of a customer, since demand is weekly and in percent.
+  var game = Game(seed), tallies = Map<Product, Int>()
+  for day in 0..3 * 364 {
+    grow(edit game)
+    game.pass_days(1)
+    books = books_of(game.shop)
+    var suspects = List<Product>()
+    for line in books.lines {
+      edit tally = tallies.get_or_insert(line.product, 0)
+      if line.count_days.has(day) { tally = 0 }
+      tally += line.product.weekly * demand_percent(line.product.season, month_of(day))
+
+      // The day on which a line opens counts as a sale.
+      if day == 0 or line.entries.last()?.rung_up != 0 or line.recorded <= 0 { tally = 0 }
+      if tally >= 6 * 700 and line.recorded > line.level { suspects.push(line.product) }
+    }
+
+    if advice_on(books) is :too_quiet(product, _, _) {
+      expect suspects.has(product)
+    } else {
+      expect suspects.is_empty()
+    }
+  }
+}
