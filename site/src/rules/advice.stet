@@ -18,13 +18,23 @@ pub type Advice =
   | free_bay
   | nothing
 
-fn customers_overdue(line: LineBook, day: Int) -> Int {
-  unchecked_days = min(line.quiet_days, day - (line.last_count?.day else 0))
-  unchecked_days * line.product.weekly * demand_percent(line.product.season, month_of(day)) / 700
+// A silence means nothing on a day when the record showed none, or before the shelf was counted.
+fn first_unexplained_day(line: LineBook, today: Int) -> Int {
+  back_in_stock = line.last_sold_out.map(day => day + 1) else 0
+  max(today - line.quiet_days, max(back_in_stock, line.last_count?.day else 0))
 }
 
-fn is_too_quiet(line: LineBook, day: Int) -> Bool {
-  line.recorded > line.level and customers_overdue(line, day) >= suspicious_customers
+fn is_too_quiet(line: LineBook, today: Int) -> Bool {
+  if line.recorded <= line.level { return false }
+
+  // Demand is by the week and in percent, so 700 of it make one customer.
+  var demand = 0
+  for day in first_unexplained_day(line, today)..today {
+    demand += line.product.weekly * demand_percent(line.product.season, month_of(day))
+    if demand >= suspicious_customers * 700 { return true }
+  }
+
+  false
 }
 
 pub fn advice_on(books: Books) -> Advice {

@@ -18,6 +18,7 @@ pub data LineBook {
   round: Round,
   boxes_due: List<Int>,
   quiet_days: Int,
+  last_sold_out: Int?,
   // These three cover this year.
   entries: List<Entry>,
   count_days: List<Int>,
@@ -57,6 +58,7 @@ fn book_of(shop: Shop, product: Product) -> LineBook {
     round: line.round,
     boxes_due: line.boxes_due,
     quiet_days: max(shop.day - 1 - line.last_sale, 0),
+    last_sold_out: line.last_sold_out,
     entries: diary.closings.map(it => Entry {
       day: it.audit.day,
       recorded: it.audit.recorded,
@@ -102,6 +104,7 @@ spec fn has_same_pages(a: Bay, b: Bay) -> Bool {
     and a.line.round == b.line.round
     and a.line.boxes_due == b.line.boxes_due
     and a.line.last_sale == b.line.last_sale
+    and a.line.last_sold_out == b.line.last_sold_out
     and a.line.stock.counts == b.line.stock.counts
     and a.line.last_hunt == b.line.last_hunt
     and a.diary.count_days == b.diary.count_days

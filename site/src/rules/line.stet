@@ -35,6 +35,8 @@ pub data Line {
   boxes_due: List<Int> = [],
   // The last day on which the till rang one up, or else the day that the line was opened.
   last_sale: Int = 0,
+  // The last day that closed with none on the record.
+  last_sold_out: Int? = none,
   last_hunt: Hunt? = none,
 }
 

@@ -44,6 +44,7 @@ fn opening_line(product: Product) -> ModelLine {
     round: :no_round,
     boxes_due: [],
     quiet_days: 0,
+    last_sold_out: none,
     entries: [],
     count_days: [],
     wages: 0,
@@ -158,6 +159,7 @@ fn ModelLine.trade(edit self, day: Int, wanted: Int, logged: [Mistake]) -> (Int,
 
 fn write_up(edit book: LineBook, day: Int, delivered: Int, rung_up: Int) {
   book.recorded += delivered - rung_up
+  if book.recorded <= 0 { book.last_sold_out = day }
   book.entries.push(Entry { day, recorded: book.recorded, rung_up })
   book.boxes_due.retain(due => due != day)
   while book.recorded + 12 * book.boxes_due.size <= book.level {

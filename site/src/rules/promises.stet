@@ -172,9 +172,10 @@ pub spec fn orders_from_record(now: Line, on_its_way: [Int], day: Int, boxes: In
     }
 }
 
-// The diary gains a true closing, and the line's last sale goes by the till.
+// The diary gains a true closing, and the line's dates go by the till and the record.
 pub spec fn is_written_up(was: Bay, now: Bay, day: Int, closing: Closing) -> Bool {
   last_sale = if closing.rung_up > 0 { day } else { was.line.last_sale }
+  last_sold_out = if closing.audit.recorded <= 0 { some(day) } else { was.line.last_sold_out }
   now.diary.closings == was.diary.closings + [closing]
     and is_true_of(closing.audit, now.line.stock, day)
     and closing.misplaced == now.line.stock.misplaced
@@ -183,6 +184,7 @@ pub spec fn is_written_up(was: Bay, now: Bay, day: Int, closing: Closing) -> Boo
       stock: now.line.stock,
       boxes_due: now.line.boxes_due,
       last_sale,
+      last_sold_out,
     })
 }
 

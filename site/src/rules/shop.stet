@@ -170,6 +170,7 @@ fn Shop.close_line(edit self, product: Product, today: Today, trade: Trade, rung
   ring_for_twin(edit line, today, rung_for_twin)
   rung_up = trade.sold - trade.rung_as_twin + rung_for_twin
   if rung_up > 0 { line.last_sale = today.day }
+  if line.stock.recorded <= 0 { line.last_sold_out = today.day }
   boxes_ordered = line.reorder(today.day)
   closing = Closing {
     audit: line.stock.audit(today.day),
