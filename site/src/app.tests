@@ -51,6 +51,16 @@ test "two tabs share one game, and only one of them keeps time" {
   expect first.texts(css("#date, #cash, .bay")) == second.texts(css("#date, #cash, .bay"))
 }
 
+test "Trade works in a second tab while the first is keeping time" {
+  first = open_game(game_on(0))
+  second = open_tab("/")
+  first.click("Trade")
+  wait(1s)
+  second.click("Trade")
+  wait(1s)
+  expect second.is_visible("Pause") and first.is_visible("Trade")
+}
+
 test "a damaged save starts a new game" {
   tab = open_tab("/")
   tab.store(:local, "twelve.game", each("nonsense", `{"seed":1,"day":99999999,"moves":[]}`))
