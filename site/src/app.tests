@@ -61,6 +61,45 @@ test "Trade works in a second tab while the first is keeping time" {
   expect second.is_visible("Pause") and first.is_visible("Trade")
 }
 
+type Keeper = nobody | this_tab | other_tab
+
+// The buttons that open a dialog.
+const dialog_buttons: List<Text> = ["How to play", "New game", "Stock bay 6", "Drop this line"]
+
+test "time is kept by the tab that last asked for it, and by none behind a dialog" {
+  set_time_limit(120s)
+  before = each(Keeper.all)
+  step = each(dialog_buttons + ["the clock's button", "the clock's key", "+1 week", "Slow"])
+  (tab, other) = (open_game(game_on(0)), open_tab("/"))
+  if before == :this_tab { tab.click("Trade") }
+  if before == :other_tab { other.click("Trade") }
+  wait(100ms)
+  match step {
+    "the clock's button" => tab.click(css(".run"))
+    "the clock's key" => tab.press("p")
+    else => tab.click(step)
+  }
+
+  after: Keeper = match step {
+    "the clock's button" | "the clock's key" => if before == :this_tab {
+      :nobody
+    } else {
+      :this_tab
+    }
+    "+1 week" if before == :this_tab => :this_tab
+    "Slow" => before
+    else => :nobody
+  }
+
+  date = tab.texts(css("#date"))
+  wait(750ms)
+  if dialog_buttons.has(step) { tab.press("escape") }
+  expect (tab.texts(css("#date")) == date) == (after == :nobody)
+  expect tab.texts(css("#date")) == other.texts(css("#date"))
+  expect (tab.is_visible("Pause"), other.is_visible("Pause"))
+    == (after == :this_tab, after == :other_tab)
+}
+
 test "a damaged save starts a new game" {
   tab = open_tab("/")
   tab.store(:local, "twelve.game", each("nonsense", `{"seed":1,"day":99999999,"moves":[]}`))
