@@ -46,8 +46,8 @@ test "two tabs share one game, and only one of them keeps time" {
   wait(1s)
   second.click("Trade")
   wait(3s)
-  expect first.is_visible("Pause") != second.is_visible("Pause")
-  expect first.texts(css("#date")) == ["Jan 15"]
+  expect second.is_visible("Pause") and first.is_visible("Trade")
+  expect first.texts(css("#date")) == ["Jan 14"]
   expect first.texts(css("#date, #cash, .bay")) == second.texts(css("#date, #cash, .bay"))
 }
 

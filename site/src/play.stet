@@ -20,6 +20,9 @@ live slot = storage.slot(
   on.outside_change: follow_other_tab(),
 )
 
+// Starting or stopping the clock doesn't change the save, so other tabs hear of it through this.
+live clock_presses = storage.slot("twelve.clock", 0, on.outside_change: give_up_clock())
+
 var game = if @slot.found is some(saved) { restore(saved) } else { new_game() }
 
 pub var has_started = @slot.found is not none
@@ -50,9 +53,11 @@ fn new_game() -> Game { Game(Random.below(1_000_000)) }
 
 fn save() { @slot.set(@game.saved()) }
 
+fn give_up_clock() { @is_running = false }
+
 // Whichever tab moved last has the game, and this one stops its clock.
 fn follow_other_tab() {
-  @is_running = false
+  give_up_clock()
   saved = @slot.found else return
   @game.catch_up(saved)
   @has_started = true
@@ -76,7 +81,10 @@ pub fn pass_days(days: Int) {
   save()
 }
 
-pub fn set_running(is_on: Bool) { @is_running = is_on }
+pub fn set_running(is_on: Bool) {
+  @is_running = is_on
+  @clock_presses.change(count => count += 1)
+}
 
 pub fn set_speed(chosen: Speed) { @speed = chosen }
 
