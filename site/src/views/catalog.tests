@@ -57,3 +57,10 @@ test "dropping a line asks first, and every line can go" {
   expect numbers(tab, "#cash") == [2500 + 168 - 85] and tab.count(css(".bay.free")) == 6
   expect tab.is_visible("Nothing is on sale. Stock a free bay.")
 }
+
+test "dropping a line that has just been counted doesn't ask for another count's wage" {
+  tab = open_game(game_on(0))
+  tab.click("Count · $20")
+  tab.click("Drop this line")
+  expect tab.has_text(css("dialog"), "half its cost") and not tab.has_text(css("dialog"), "You pay")
+}
