@@ -1,5 +1,7 @@
+import json
 import test_tabs { css, wait }
 import ../helpers { game_on, numbers, open_game }
+import ../rules/game { Game }
 
 with test_tabs
 
@@ -63,4 +65,50 @@ test "dropping a line that has just been counted doesn't ask for another count's
   tab.click("Count · $20")
   tab.click("Drop this line")
   expect tab.has_text(css("dialog"), "half its cost") and not tab.has_text(css("dialog"), "You pay")
+}
+
+// This shop can afford anything, and its hinges have long been on the books and off the shelf.
+fn rich_game() -> Game {
+  var game = game_on(0)
+  game.decide(:open_line(:padlocks))
+  for product in game.shop.on_sale.filter(it => it != :hinges) {
+    game.decide(:set_round(product, :four_weekly))
+  }
+
+  game.pass_days(360)
+  game
+}
+
+// The first sum of money in the text, or 0 if there's none.
+fn first_sum(text: Str) -> Int {
+  rest = text.cut('$').1 else return 0
+  figure = rest.cut(' ').0
+  figure.replace(",", "").to_int() else panic("not a sum: {figure}")
+}
+
+test "whatever takes money first says how much" {
+  set_time_limit(120s)
+  is_counted = each(false, true)
+  var game = rich_game()
+  if is_counted { game.decide(:count(:hinges)) }
+
+  // Each has the button that opens its dialog, where its price is, and the button that pays.
+  var offers: List<(Str?, Str, Str)> = [
+    (none, ".looking button:last-child", ".looking button:last-child"),
+    (none, ".extend", ".extend"),
+    (none, ".offer:last-child button", ".offer:last-child button"),
+    ("Stock bay 6", "dialog .offer:first-child button", "dialog .offer:first-child button"),
+    ("Drop this line", "dialog", "dialog button:last-child"),
+  ]
+  if not is_counted {
+    offers.extend([(none, ".count", ".count"), (none, ".marge button", ".marge button")])
+  }
+
+  (opener, label, button) = each(offers)
+  tab = open_game(game)
+  if opener is some(name) { tab.click(name) }
+  price = first_sum(tab.texts(css(label))[0])
+  tab.click(css(button))
+  expect tab.stored(:local, "twelve.game") != json.encode(game.saved())
+  expect numbers(tab, "#cash") == [game.shop.accounts.cash() - price]
 }
