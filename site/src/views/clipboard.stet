@@ -16,7 +16,9 @@ action offer_to_drop(product: Product) {
   skip if running
 
   play.set_running(false)
-  terms = "You pay for a last count, and the wholesaler buys back what's on the shelf at half its cost. The fittings aren't refunded."
+  wage = play.price(:drop_line(product))
+  cost = if wage > 0 { "You pay {dollars(wage)} for a last count. " } else { "" }
+  terms = "{cost}The wholesaler buys back what's on the shelf at half its cost. The fittings aren't refunded."
   if await dialog.confirm(
     "Stop selling {product.label}?",
     detail: terms,
