@@ -1,5 +1,7 @@
 import test_tabs { css }
 import ../helpers { game_on, open_game }
+import ../rules/calendar { date }
+import ../rules/line { Level }
 
 with test_tabs
 
@@ -13,4 +15,25 @@ test "a bay doesn't put two orders on the later one's date" {
   // A dozen comes on Jan 7, and another on Jan 9.
   expect game.shop.line(:hammers).boxes_due == [6, 8]
   expect open_game(game).texts(css(".bay-hammers .bay-news")) == ["24 by Jan 9"]
+}
+
+test "a bay's note of its orders is what then arrives" {
+  set_time_limit(120s)
+  levels = each([12, 12], [24, 24], [12, 24])
+  var game = game_on(0)
+  for level in levels {
+    game.decide(:set_level(:hammers, Level(level)))
+    game.pass_days(each(1, 2))
+  }
+
+  note = open_game(game).texts(css(".bay-hammers .bay-news span"))[0]
+
+  // Hammers take six days, so anything that's ordered later comes after these.
+  today = copy game.shop.day
+  game.pass_days(6)
+  deliveries =
+    game.shop.diary(:hammers).closings[today..].filter(it => it.trade.boxes_delivered > 0)
+  units = deliveries.sum(it => 12 * it.trade.boxes_delivered)
+  last = deliveries.last() else panic("an order was on its way")
+  expect note == "{units} {if deliveries.size == 1 { "due" } else { "by" }} {date(last.audit.day)}"
 }
