@@ -87,7 +87,8 @@ view Bay(line: LineBook) {
     <Shelf product={line.product} units={line.recorded}/>
     <span class="bay-news">
       if line.boxes_due.last() is some(due) {
-        <span>"{line.boxes_due.size * box_size} due {date(due)}"</span>
+        when = if line.boxes_due.first() == due { "due" } else { "by" }
+        <span>"{line.boxes_due.size * box_size} {when} {date(due)}"</span>
       } else {
         <span>
           if line.recorded > line.level { "Stock OK" } else { "To order" }
