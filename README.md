@@ -36,14 +36,14 @@ panics, as one would if a number outgrew 64 bits.
 
 | Rule | What's proved | Where the proof stops |
 |-|-|-|
-| Orders use recorded stock. | Each evening, each line on sale orders the fewest boxes that lift its record, plus what's on order, above its reorder level. Any other shelf behind the same record gets the same order. | That the level is the one that you set. |
-| Customers buy only real stock. | Every customer is served or missed, and each sale comes off the shelf. A shelf never goes below zero, and nobody is turned away from one that has goods. | How many customers come. |
+| Orders use recorded stock. | Each evening, each line on sale orders the fewest boxes that lift its record, plus what's on order, above its reorder level. Any other shelf behind the same record gets the same order. | The level that a line starts with. |
+| Customers buy only real stock. | Every customer is served or missed, and each sale comes off the shelf. A shelf never goes below zero, and nobody is turned away from one that has goods. A miss is logged as unseen just when the record showed stock. | How many customers come. That the review prices the misses rightly. |
 | Every difference adds up. | The record minus the shelf always equals the sum of the mistakes logged since the last count. Each count slip and each day's closing is written with the true record, shelf and log. | Which mistakes happen, and how often. That the replay picks the right closing. |
 | A mix-up has two halves. | Each day, what one look-alike logs as rung up wrongly, the other logs as rung up for it. Nothing is mixed up unless both are on sale. | Which products look alike. |
 | Counting moves no goods. | Every count, whether by hand, on a round or for the alarm, sets the record to the shelf, keeps the mistakes that it settled and is charged its wage. No line's goods change. | The days on which the rounds and the alarm count. |
 | Nothing moves without a cause. | Goods move only by a delivery, a sale, a logged mistake, a hunt or the clearance of a dropped line. A record moves only by a delivery, the till, a count, a hunt or a clearance. A hunt is paid for, and shelves just what was misplaced. A new year moves nothing. | How much stock the shop opens with. |
 | You see only the books. | Two shops with the same records, orders, till totals, accounts, settings and paid looks give the same books, allow the same decisions at the same prices, and are due the same counts, whatever their shelves and logs hold. There's no review until the year is over. | That the accounts give nothing away. That the page shows only these. |
-| A decision costs its price. | One that's allowed takes its price from the cash, and a clearance gives back half of what the shelf cost. One that isn't allowed changes nothing. | What's allowed, and what each price is. |
+| A decision does what it says, at its price. | One that's allowed changes just the level, round, line, equipment or bays that it names, and no day changes those. It takes its price from the cash, and a clearance gives back half of what the shelf cost. One that isn't allowed changes nothing. | What's allowed, and what each price is. |
 
 ### Only tested
 

@@ -1,6 +1,6 @@
 // The brief's rules, as what a step of the game may do to a shop. None of this runs. It's written
 // apart from the code that it judges, so that one slip can't change both.
-import ./decisions { Decision, hunt_wage }
+import ./decisions { Decision, bays_per_aisle, hunt_wage }
 import ./line { Hunt, Line }
 import ./mistakes { Cause, Mistake }
 import ./products { Product, box_size, twin_of }
@@ -91,6 +91,7 @@ pub spec fn is_fair_day_for(was: Bay, now: Bay, day: Int, customers: Int, from_t
     and only_adds_to_log(earlier, stock, day)
     and accounts_for_goods(was.line.stock, stock, earlier, trade)
     and serves_from_shelf(trade, customers, stock)
+    and tells_misses_apart(trade, stock.recorded + from_twin)
     and logged(earlier, stock, :rung_as_twin) == trade.rung_as_twin
     and logged(earlier, stock, :rung_for_twin) == from_twin
     and closing.rung_up == trade.sold - trade.rung_as_twin + from_twin
@@ -158,6 +159,12 @@ pub spec fn serves_from_shelf(trade: Trade, customers: Int, now: Stock) -> Bool 
     and trade.missed_unseen >= 0
     and trade.missed_sold_out >= 0
     and (trade.sold == customers or now.shelf == 0)
+}
+
+// A miss is unseen just when the computer showed stock. `recorded` is the record once the line's
+// own sales have been rung up.
+pub spec fn tells_misses_apart(trade: Trade, recorded: Int) -> Bool {
+  if recorded > 0 { trade.missed_sold_out == 0 } else { trade.missed_unseen == 0 }
 }
 
 // The fewest boxes are ordered that lift the record, with what's on its way, above the level.
@@ -236,6 +243,7 @@ pub spec fn is_fair_decision(was: Shop, now: Shop, decision: Decision) -> Bool {
     and now.seed == was.seed
     and now.day == was.day
     and now.year == year
+    and does_just_as_asked(was, now, decision)
     and every product: Product {
       (before, after) = (bay(was, product), bay(now, product))
       match decision {
@@ -245,6 +253,32 @@ pub spec fn is_fair_decision(was: Shop, now: Shop, decision: Decision) -> Bool {
         :next_year => identical(after, Bay { line: before.line, diary: Diary {} })
         else => moves_nothing(before, after)
       }
+    }
+}
+
+// A decision sets what it names, and leaves the shopkeeper's other choices as they were.
+spec fn does_just_as_asked(was: Shop, now: Shop, decision: Decision) -> Bool {
+  require has_every_line(was) and has_every_line(now)
+
+  now.bays == was.bays + (if decision is :extend { bays_per_aisle } else { 0 })
+    and (if decision is :buy(gear) { now.gear == was.gear + [gear] } else { now.gear == was.gear })
+    and every product: Product {
+      (before, after) = (bay(was, product).line, bay(now, product).line)
+      level = if decision is :set_level(chosen, to) and chosen == product {
+        to
+      } else {
+        before.level
+      }
+
+      round = if decision is :set_round(chosen, to) and chosen == product {
+        to
+      } else {
+        before.round
+      }
+
+      is_on_sale = decision == :open_line(product)
+        or (was.on_sale.has(product) and decision != :drop_line(product))
+      after.level == level and after.round == round and now.on_sale.has(product) == is_on_sale
     }
 }
 

@@ -5,7 +5,8 @@ import ./products { Product, box_size, twin_of }
 import ./promises {
   Bay, accounts_for_goods, bay, customers, is_fair_count, is_fair_day, is_fair_day_for, is_in_order,
   is_written_up, keeps_premises, logged, mixed_up, mixed_up_by_twin, only_adds_to_log,
-  orders_from_record, pays_for_any_count, sells_twin_of, serves_from_shelf, was_counted,
+  orders_from_record, pays_for_any_count, sells_twin_of, serves_from_shelf, tells_misses_apart,
+  was_counted,
 }
 import ./shop { Shop }
 import ./trade { Trade }
@@ -27,6 +28,7 @@ pub spec fn has_opened(was: Line, now: Line, day: Int, customers: Int, trade: Tr
   opaque
   has_traded(was, now, day, trade)
     and serves_from_shelf(trade, customers, now.stock)
+    and tells_misses_apart(trade, now.stock.recorded)
     and trade.boxes_delivered == was.boxes_due.count(due => due <= day)
     and now.boxes_due == was.boxes_due.filter(due => due > day)
 }
