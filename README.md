@@ -42,7 +42,8 @@ panics, as one would if a number outgrew 64 bits.
 | A mix-up has two halves. | Each day, what one look-alike logs as rung up wrongly, the other logs as rung up for it. Nothing is mixed up unless both are on sale. | Which products look alike. |
 | Counting moves no goods. | Every count, whether by hand, on a round or for the alarm, sets the record to the shelf, keeps the mistakes that it settled and is charged its wage. No line's goods change. | The days on which the rounds and the alarm count. |
 | Nothing moves without a cause. | Goods move only by a delivery, a sale, a logged mistake, a hunt or the clearance of a dropped line. A record moves only by a delivery, the till, a count, a hunt or a clearance. A hunt is paid for, and shelves just what was misplaced. A new year moves nothing. | How much stock the shop opens with. |
-| You see only the books. | Two shops with the same records, orders, till totals, accounts, settings and paid looks give the same books, allow the same decisions at the same prices, and are due the same counts, whatever their shelves and logs hold. There's no review until the year is over. | That the accounts give nothing away. That the page shows only these. |
+| You see only the books. | Two shops with the same records, orders, till totals, accounts, settings and paid looks give the same books, allow the same decisions at the same prices, and are due the same counts, whatever their shelves and logs hold. There's no review until the year is over. | That the page shows only these. |
+| The money gives nothing away. | Each day's takings are what the till rang up, its invoices are for the boxes that were due, and storage is charged on the records. Apart from rent and wages, a day moves no other money. | The prices and rates themselves. |
 | A decision does what it says, at its price. | One that's allowed changes just the level, round, line, equipment or bays that it names, and no day changes those. It takes its price from the cash, and a clearance gives back half of what the shelf cost. One that isn't allowed changes nothing. | What's allowed, and what each price is. |
 
 ### Only tested
@@ -51,7 +52,6 @@ All of the last column above is tested, and so are these.
 
 - **Whole games.** rules/lease.tests plays five years of random decisions beside a plain model. After
   each day and decision it compares the books, and every product's record, shelf, lost boxes and log.
-  The model's accounts go only by the paperwork, so a leak through the cash would show.
   It also checks each year's review, with the price of the missed sales.
 - **The luck,** which the model takes on trust: the customers, the seasons, the scanners and the
   opening story. The exact odds of each mistake aren't tested.

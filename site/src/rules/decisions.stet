@@ -1,4 +1,5 @@
 // Everything that the shopkeeper can do, what it costs, and when it's allowed.
+import ./accounts { Accounts }
 import ./calendar { years_in_lease }
 import ./gear { Gear }
 import ./line { Level, Round, Hunt }
@@ -61,6 +62,7 @@ pub fn is_allowed(shop: Shop, decision: Decision) -> Bool {
 }
 
 // The cash falls by the price that was shown. A clearance then earns half of what the shelf cost.
+// Only a new year changes the rest of the accounts, which it starts again.
 pub spec fn costs_its_price(was: Shop, now: Shop, decision: Decision) -> Bool {
   refund = if decision is :drop_line(product) {
     was.line(product).stock.shelf * product.cost / 2
@@ -68,7 +70,19 @@ pub spec fn costs_its_price(was: Shop, now: Shop, decision: Decision) -> Bool {
     0
   }
 
-  now.accounts.cash() == was.accounts.cash() - price_of(was, decision) + refund
+  (before, after) = (was.accounts, now.accounts)
+  after.cash() == before.cash() - price_of(was, decision) + refund
+    and if decision is :next_year {
+      after == Accounts { opening_cash: after.opening_cash }
+    } else {
+      after.purchases == before.purchases - refund
+        and after == Accounts {
+          ..before,
+          purchases: after.purchases,
+          wages: after.wages,
+          investment: after.investment,
+        }
+    }
 }
 
 pub fn carry_out(edit shop: Shop, decision: Decision) {

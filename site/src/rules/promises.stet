@@ -4,7 +4,7 @@ import ./decisions { Decision, bays_per_aisle, hunt_wage }
 import ./line { Hunt, Line }
 import ./mistakes { Cause, Mistake }
 import ./products { Product, box_size, twin_of }
-import ./shop { Closing, Diary, Shop }
+import ./shop { Closing, Diary, Shop, storage_percent, weekly_rent_per_bay }
 import ./stock { Audit, Stock, has_same_goods }
 import ./trade { Today, Trade }
 
@@ -56,6 +56,7 @@ pub spec fn is_fair_day(was: Shop, now: Shop) -> Bool {
     and is_in_order(now)
     and now.day == was.day + 1
     and keeps_premises(Shop { ..was, day: now.day }, now)
+    and pays_by_the_books(was, now)
     and (every product: Product {
       was.on_sale.has(product) or identical(bay(now, product), bay(was, product))
     })
@@ -71,6 +72,41 @@ pub spec fn is_fair_day(was: Shop, now: Shop) -> Bool {
         mixed_up_by_twin(now, product),
       )
     }
+}
+
+// A day's money goes by the till, the orders and the records, so it can't hint at a shelf. Wages
+// are left to `pays_for_any_count`.
+pub spec fn pays_by_the_books(was: Shop, now: Shop) -> Bool {
+  require has_every_line(was) and has_every_line(now)
+
+  (before, after) = (was.accounts, now.accounts)
+  takings = was.on_sale.sum(product => rung_up_for(now, product))
+  invoices = was.on_sale.sum(product => invoiced_for(was, product))
+  book_value = now.lines.sum(line => max(line.stock.recorded, 0) * line.product.cost)
+  (rent, storage) = if now.day % 7 == 0 {
+    (was.bays * weekly_rent_per_bay, (book_value * storage_percent + 99) / 100)
+  } else {
+    (0, 0)
+  }
+
+  after.sales == before.sales + takings
+    and after.purchases == before.purchases + invoices
+    and after.rent == before.rent + rent
+    and after.storage == before.storage + storage
+    and after.opening_cash == before.opening_cash
+    and after.investment == before.investment
+}
+
+pub spec fn rung_up_for(now: Shop, product: Product) -> Int {
+  require has_every_line(now)
+
+  product.price * (bay(now, product).diary.closings.last()?.rung_up else 0)
+}
+
+pub spec fn invoiced_for(was: Shop, product: Product) -> Int {
+  require has_every_line(was)
+
+  product.cost * box_size * bay(was, product).line.boxes_due.count(due => due <= was.day)
 }
 
 // `from_twin` is how many of the look-alike's sales were rung up as this line's.

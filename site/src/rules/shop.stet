@@ -10,7 +10,8 @@ import ./promises {
   touches_only,
 }
 import ./stages {
-  has_closed, has_closed_lines, has_made_rounds, has_opened_lines, stages_make_a_day,
+  has_booked, has_booked_trades, pays_only_wages, has_closed, has_closed_lines, has_made_rounds,
+  has_opened_lines, stages_make_a_day,
 }
 import ./stock { Audit, has_same_goods }
 import ./trade { Today, Trade, open_doors, ring_for_twin }
@@ -80,7 +81,7 @@ pub fn Shop.count(edit self, product: Product) {
   claim @line(product).stock.recorded == @line(product).stock.shelf
   claim @lines.size == old @lines.size
   claim every i in 0..@lines.size { has_same_goods(@lines[i].stock, (old @lines)[i].stock) }
-  claim @accounts.cash() == old @accounts.cash() - product.wage
+  claim @accounts.cash() == old @accounts.cash() - product.wage and pays_only_wages(old self, self)
 
   @line(product).stock.count(copy @day)
   @diary(product).count_days.push(copy @day)
@@ -98,9 +99,10 @@ pub fn Shop.pass_day(edit self) {
   trades = @open_lines(today)
   spec evening = self
   @close_lines(today, trades)
+  spec booked = @accounts
   @day += 1
   if @day % 7 == 0 { @pay_weekly_bills() }
-  proof stages_make_a_day(old self, morning, evening, self, trades)
+  proof stages_make_a_day(old self, morning, evening, booked, self, trades)
 }
 
 fn Shop.make_rounds(edit self) {
@@ -135,9 +137,11 @@ fn Shop.close_lines(edit self, today: Today, trades: Map<Product, Trade>) {
   proved require is_in_order(self) and today.day == @day
   proved require every _, trade in trades { trade.rung_as_twin >= 0 }
   claim keeps_premises(old self, self) and has_closed_lines(old self, self, @on_sale, trades)
+  claim has_booked_trades(old @accounts, @accounts, @on_sale, trades)
 
   for at, product in copy @on_sale {
     invariant has_closed_lines(old self, self, @on_sale[..at], trades)
+    invariant has_booked_trades(old @accounts, @accounts, @on_sale[..at], trades)
 
     twin_trade = if twin_of(product) is some(twin) { trades.get(twin) } else { none }
     @close_line(product, today, trades[product], twin_trade?.rung_as_twin else 0)
@@ -162,6 +166,12 @@ fn Shop.close_line(edit self, product: Product, today: Today, trade: Trade, rung
   claim touches_only(product, old self, self)
   claim has_closed(bay(old self, product), bay(self, product), today.day, trade, rung_for_twin)
   claim mixed_up(self, product) == trade.rung_as_twin
+  claim has_booked(
+    old @accounts,
+    @accounts,
+    product.price * trade.sold,
+    product.cost * box_size * trade.boxes_delivered,
+  )
 
   @accounts.sales += trade.sold * product.price
   @accounts.purchases += trade.boxes_delivered * box_size * product.cost

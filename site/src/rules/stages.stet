@@ -1,14 +1,15 @@
 // The proof that a day is fair: what each of its stages does, and that together they keep the
 // promises. To see what's proved, read promises.stet instead.
+import ./accounts { Accounts }
 import ./line { Line }
 import ./products { Product, box_size, twin_of }
 import ./promises {
   Bay, accounts_for_goods, bay, customers, is_fair_count, is_fair_day, is_fair_day_for, is_in_order,
   is_written_up, keeps_premises, logged, mixed_up, mixed_up_by_twin, only_adds_to_log,
-  orders_from_record, pays_for_any_count, sells_twin_of, serves_from_shelf, tells_misses_apart,
-  was_counted,
+  orders_from_record, pays_for_any_count, has_every_line, invoiced_for, rung_up_for, sells_twin_of,
+  serves_from_shelf, tells_misses_apart, was_counted,
 }
-import ./shop { Shop }
+import ./shop { Shop, storage_percent, weekly_rent_per_bay }
 import ./trade { Trade }
 
 // All that has happened to the line's stock is this trade, and some logged mistakes.
@@ -52,9 +53,13 @@ pub spec fn has_closed(was: Bay, now: Bay, day: Int, trade: Trade, from_twin: In
     and orders_from_record(now.line, was.line.boxes_due, day, closing.boxes_ordered)
 }
 
+pub spec fn pays_only_wages(was: Shop, now: Shop) -> Bool {
+  now.accounts == Accounts { ..was.accounts, wages: now.accounts.wages }
+}
+
 // In these three, `done` has the lines that the stage has reached.
 pub spec fn has_made_rounds(was: Shop, now: Shop, done: [Product]) -> Bool {
-  is_in_order(was) and is_in_order(now) and every product: Product {
+  is_in_order(was) and is_in_order(now) and pays_only_wages(was, now) and every product: Product {
     identical(bay(now, product), bay(was, product))
       or (done.has(product) and is_fair_count(bay(was, product), bay(now, product), was.day))
   }
@@ -69,6 +74,7 @@ pub spec fn has_opened_lines(
   is_in_order(was)
     and is_in_order(now)
     and identical(now.diaries, was.diaries)
+    and now.accounts == was.accounts
     and every product: Product {
       if done.has(product) {
         trades.get(product) is some(trade)
@@ -110,12 +116,80 @@ pub spec fn has_closed_lines(
   }
 }
 
+// The accounts have gained these sales and purchases, and nothing else.
+pub spec fn has_booked(was: Accounts, now: Accounts, sales: Int, purchases: Int) -> Bool {
+  now == Accounts { ..was, sales: now.sales, purchases: now.purchases }
+    and now.sales == was.sales + sales
+    and now.purchases == was.purchases + purchases
+}
+
+pub spec fn has_booked_trades(
+  was: Accounts,
+  now: Accounts,
+  done: [Product],
+  trades: Map<Product, Trade>,
+) -> Bool {
+  has_booked(was, now, done.sum(it => sold_for(trades, it)), done.sum(it => bought_for(trades, it)))
+}
+
+spec fn sold_for(trades: Map<Product, Trade>, product: Product) -> Int {
+  product.price * (trades.get(product)?.sold else 0)
+}
+
+spec fn bought_for(trades: Map<Product, Trade>, product: Product) -> Int {
+  product.cost * box_size * (trades.get(product)?.boxes_delivered else 0)
+}
+
+// What one look-alike loses at the till the other gains, so the till's total is what was sold.
+proof fn mix_ups_cancel_out(products: [Product], night: Shop, trades: Map<Product, Trade>) {
+  require has_every_line(night)
+  require every i, product in products {
+    every j in 0..i { products[j] != product }
+  }
+
+  require every product in products {
+    if twin_of(product) is some(twin) and products.has(twin) {
+      rung_up_for(night, product) + rung_up_for(night, twin)
+        == sold_for(trades, product) + sold_for(trades, twin)
+    } else {
+      rung_up_for(night, product) == sold_for(trades, product)
+    }
+  }
+
+  claim products.sum(it => rung_up_for(night, it)) == products.sum(it => sold_for(trades, it))
+  decreases products.size
+
+  last = products.last() else return
+  rest = products[..products.size - 1]
+  if twin_of(last) is some(twin) and rest.find(twin) is some(at) {
+    others = rest.without(at)
+    prove every it: Product {
+      others.has(it) == (products.has(it) and it != last and it != twin)
+    }
+
+    mix_ups_cancel_out(others, night, trades)
+    sum_without(rest, at, it => rung_up_for(night, it))
+    sum_without(rest, at, it => sold_for(trades, it))
+  } else {
+    prove every it: Product { rest.has(it) == (products.has(it) and it != last) }
+    mix_ups_cancel_out(rest, night, trades)
+  }
+}
+
 spec fn twins_share(trades: Map<Product, Trade>, product: Product) -> Int {
   if twin_of(product) is some(twin) and trades.get(twin) is some(trade) {
     trade.rung_as_twin
   } else {
     0
   }
+}
+
+spec fn pays_any_bills(was: Accounts, now: Shop) -> Bool {
+  book_value = now.lines.sum(line => max(line.stock.recorded, 0) * line.product.cost)
+  if now.day % 7 != 0 { return now.accounts == was }
+  now.accounts == Accounts { ..was, rent: now.accounts.rent, storage: now.accounts.storage }
+    and now.accounts.rent == was.rent + now.bays * weekly_rent_per_bay
+    and now.accounts.storage == was.storage + (book_value * storage_percent + 99) / 100
 }
 
 proof fn stages_make_a_day_for(
@@ -139,6 +213,7 @@ pub proof fn stages_make_a_day(
   dawn: Shop,
   morning: Shop,
   evening: Shop,
+  booked: Accounts,
   night: Shop,
   trades: Map<Product, Trade>,
 ) {
@@ -148,8 +223,12 @@ pub proof fn stages_make_a_day(
   require has_made_rounds(dawn, morning, dawn.on_sale)
   require has_opened_lines(morning, evening, morning.on_sale, trades)
   require has_closed_lines(evening, night, evening.on_sale, trades)
+  require has_booked_trades(evening.accounts, booked, evening.on_sale, trades)
+  require pays_any_bills(booked, night)
   claim is_fair_day(dawn, night)
 
+  mix_ups_cancel_out(dawn.on_sale, night, trades)
+  sum_same(dawn.on_sale, it => invoiced_for(dawn, it), it => bought_for(trades, it))
   prove every product in dawn.on_sale {
     is_fair_day_for(
       bay(dawn, product),
