@@ -53,8 +53,8 @@ All of the last column above is tested, and so are these.
 - **Whole games.** rules/lease.tests plays five years of random decisions beside a plain model. After
   each day and decision it compares the books, and every product's record, shelf, lost boxes and log.
   It also checks each year's review, with the price of the missed sales.
-- **The luck,** which the model takes on trust: the customers, the seasons, the scanners and the
-  opening story. The exact odds of each mistake aren't tested.
+- **The luck,** which the model takes on trust: the customers, the seasons, the scanners, the
+  opening story and the odds of each mistake.
 - **The reruns** of a year.
 - **Saving,** reloading and playing in two tabs, and that one save from the first release still plays
   as it did.

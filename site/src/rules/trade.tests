@@ -74,3 +74,42 @@ test "if the last one is rung up as its look-alike, the next customer is missed 
   expect (line.stock.recorded, line.stock.shelf) == (1, 0)
   expect trade == Trade { sold: 1, rung_as_twin: 1, missed_unseen: 2 }
 }
+
+// Whether so many hits are within four standard deviations of these odds, which are in thousandths.
+fn fits_odds(hits: Int, tries: Int, odds: Int) -> Bool {
+  (1000 * hits - tries * odds).pow(2) <= 16 * tries * odds * (1000 - odds)
+}
+
+test "each mistake befalls each kind of product at its own odds" {
+  set_time_limit(120s)
+  (product, misplaced, short, stolen, broken) = each(
+    (Product.faucets, 150, 110, 16, 0),
+    (Product.white_paint, 30, 110, 16, 0),
+    (Product.padlocks, 30, 110, 130, 0),
+    (Product.bulbs, 30, 110, 16, 150),
+    (Product.hammers, 10, 30, 3, 0),
+  )
+
+  // Each day starts with a full shelf, one lost box and one that's due.
+  var dawn = Line { ..Line(product), boxes_due: [0] }
+  dawn.stock.receive(48)
+  dawn.stock.suffer(Mistake { day: 0, cause: :misplaced, units: 12 })
+  dawn.stock.count(0)
+
+  days = 100_000
+  var hits = Map.of(Cause.all, cause => (cause, 0)), sold = 0, mixed_up = 0
+  for day in 0..days {
+    var line = copy dawn
+    trade = open_doors(edit line, Today { seed: 1, day }, has_twin: true)
+    for mistake in line.stock.mistakes { hits[mistake.cause] += 1 }
+    sold += trade.sold
+    mixed_up += trade.rung_as_twin
+  }
+
+  expect fits_odds(hits[:misplaced], days, misplaced)
+  expect fits_odds(hits[:short_delivery], days - hits[:misplaced], short)
+  expect fits_odds(hits[:stolen], days, stolen)
+  expect fits_odds(hits[:broken], days, broken)
+  expect fits_odds(hits[:turned_up], days, 4)
+  expect fits_odds(mixed_up, sold, 350)
+}
