@@ -171,7 +171,6 @@ proof fn mix_ups_cancel_out(products: [Product], night: Shop, trades: Map<Produc
     sum_without(rest, at, it => rung_up_for(night, it))
     sum_without(rest, at, it => sold_for(trades, it))
   } else {
-    prove every it: Product { rest.has(it) == (products.has(it) and it != last) }
     mix_ups_cancel_out(rest, night, trades)
   }
 }
