@@ -12,6 +12,22 @@ It's written in Stet, whose pages are experimental. It has only been tried in Ch
     stet prove
     stet release        # writes the site to site/dist
 
+## Questions for the owner
+
+The brief doesn't settle these. A change to either of the first two would alter games that are
+already saved, and so needs an answer to the last.
+
+- **Should the silence alarm skip the days when the record showed none?** It counts them, so it often
+  pays to count a new or sold-out line on the morning after its delivery. Marge skips them.
+- **Should the delivery scanner stop the opening story?** Someone who buys it on the first day still
+  loses the box of hinges, though its label says that it stops 4 in 5.
+- **Should a rerun wait until it can afford an investment?** It doesn't, so the verdict can name a
+  profit that the player couldn't quite have made.
+- **Should the clock stop while its tab is hidden?** It runs on to the end of the year, and a day
+  can't be taken back.
+- **Should a save record which rules it was played by?** It doesn't, so after a change to them it
+  replays differently, and drops any move that's no longer allowed, without a word.
+
 ## How to play
 
 - Press **Trade** to let the days pass. A line that goes quiet may have an empty shelf.
@@ -30,9 +46,10 @@ Your score is the cash and real stock that you leave with. The game is saved in 
 
 The page changes a game only by passing days and making decisions. site/src/rules/promises.stet says
 what each may do, and that's proved of `Shop.pass_day` and `Game.decide`, for every product. A claim
-on the type `Game` adds that nothing else has happened to its shop since it opened, whether it was
-played, loaded from a save or followed from another tab. A proof says nothing about a call that
-panics, as one would if a number outgrew 64 bits.
+on the type `Game` adds that its shop can always be reached from an opening by such days and its own
+moves, whether it was played, loaded from a save or followed from another tab. That claim leaves out
+what the moves cost, and doesn't say that a save brings back the same game. A proof says nothing about
+a call that panics, as one would if a number outgrew 64 bits.
 
 | Rule | What's proved | Where the proof stops |
 |-|-|-|
@@ -43,12 +60,13 @@ panics, as one would if a number outgrew 64 bits.
 | Counting moves no goods. | Every count, whether by hand, on a round or for the alarm, sets the record to the shelf, keeps the mistakes that it settled and is charged its wage. No line's goods change. | The days on which the rounds and the alarm count. |
 | Nothing moves without a cause. | Goods move only by a delivery, a sale, a logged mistake, a hunt or the clearance of a dropped line. A record moves only by a delivery, the till, a count, a hunt or a clearance. A hunt is paid for, and shelves just what was misplaced. A new year moves nothing. | How much stock the shop opens with. |
 | You see only the books. | Two shops with the same records, orders, till totals, accounts, settings and paid looks give the same books, allow the same decisions at the same prices, and are due the same counts, whatever their shelves and logs hold. There's no review until the year is over. | That the page shows only these. |
-| The money gives nothing away. | Each day's takings are what the till rang up, its invoices are for the boxes that were due, and storage is charged on the records. Apart from rent and wages, a day moves no other money. | The prices and rates themselves. |
+| The money gives nothing away. | Each day's takings are what the till rang up, its invoices are for the boxes that were due, and storage is charged on the records. Apart from rent and wages, a day moves no other money. | The rates of rent and storage. |
 | A decision does what it says, at its price. | One that's allowed changes just the level, round, line, equipment or bays that it names, and no day changes those. It takes its price from the cash, and a clearance gives back half of what the shelf cost. One that isn't allowed changes nothing. | What's allowed, and what each price is. |
 
 ### Only tested
 
-All of the last column above is tested, and so are these.
+The last column above is tested, and so are these. The tests take most of the catalog's figures and
+starting levels as given.
 
 - **Whole games.** rules/lease.tests plays five years of random decisions beside a plain model. After
   each day and decision it compares the books, and every product's record, shelf, lost boxes and log.
@@ -56,11 +74,13 @@ All of the last column above is tested, and so are these.
 - **The luck,** which the model takes on trust: the customers, the seasons, the scanners, the
   opening story and the odds of each mistake.
 - **The reruns** of a year.
+- **Marge's suspicions,** which are compared with a daily tally through drawn games.
 - **Saving,** reloading and playing in two tabs, and that one save from the first release still plays
   as it did.
 - **What the page shows.** Page tests read back its main figures, shelves, charts and lists, and each
-  kind of mistake in the replay. views/shop_floor.tests opens pairs of games that have the same books
-  and different shelves, and expects the same text, prices, buttons and number of items drawn.
+  kind of mistake in the replay, and that a control takes the sum that it names.
+  views/shop_floor.tests opens pairs of games that have the same books and different shelves, and
+  expects the same text, prices, buttons and number of items drawn.
 
 ### Checked as it runs
 
@@ -75,6 +95,8 @@ reorder levels are checked as it's read, and a save that can't be read starts a 
   That's the record after the line's own sales are rung up, and before its look-alike's are.
 - A count looks only at the shelf, so it writes a misplaced box off. The box stays in the building
   until a hunt finds it, or someone shelves it without telling the computer, which is a new mistake.
+- Marge suspects a line once six customers should have come since its last sale or count, on days
+  when its record showed stock. The day on which a line opens counts as a sale, for the alarm too.
 - The replay doesn't correct the records. A record can go below zero.
 - Every game opens with the title's story: for 60 days, or until they're counted, each box of hinges
   is misplaced, even with a scanner.
@@ -82,8 +104,9 @@ reorder levels are checked as it's read, and a save that can't be read starts a 
 - A rerun has the same customers, and repeats your investments even if it would be short of cash.
   The silence alarm still makes its counts there.
 - A bay draws at most 36 items, and its figure gives the whole number.
-- A save is the seed and your moves, so changing the rules or the prices changes a saved game. If
-  two tabs are open, the one that moved last has the game and the other pauses.
+- A save is the seed and your moves, so changing the rules or the prices changes a saved game.
+- If two tabs are open, the one that last made a move, or started or stopped the clock, has the game,
+  and the other pauses. If both save within a few milliseconds, one's move may be lost.
 
 ## The code
 

@@ -21,7 +21,7 @@ pub type Game {
   moves_this_year: List<Move> = [],
 }
   claim @shop.day >= 0 and is_in_order(@shop) and is_in_order(@new_year)
-  // However a game was made, loaded or played, nothing else has ever happened to its shop.
+  // However a game was made, loaded or played, fair days and its own moves can lead to its shop.
   claim is_fairly_reached(@shop, @earlier_moves + @moves_this_year)
 
 // The shop has come from its opening by fair days, and by just these moves.
