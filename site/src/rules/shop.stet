@@ -10,8 +10,8 @@ import ./promises {
   touches_only,
 }
 import ./stages {
-  has_booked, has_booked_trades, pays_only_wages, has_closed, has_closed_lines, has_made_rounds,
-  has_opened_lines, stages_make_a_day,
+  has_booked, has_booked_trades, has_closed, has_closed_lines, has_made_rounds, has_opened_lines,
+  pays_only_wages, stages_make_a_day,
 }
 import ./stock { Audit, has_same_goods }
 import ./trade { Today, Trade, open_doors, ring_for_twin }

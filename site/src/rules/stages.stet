@@ -4,9 +4,9 @@ import ./accounts { Accounts }
 import ./line { Line }
 import ./products { Product, box_size, twin_of }
 import ./promises {
-  Bay, accounts_for_goods, bay, customers, is_fair_count, is_fair_day, is_fair_day_for, is_in_order,
-  is_written_up, keeps_premises, logged, mixed_up, mixed_up_by_twin, only_adds_to_log,
-  orders_from_record, pays_for_any_count, has_every_line, invoiced_for, rung_up_for, sells_twin_of,
+  Bay, accounts_for_goods, bay, customers, has_every_line, invoiced_for, is_fair_count, is_fair_day,
+  is_fair_day_for, is_in_order, is_written_up, keeps_premises, logged, mixed_up, mixed_up_by_twin,
+  only_adds_to_log, orders_from_record, pays_for_any_count, rung_up_for, sells_twin_of,
   serves_from_shelf, tells_misses_apart, was_counted,
 }
 import ./shop { Shop, storage_percent, weekly_rent_per_bay }
