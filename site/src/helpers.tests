@@ -9,11 +9,18 @@ pub fn game_on(day: Int) -> Game {
   game
 }
 
-pub fn open_game(game: Game) -> BrowserTab {
+pub fn open_save(text: Str) -> BrowserTab {
   tab = open_tab("/")
-  tab.store(:local, "twelve.game", json.encode(game.saved()))
+  tab.store(:local, "twelve.game", text)
   tab.reload()
   tab
+}
+
+pub fn open_game(game: Game) -> BrowserTab { open_save(json.encode(game.saved())) }
+
+// A save as the first release wrote it, with no word of its rules.
+pub fn unmarked_save(seed: Int, day: Int, moves: [Str]) -> Text {
+  "\{\"seed\":{seed},\"day\":{day},\"moves\":[{moves.join(",")}]\}"
 }
 
 // Reads figures such as "−$1,200" and "+3".
