@@ -1,8 +1,11 @@
 // What the page does with a save that it can't promise to bring back as it was.
-import test_tabs { css }
-import ./helpers { open_save, unmarked_save }
+import json
+import test_tabs { BrowserTab, css, open_tab, wait }
+import ./helpers { game_on, open_game, open_save, unmarked_save }
 
 with test_tabs
+
+const unread = "Your saved game couldn't be read, so this will be a new one."
 
 test "an old save loads with a notice, even if its figures are the same, and can be given up" {
   tab = open_save(unmarked_save(5, 100, [
@@ -17,4 +20,92 @@ test "an old save loads with a notice, even if its figures are the same, and can
   expect tab.texts(css("#date, #cash")) == ["Jan 1", "$2,500"] and tab.is_visible("Year 1 of 5")
   tab.reload()
   expect tab.texts(css("#date, #cash")) == ["Jan 1", "$2,500"] and tab.count(css("dialog")) == 0
+}
+
+// The same game, as it's saved before there were marks, or by the rules with this one.
+fn save_by(rules: Int?, day: Int, moves: [Str] = []) -> Text {
+  text = unmarked_save(1, day, moves)
+  mark = rules else return text
+  text.replace(`"seed"`, "\"rules\":{mark},\"seed\"")
+}
+
+fn is_asking(tab: BrowserTab) -> Bool { tab.is_visible("The rules have changed") }
+
+test "a save from any other rules waits, untouched, for one choice in one tab" {
+  set_time_limit(120s)
+  (rules, day) = each<(Int?, Int)>((none, 40), (-1, 364), (1000, 40))
+  text = save_by(rules, day)
+
+  // The first tab is trading when the save arrives, and the second is opened on it.
+  first = open_game(game_on(0))
+  first.click("Trade")
+  first.store(:local, "twelve.game", text)
+  second = open_tab("/")
+  for tab in [first, second] {
+    date = tab.texts(css("#date"))
+    for key in ["p", "w", "c", "escape", "escape"] { tab.press(key) }
+    wait(1s)
+    expect is_asking(tab) and tab.texts(css("#date")) == date
+    expect tab.stored(:local, "twelve.game") == text
+  }
+
+  second.reload()
+  expect is_asking(second)
+  choice = each("Carry on", "Start a new game")
+  each(first, second).click(choice)
+  wait(1s)
+  chosen = first.stored(:local, "twelve.game") else panic("the choice is saved")
+  expect (chosen == json.encode(game_on(day).saved())) == (choice == "Carry on")
+  for tab in [first, second] {
+    expect not is_asking(tab) and not tab.is_visible("Pause")
+    tab.reload()
+    expect not is_asking(tab) and tab.stored(:local, "twelve.game") == chosen
+  }
+}
+
+test "a level that was being typed when such a save arrived doesn't overwrite it" {
+  tab = open_game(game_on(30))
+  tab.click("Stock book")
+  tab.type("Level for Hammers", "2")
+  tab.store(:local, "twelve.game", save_by(none, 30))
+  tab.press("tab")
+  expect is_asking(tab) and tab.stored(:local, "twelve.game") == save_by(none, 30)
+}
+
+test "the notice says how many decisions could no longer be made, if any" {
+  (made, refused) = (`{"day":3,"decision":{"hunt":"hinges"}}`, `{"day":3,"decision":"extend"}`)
+  (lost, words) = each<(Int, List<Text>)>(
+    (0, []),
+    (1, ["1 decision could no longer be made."]),
+    (3, ["3 decisions could no longer be made."]),
+  )
+  tab = open_save(save_by(none, 9, List.filled(lost, refused) + [made]))
+  expect is_asking(tab) and tab.texts(css("dialog .alert")) == words
+}
+
+test "the notice can be answered when nothing can be saved" {
+  tab = open_save(save_by(none, 40))
+  tab.set_storage_full(true)
+  tab.click("Carry on")
+  tab.click("+1 week")
+  expect tab.texts(css("#date")) == ["Feb 17"]
+}
+
+test "whatever is stored, the game comes back as it was or the page says that it may not have" {
+  game = game_on(40)
+  (text, words) = each<(Text, List<Text>)>(
+    (json.encode(game.saved()), []),
+    (save_by(none, 40), ["The rules have changed"]),
+    (save_by(1000, 40, [`{"day":3,"decision":"a_later_invention"}`]), [unread]),
+    ("nonsense", [unread]),
+  )
+  tab = open_save(text)
+  expect tab.texts(css("dialog h2, .welcome .alert")) == words
+  expect tab.stored(:local, "twelve.game") == text
+  if words.is_empty() { expect tab.texts(css("#date")) == ["Feb 10"] }
+}
+
+test "a first visit says nothing of a save" {
+  tab = open_tab("/")
+  expect tab.is_visible("Take the keys") and not tab.is_visible(unread)
 }
