@@ -14,8 +14,7 @@ It's written in Stet, whose pages are experimental. It has only been tried in Ch
 
 ## Questions for the owner
 
-The brief doesn't settle these. A change to either of the first two would alter games that are
-already saved, and so needs an answer to the last.
+The brief doesn't settle these.
 
 - **Should the silence alarm skip the days when the record showed none?** It counts them, so it often
   pays to count a new or sold-out line on the morning after its delivery. Marge skips them.
@@ -25,8 +24,6 @@ already saved, and so needs an answer to the last.
   profit that the player couldn't quite have made.
 - **Should the clock stop while its tab is hidden?** It runs on to the end of the year, and a day
   can't be taken back.
-- **Should a save record which rules it was played by?** It doesn't, so after a change to them it
-  replays differently, and drops any move that's no longer allowed, without a word.
 
 ## How to play
 
@@ -41,6 +38,14 @@ already saved, and so needs an answer to the last.
 Your score is the cash and real stock that you leave with. The game is saved in the browser.
 
 ## The rules that it keeps
+
+### Set by the owner
+
+- **A saved game comes back exactly as it was left, or the page says that it may not have.** A save
+  is the seed, the moves and the number of the rules that it was played by. One from any other rules,
+  or with no number, is played again under the present ones, behind a notice that the figures may
+  differ. That says how many decisions could no longer be made, if any, and offers to carry on or to
+  start a new game. Until one is chosen, in any tab, the stored save is untouched and no day passes.
 
 ### Proved
 
@@ -86,7 +91,8 @@ starting levels as given.
 
 A mistake can't move goods that aren't there, a line can't be opened twice, and a day can't pass
 once the year is over. Each of these is a `require`, which panics if it's broken. A save's day and
-reorder levels are checked as it's read, and a save that can't be read starts a new game.
+reorder levels are checked as it's read, and if a save can't be read, the page says so and offers a
+new game.
 
 ## Choices that the brief left open
 
@@ -104,7 +110,6 @@ reorder levels are checked as it's read, and a save that can't be read starts a 
 - A rerun has the same customers, and repeats your investments even if it would be short of cash.
   The silence alarm still makes its counts there.
 - A bay draws at most 36 items, and its figure gives the whole number.
-- A save is the seed and your moves, so changing the rules or the prices changes a saved game.
 - If two tabs are open, the one that last made a move, or started or stopped the clock, has the game,
   and the other pauses. If both save within a few milliseconds, one's move may be lost.
 

@@ -5,6 +5,7 @@ import widgets/tooltips
 import ./keys
 import ./play
 import ./views/masthead { Masthead }
+import ./views/rules_notice { RulesNotice }
 import ./views/shop_floor { ShopFloor }
 import ./views/welcome { Welcome }
 import ./views/year_end { YearEnd }
@@ -39,6 +40,7 @@ view Page() {
     } else {
       <Welcome/>
     }
+    if play.have_rules_changed { <RulesNotice/> }
     <dialog.ConfirmDialog/>
     <toasts.ToastList/>
     <tooltips.Tooltips/>

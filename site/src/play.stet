@@ -4,7 +4,7 @@ import widgets/toasts
 import ./rules/advice { needs_first_count }
 import ./rules/books { books_of }
 import ./rules/decisions { Decision, is_allowed, price_of }
-import ./rules/game { Game, Saved, restore }
+import ./rules/game { Game, Saved, present_rules, restore }
 import ./rules/products { Product }
 import ./rules/review { review_of }
 
@@ -29,6 +29,12 @@ pub var has_started = @slot.found is not none
 pub var is_running = false
 pub var speed = Speed.steady
 var picked = Product.hinges
+
+pub live is_save_unreadable = @slot.is_unreadable
+
+// A save from other rules is shown but not played on, until `carry_on` or `start_over` replaces it.
+pub live have_rules_changed = @slot.found is some(saved) and saved.rules != present_rules
+pub live lost_decisions = @slot.value.moves.size - @game.saved().moves.size
 
 pub live books = books_of(@game.shop)
 pub live review = review_of(@game)
@@ -68,6 +74,8 @@ pub fn start() {
   save()
 }
 
+pub fn carry_on() { save() }
+
 pub fn start_over() {
   @game = new_game()
   @is_running = false
@@ -76,12 +84,14 @@ pub fn start_over() {
 }
 
 pub fn pass_days(days: Int) {
+  if @have_rules_changed { return }
   @game.pass_days(days)
   if @game.shop.is_year_over() { @is_running = false }
   save()
 }
 
 pub fn set_running(is_on: Bool) {
+  if @have_rules_changed { return }
   @is_running = is_on
   @clock_presses.change(count => count += 1)
 }
@@ -95,6 +105,7 @@ pub fn can(decision: Decision) -> Bool { is_allowed(@game.shop, decision) }
 pub fn price(decision: Decision) -> Int { price_of(@game.shop, decision) }
 
 pub fn decide(decision: Decision) {
+  if @have_rules_changed { return }
   @game.decide(decision)
   save()
 }

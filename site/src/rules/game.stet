@@ -7,9 +7,15 @@ import ./outcome { Outcome, outcome_of }
 import ./promises { is_fair_day, is_fair_decision, is_in_order, is_untouched }
 import ./shop { Shop }
 
+// Add one to this with each change that could make a save play differently. README.md says how.
+pub const present_rules = 1
+
 pub data Move { day: Int, decision: Decision }
 
-pub data Saved { seed: Int, day: Int, moves: List<Move> } where 0 <= day <= days_in_lease
+// `rules` is the `present_rules` that it was played by. The first saves didn't say, and count as 0.
+pub data Saved { rules: Int = 0, seed: Int, day: Int, moves: List<Move> }
+  where 0 <= day <= days_in_lease
+
 Saved is Json
 
 pub type Game {
@@ -100,9 +106,16 @@ pub fn Game.decide(edit self, decision: Decision) {
 }
 
 pub fn Game.saved(self) -> Saved {
-  Saved { seed: @shop.seed, day: @shop.day, moves: @earlier_moves + @moves_this_year }
+  Saved {
+    rules: present_rules,
+    seed: @shop.seed,
+    day: @shop.day,
+    moves: @earlier_moves + @moves_this_year,
+  }
 }
 
+// Plays a save by the present rules, whatever its own were, and leaves out any move that they
+// refuse.
 pub fn restore(saved: Saved) -> Game {
   var game = Game(saved.seed)
   for move in saved.moves {
@@ -117,7 +130,7 @@ pub fn restore(saved: Saved) -> Game {
 // Follows a save from another tab. Usually only days have passed, so it needn't start from the
 // seed.
 pub fn Game.catch_up(edit self, saved: Saved) {
-  if saved.day >= @shop.day and saved == Saved { ..@saved(), day: saved.day } {
+  if saved.day >= @shop.day and saved == Saved { ..@saved(), rules: saved.rules, day: saved.day } {
     @pass_days(saved.day - @shop.day)
   } else {
     self = restore(saved)

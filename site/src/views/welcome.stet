@@ -29,6 +29,9 @@ pub view Welcome() {
         <figcaption>"So nothing sells."</figcaption>
       </figure>
     </div>
+    if play.is_save_unreadable {
+      <p class="alert warning">"Your saved game couldn't be read, so this will be a new one."</p>
+    }
     <button class="primary" on.click={play.start()}>"Take the keys"</button>
   </main>
 }
