@@ -123,3 +123,18 @@ The page uses Stet's look, icons, data table, dialogs, tabs, toasts, tooltips an
 out menus and the combobox, since its only lists to pick from are five plain choices, and the range
 slider, since each slider has one thumb. Nothing is put in order or zoomed, so it has no use for
 sortable or zoomable. Stet has no part for charts here, so those are drawn by hand.
+
+### When you change the rules
+
+Mark the rules as changed whenever the same seed and moves could give other cash, records, shelves
+or counts, or allow other decisions. That includes a price, the odds, the order in which dice are
+thrown, and adding or moving a product. Wording, looks and Marge's advice need no mark.
+
+1. Add one to `present_rules` in site/src/rules/game.stet. Never use a number twice, and don't keep
+   the old rules for old saves.
+2. Run `stet test site/src/rules/pinned.tests`, and add the figures that it prints to its table, as
+   a row for the new number. Leave the earlier rows as they are.
+3. Correct any other test that gives a save's figures.
+
+That test fails when its three five-year saves play differently and the number hasn't changed. It
+can't notice a change that none of them meets, so mark one even if the test still passes.

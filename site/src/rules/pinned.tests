@@ -1,0 +1,69 @@
+// Pins what the rules make of three long saves. A save holds no figures, so if these change, so do
+// the games that people have saved. README.md says what to do then.
+import ./decisions { Decision }
+import ./game { Game, Move, Saved, present_rules, restore }
+import ./gear { Gear }
+import ./line { Round }
+import ./products { Product }
+
+// The cash, the sum of the records and the sum of the shelves.
+type Figures = (Int, Int, Int)
+
+// Each row is what a mark stands for, so add a row and never change one. Its games begin with no
+// equipment, with the alarm, and with the delivery scanner.
+table pinned(rules: Int) -> (Figures, Figures, Figures)? {
+  1    => ((65_426, 225, 224), (74_933, 212, 211), (73_182, 224, 223))
+  else => none
+}
+
+// Each week tries some decisions about the next product, and many of them are refused.
+fn decisions_in(week: Int) -> List<Decision> {
+  product = Product.all[week % 14]
+  chore: Decision = match week % 5 {
+    0 => :count(product)
+    1 => :hunt(product)
+    else => :set_level(product, 10 + week % 15)
+  }
+
+  var decisions: List<Decision> = [:next_year, :open_line(product), chore]
+  decisions.push(:set_round(product, Round.all[week / 14 % 5]))
+  if week % 31 == 30 { decisions.push(:drop_line(product)) }
+  if week >= 52 { decisions.push(:extend) }
+  if week >= 156 {
+    decisions.extend([:buy(:till_scanner), :buy(:dock_scanner), :buy(:door_scanner)])
+  }
+
+  decisions
+}
+
+fn lease_after(first: [Decision]) -> Game {
+  var moves = first.map(decision => Move { day: 0, decision })
+  for week in 0..260 {
+    moves.extend(decisions_in(week).map(decision => Move { day: 7 * week, decision }))
+  }
+
+  restore(Saved { seed: 77, day: 1820, moves })
+}
+
+fn figures_after(first: [Decision]) -> Figures {
+  shop = lease_after(first).shop
+  (
+    shop.accounts.cash(),
+    shop.lines.sum(it => it.stock.recorded),
+    shop.lines.sum(it => it.stock.shelf),
+  )
+}
+
+test "the rules haven't changed since they were last marked" {
+  set_time_limit(120s)
+  figures =
+    (figures_after([]), figures_after([:buy(:silence_alarm)]), figures_after([:buy(:dock_scanner)]))
+  expect pinned(present_rules) == figures
+}
+
+test "the pinned saves sell everything, buy everything and grow to full size" {
+  set_time_limit(120s)
+  shop = lease_after([:buy(:silence_alarm)]).shop
+  expect shop.lines.all(line => line.stock.departed > 0)
+  expect shop.gear.size == Gear.all.size and shop.bays == 12
+}
