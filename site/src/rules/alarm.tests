@@ -1,0 +1,39 @@
+// When the silence alarm pays for a count.
+import ./books { books_of }
+import ./game { Game }
+
+fn with_alarm(seed: Int) -> Game {
+  var game = Game(seed)
+  game.decide(:buy(:silence_alarm))
+  game
+}
+
+test "the wait for a new line's first delivery doesn't set off the alarm" {
+  var game = with_alarm(3)
+  game.decide(:open_line(:hoses))
+  game.pass_days(22)
+  hoses = books_of(game.shop).lines[4]
+  expect hoses.entries.find_where(it => it.recorded == 12) == 6
+  expect hoses.entries.find_where(it => it.rung_up > 0) == 10
+  expect hoses.count_days == []
+}
+
+test "a new line is first counted six silent days after its last sale" {
+  var game = with_alarm(2)
+  game.decide(:open_line(:hoses))
+  game.pass_days(19)
+  hoses = books_of(game.shop).lines[4]
+  expect hoses.entries[..18].last_where(it => it.rung_up > 0)?.day == 11
+  expect hoses.count_days == [18]
+  expect (hoses.last_count?.shelf, hoses.last_count?.recorded) == (7, 9)
+}
+
+test "a line that has never sold gets no extra day" {
+  var game = with_alarm(100)
+  game.pass_days(6)
+  hammers = books_of(game.shop).lines[3]
+  expect hammers.entries.all(it => it.rung_up == 0) and hammers.count_days == []
+  expect hammers.quiet_days == 6
+  game.pass_days(2)
+  expect game.shop.diary(:hammers).count_days == [6]
+}
