@@ -66,9 +66,7 @@ test "she suspects a line just when six customers should have bought what its re
       edit tally = tallies.get_or_insert(line.product, 0)
       if line.count_days.has(day) { tally = 0 }
       tally += line.product.weekly * demand_percent(line.product.season, month_of(day))
-
-      // The day on which a line opens counts as a sale.
-      if day == 0 or line.entries.last()?.rung_up != 0 or line.recorded <= 0 { tally = 0 }
+      if line.entries.last()?.rung_up != 0 or line.recorded <= 0 { tally = 0 }
       if tally >= 6 * 700 and line.recorded > line.level { suspects.push(line.product) }
     }
 

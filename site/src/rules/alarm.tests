@@ -1,6 +1,9 @@
 // When the silence alarm pays for a count.
 import ./books { books_of }
+import ./decisions { carry_out }
 import ./game { Game }
+import ./mistakes { Mistake }
+import ./shop { Shop }
 
 fn with_alarm(seed: Int) -> Game {
   var game = Game(seed)
@@ -36,4 +39,18 @@ test "a line that has never sold gets no extra day" {
   expect hammers.quiet_days == 6
   game.pass_days(2)
   expect game.shop.diary(:hammers).count_days == [6]
+}
+
+test "silent days run across a new year, and count from before the alarm was bought" {
+  var shop = Shop { ..Shop(1), on_sale: [] }
+  while shop.day < 361 { shop.pass_day() }
+  shop.line(:hammers).stock.suffer(Mistake { day: 361, cause: :stolen, units: 12 })
+  carry_out(edit shop, :open_line(:hammers))
+  while shop.day < 364 { shop.pass_day() }
+  carry_out(edit shop, :next_year)
+  (bought, first_count) = each((364, 367), (367, 367), (370, 370))
+  while shop.day < bought { shop.pass_day() }
+  carry_out(edit shop, :buy(:silence_alarm))
+  while shop.day < 378 { shop.pass_day() }
+  expect shop.diary(:hammers).count_days == [first_count, first_count + 7]
 }

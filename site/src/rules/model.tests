@@ -13,7 +13,7 @@ import ./trade { Today, Trade }
 // `book` is the shopkeeper's half. The rest reaches it only through the till or a paid look.
 pub data ModelLine {
   book: LineBook,
-  last_sale: Int = 0,
+  silent_days: Set<Int> = Set(),
   shelf: Int,
   misplaced: Int = 0,
   log: List<Mistake> = [],
@@ -60,11 +60,7 @@ pub fn Model.new() -> Model { Model { lines: Product.all.map(opening_line) } }
 pub fn Model.line(self, product: Product) -> edit ModelLine { @lines[Int(product)] }
 
 pub fn Model.books(self) -> Books {
-  lines = @on_sale.map(product => LineBook {
-    ..@line(product).book,
-    quiet_days: max(@day - 1 - @line(product).last_sale, 0),
-  })
-
+  lines = @on_sale.map(product => @line(product).book)
   Books { year: @year, day: @day, bays: @bays, gear: @gear, accounts: @accounts, lines }
 }
 
@@ -102,9 +98,7 @@ fn Model.is_due_a_count(self, product: Product) -> Bool {
   line = @line(product)
   is_round_day = line.book.round.weeks is some(weeks) and @day % (7 * weeks) == 7 * weeks - 1
   is_alarm_ringing = @gear.has(:silence_alarm)
-    and line.book.recorded > 0
-    and @day - line.last_sale >= 7
-    and @day - (line.book.last_count?.day else 0) >= 7
+    and [1, 2, 3, 4, 5, 6].all(ago => line.silent_days.has(@day - ago))
   (is_round_day or is_alarm_ringing) and not @is_counted(product)
 }
 
@@ -152,13 +146,17 @@ fn ModelLine.trade(edit self, day: Int, wanted: Int, logged: [Mistake]) -> (Int,
   @trades.push(Trade { boxes_delivered, sold, rung_as_twin, missed_unseen, missed_sold_out })
 
   rung_up = sold - rung_as_twin + units(logged, [:rung_for_twin])
-  if rung_up > 0 { @last_sale = day }
   write_up(edit @book, day, delivered, rung_up)
+  if rung_up == 0 and not @book.count_days.has(day) and @book.recorded > 0 {
+    _ = @silent_days.add(day)
+  }
+
   (delivered, rung_up)
 }
 
 fn write_up(edit book: LineBook, day: Int, delivered: Int, rung_up: Int) {
   book.recorded += delivered - rung_up
+  book.quiet_days = if rung_up > 0 { 0 } else { book.quiet_days + 1 }
   if book.recorded <= 0 { book.last_sold_out = day }
   book.entries.push(Entry { day, recorded: book.recorded, rung_up })
   book.boxes_due.retain(due => due != day)
@@ -213,7 +211,7 @@ pub fn Model.decide(edit self, decision: Decision, after: Shop) {
     :hunt(product) => @hunt(product)
     :open_line(product) => {
       @on_sale.push(product)
-      @line(product).last_sale = @day
+      @line(product).book.quiet_days = 0
     }
     :drop_line(product) => @drop_line(product)
     :buy(gear) => @gear.push(gear)
