@@ -16,8 +16,6 @@ It's written in Stet, whose pages are experimental. It has only been tried in Ch
 
 The brief doesn't settle these.
 
-- **Should the silence alarm skip the days when the record showed none?** It counts them, so it often
-  pays to count a new or sold-out line on the morning after its delivery. Marge skips them.
 - **Should the delivery scanner stop the opening story?** Someone who buys it on the first day still
   loses the box of hinges, though its label says that it stops 4 in 5.
 - **Should a rerun wait until it can afford an investment?** It doesn't, so the verdict can name a
@@ -41,6 +39,12 @@ Your score is the cash and real stock that you leave with. The game is saved in 
 
 ### Set by the owner
 
+- **The silence alarm counts a line on the morning after six silent days in a row,** and at no other
+  time. A day is silent if the line was on sale, rang up no sale, wasn't counted, and closed with its
+  record above zero. Silent days run across a new year, and include those before the alarm was
+  bought. Whether it counts depends only on what's in the books.
+- **A line's quiet days** are the days that it has traded since its last sale, or since it was last
+  stocked if that's later. Marge goes by the same figure.
 - **A saved game comes back exactly as it was left, or the page says that it may not have.** A save
   is the seed, the moves and the number of the rules that it was played by. One from any other rules,
   or with no number, is played again under the present ones, behind a notice that the figures may
@@ -102,7 +106,9 @@ new game.
 - A count looks only at the shelf, so it writes a misplaced box off. The box stays in the building
   until a hunt finds it, or someone shelves it without telling the computer, which is a new mistake.
 - Marge suspects a line once six customers should have come since its last sale or count, on days
-  when its record showed stock. The day on which a line opens counts as a sale, for the alarm too.
+  when its record showed stock.
+- A line is counted at most once a day, so a count by hand takes the place of that morning's round
+  or alarm.
 - The replay doesn't correct the records. A record can go below zero.
 - Every game opens with the title's story: for 60 days, or until they're counted, each box of hinges
   is misplaced, even with a scanner.

@@ -1,7 +1,8 @@
 // What the page does with a save that it can't promise to bring back as it was.
 import json
 import test_tabs { BrowserTab, css, open_tab, wait }
-import ./helpers { game_on, open_game, open_save, unmarked_save }
+import ./helpers { game_on, numbers, open_game, open_save, unmarked_save }
+import ./rules/pinned { first_release_save }
 
 with test_tabs
 
@@ -20,6 +21,29 @@ test "an old save loads with a notice, even if its figures are the same, and can
   expect tab.texts(css("#date, #cash")) == ["Jan 1", "$2,500"] and tab.is_visible("Year 1 of 5")
   tab.reload()
   expect tab.texts(css("#date, #cash")) == ["Jan 1", "$2,500"] and tab.count(css("dialog")) == 0
+}
+
+test "the first release's save asks at each load until it's carried on, and loses no decision" {
+  tab = open_save(first_release_save())
+  expect is_asking(tab) and not tab.has_text(css("dialog"), "could no longer be made")
+  tab.reload()
+  tab.click("Carry on")
+  expect numbers(tab, "#cash, .bay .figure") == [6904, 11, 8, 2, 11]
+  tab.reload()
+  expect numbers(tab, "#cash, .bay .figure") == [6904, 11, 8, 2, 11] and not is_asking(tab)
+}
+
+test "a line that an old save can no longer afford is lost, and so is its level" {
+  tab = open_save(unmarked_save(45, 55, [
+    `{"day":0,"decision":{"buy":"silence_alarm"}}`,
+    `{"day":0,"decision":{"open_line":"padlocks"}}`,
+    `{"day":48,"decision":{"open_line":"white_paint"}}`,
+    `{"day":48,"decision":{"set_level":["white_paint",12]}}`,
+  ]))
+  expect tab.texts(css("dialog .alert")) == ["2 decisions could no longer be made."]
+  tab.click("Carry on")
+  expect numbers(tab, "#cash") == [2165]
+  expect (tab.count(css(".bay-padlocks")), tab.count(css(".bay-white_paint"))) == (1, 0)
 }
 
 // The same game, as it's saved before there were marks, or by the rules with this one.

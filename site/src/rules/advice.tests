@@ -6,7 +6,7 @@ import ./shop { Shop }
 fn advice_after_a_quiet_month(product: Product, day: Int) -> Advice {
   var shop = Shop { ..Shop(1), day, on_sale: [product] }
   shop.line(product).stock.receive(12)
-  shop.line(product).last_sale = day - 31
+  shop.line(product).quiet_since = day - 30
   advice_on(books_of(shop))
 }
 

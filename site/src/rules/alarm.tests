@@ -52,5 +52,5 @@ test "silent days run across a new year, and count from before the alarm was bou
   while shop.day < bought { shop.pass_day() }
   carry_out(edit shop, :buy(:silence_alarm))
   while shop.day < 378 { shop.pass_day() }
-  expect shop.diary(:hammers).count_days == [first_count, first_count + 7]
+  expect shop.diary(:hammers).count_days == [first_count]
 }

@@ -57,7 +57,7 @@ fn book_of(shop: Shop, product: Product) -> LineBook {
     level: line.level,
     round: line.round,
     boxes_due: line.boxes_due,
-    quiet_days: max(shop.day - 1 - line.last_sale, 0),
+    quiet_days: shop.day - line.quiet_since,
     last_sold_out: line.last_sold_out,
     entries: diary.closings.map(it => Entry {
       day: it.audit.day,
@@ -103,7 +103,7 @@ spec fn has_same_pages(a: Bay, b: Bay) -> Bool {
     and a.line.level == b.line.level
     and a.line.round == b.line.round
     and a.line.boxes_due == b.line.boxes_due
-    and a.line.last_sale == b.line.last_sale
+    and a.line.quiet_since == b.line.quiet_since
     and a.line.last_sold_out == b.line.last_sold_out
     and a.line.stock.counts == b.line.stock.counts
     and a.line.last_hunt == b.line.last_hunt

@@ -134,7 +134,7 @@ fn open_line(edit shop: Shop, product: Product) {
   require not shop.on_sale.has(product)
 
   shop.on_sale.push(product)
-  shop.line(product).last_sale = shop.day
+  shop.line(product).quiet_since = shop.day
 }
 
 // The wholesaler cancels the line's orders, and buys back what's on its shelf at half its cost.

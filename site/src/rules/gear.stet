@@ -1,6 +1,6 @@
 // The equipment that a shop can buy.
 
-// How many days without a sale or a count set off the silence alarm.
+// How many silent days in a row set off the silence alarm.
 pub const alarm_days = 6
 
 // A scanner lets through one in this many of the mistakes that it's meant for.

@@ -33,8 +33,8 @@ pub data Line {
   round: Round = :no_round,
   // The day on which each box that's on order is due, soonest first.
   boxes_due: List<Int> = [],
-  // The last day on which the till rang one up, or else the day that the line was opened.
-  last_sale: Int = 0,
+  // The day after the till last rang one up, or the day that the line was stocked if that's later.
+  quiet_since: Int = 0,
   // The last day that closed with none on the record.
   last_sold_out: Int? = none,
   last_hunt: Hunt? = none,
@@ -48,6 +48,13 @@ pub fn Line.new(product: Product) -> Line {
 }
 
 pub fn Line.was_counted_on(self, day: Int) -> Bool { @stock.counts.last()?.day == day }
+
+// Every day from this one on has been silent: it had no sale or count, and closed with stock on the
+// record.
+pub fn Line.silent_since(self) -> Int {
+  last_sold_out_or_counted = max(@last_sold_out else -1, @stock.counts.last()?.day else -1)
+  max(@quiet_since, last_sold_out_or_counted + 1)
+}
 
 // What the computer believes it has, or soon will.
 pub fn Line.expected(self) -> Int { @stock.recorded + @boxes_due.size * box_size }

@@ -97,8 +97,8 @@ fn Model.is_counted(self, product: Product) -> Bool { @line(product).book.count_
 fn Model.is_due_a_count(self, product: Product) -> Bool {
   line = @line(product)
   is_round_day = line.book.round.weeks is some(weeks) and @day % (7 * weeks) == 7 * weeks - 1
-  is_alarm_ringing = @gear.has(:silence_alarm)
-    and [1, 2, 3, 4, 5, 6].all(ago => line.silent_days.has(@day - ago))
+  is_alarm_ringing =
+    @gear.has(:silence_alarm) and [1, 2, 3, 4, 5, 6].all(ago => line.silent_days.has(@day - ago))
   (is_round_day or is_alarm_ringing) and not @is_counted(product)
 }
 

@@ -13,6 +13,7 @@ type Figures = (Int, Int, Int)
 // equipment, with the alarm, and with the delivery scanner.
 table pinned(rules: Int) -> (Figures, Figures, Figures)? {
   1    => ((65_426, 225, 224), (74_933, 212, 211), (73_182, 224, 223))
+  2    => ((65_426, 225, 224), (74_973, 212, 211), (73_182, 224, 223))
   else => none
 }
 
@@ -66,4 +67,19 @@ test "the pinned saves sell everything, buy everything and grow to full size" {
   shop = lease_after([:buy(:silence_alarm)]).shop
   expect shop.lines.all(line => line.stock.departed > 0)
   expect shop.gear.size == Gear.all.size and shop.bays == 12
+}
+
+pub fn first_release_save() -> Text {
+  moves = [
+    `{"day":0,"decision":{"open_line":"padlocks"}}`,
+    `{"day":0,"decision":{"buy":"silence_alarm"}}`,
+    `{"day":0,"decision":{"set_round":["short_screws","four_weekly"]}}`,
+    `{"day":30,"decision":{"hunt":"hinges"}}`,
+    `{"day":30,"decision":{"set_level":["hinges",14]}}`,
+    `{"day":364,"decision":"next_year"}`,
+    `{"day":364,"decision":"extend"}`,
+    `{"day":400,"decision":{"count":"padlocks"}}`,
+    `{"day":400,"decision":{"drop_line":"hammers"}}`,
+  ]
+  `{"seed":77,"day":700,"moves":[` + moves.join(",") + "]\}"
 }

@@ -217,7 +217,7 @@ pub spec fn orders_from_record(now: Line, on_its_way: [Int], day: Int, boxes: In
 
 // The diary gains a true closing, and the line's dates go by the till and the record.
 pub spec fn is_written_up(was: Bay, now: Bay, day: Int, closing: Closing) -> Bool {
-  last_sale = if closing.rung_up > 0 { day } else { was.line.last_sale }
+  quiet_since = if closing.rung_up > 0 { day + 1 } else { was.line.quiet_since }
   last_sold_out = if closing.audit.recorded <= 0 { some(day) } else { was.line.last_sold_out }
   now.diary.closings == was.diary.closings + [closing]
     and is_true_of(closing.audit, now.line.stock, day)
@@ -226,7 +226,7 @@ pub spec fn is_written_up(was: Bay, now: Bay, day: Int, closing: Closing) -> Boo
       ..was.line,
       stock: now.line.stock,
       boxes_due: now.line.boxes_due,
-      last_sale,
+      quiet_since,
       last_sold_out,
     })
 }

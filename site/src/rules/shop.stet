@@ -149,8 +149,7 @@ fn Shop.close_lines(edit self, today: Today, trades: Map<Product, Trade>) {
 
 fn Shop.is_due_a_count(self, line: Line) -> Bool {
   if line.was_counted_on(@day) { return false }
-  last_news = max(line.last_sale, line.stock.counts.last()?.day else 0)
-  is_silent = line.stock.recorded > 0 and @day - last_news > alarm_days
+  is_silent = @day - line.silent_since() >= alarm_days
   line.round.falls_on(@day) or (is_silent and @gear.has(:silence_alarm))
 }
 
@@ -178,7 +177,7 @@ fn Shop.close_line(edit self, product: Product, today: Today, trade: Trade, rung
   edit line = @line(product)
   ring_for_twin(edit line, today, rung_for_twin)
   rung_up = trade.sold - trade.rung_as_twin + rung_for_twin
-  if rung_up > 0 { line.last_sale = today.day }
+  if rung_up > 0 { line.quiet_since = today.day + 1 }
   if line.stock.recorded <= 0 { line.last_sold_out = today.day }
   boxes_ordered = line.reorder(today.day)
   closing = Closing {

@@ -32,7 +32,7 @@ test "the silence alarm counts a line that shows stock after six days without a 
   shop.gear = [:silence_alarm]
   shop.line(:hammers).stock.suffer(Mistake { day: 0, cause: :stolen, units: 12 })
   pass_days(edit shop, 12)
-  expect count_days(shop, :hammers) == [7]
+  expect count_days(shop, :hammers) == [6]
 }
 
 test "a week's bills are the rent on every bay, and storage on what the books show" {

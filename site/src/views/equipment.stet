@@ -10,7 +10,7 @@ fn describe(gear: Gear) -> Text {
     :till_scanner => "{stops} mix-ups between look-alikes."
     :dock_scanner => "{stops} misplaced boxes and short deliveries."
     :door_scanner => "{stops} thefts."
-    :silence_alarm => "Pays for a count when a line shows stock but goes {alarm_days} days unsold."
+    :silence_alarm => "Pays for a count once a line has shown stock, unsold and uncounted, for {alarm_days} days in a row."
   }
 }
 

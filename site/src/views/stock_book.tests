@@ -1,5 +1,6 @@
 import test_tabs { css }
 import ../helpers { game_on, numbers, open_game }
+import ../rules/game { Game }
 
 with test_tabs
 
@@ -44,4 +45,15 @@ test "the bay and the stock book both give the days since the last sale" {
   expect tab.texts(css(".bay-hinges .quiet")) == ["Quiet {quiet}d"]
   tab.click("Stock book")
   expect numbers(tab, "tbody tr > :nth-child(4)")[0] == quiet
+}
+
+test "a line that has never sold has been quiet for every day that it has traded" {
+  var game = Game(100)
+  game.decide(:buy(:silence_alarm))
+  game.pass_days(6)
+  tab = open_game(game)
+  expect tab.texts(css(".bay-hammers .quiet")) == ["Quiet 6d"]
+  expect tab.has_text(css(".owned"), "shown stock, unsold and uncounted, for 6 days in a row")
+  tab.click("Stock book")
+  expect numbers(tab, "tbody tr > :nth-child(4)")[3] == 6
 }
