@@ -73,3 +73,17 @@ fn cash_over_ten_games(round: Round) -> Int {
 test "counting is a real choice: every four weeks beats both never and weekly" {
   expect cash_over_ten_games(:four_weekly) > cash_over_ten_games(each(Round.no_round, Round.weekly))
 }
+
+fn hinges_in(game: Game) -> (Int, Int, Int) {
+  stock = game.shop.line(:hinges).stock
+  (stock.recorded, stock.shelf, stock.misplaced)
+}
+
+test "a delivery scanner that's bought on the first day saves the first box of hinges" {
+  var idle = Game(1), scanned = Game(1)
+  scanned.decide(:buy(:dock_scanner))
+  idle.pass_days(14)
+  scanned.pass_days(14)
+  expect hinges_in(idle) == (12, 0, 12)
+  expect hinges_in(scanned) == (11, 11, 0) and scanned.shop.accounts.cash() == 420
+}
