@@ -87,3 +87,11 @@ test "a delivery scanner that's bought on the first day saves the first box of h
   expect hinges_in(idle) == (12, 0, 12)
   expect hinges_in(scanned) == (11, 11, 0) and scanned.shop.accounts.cash() == 420
 }
+
+test "a box of hinges that's already lost isn't found by buying the scanner" {
+  var game = Game(1)
+  game.pass_days(14)
+  game.decide(:buy(:dock_scanner))
+  game.pass_days(14)
+  expect game.shop.gear == [:dock_scanner] and hinges_in(game) == (12, 0, 12)
+}

@@ -58,6 +58,29 @@ test "every game's hinges end up as twelve on the books and none on the shelf" (
   expect (line.stock.recorded, line.stock.shelf, line.boxes_due.size) == (12, 0, 0)
 }
 
+test "hinges have their ordinary luck just when they're counted, scanned in or past day 60" (
+  seed: u32,
+  gear: List<Gear>,
+) {
+  // Each day starts with a full shelf, one lost box and one that's due.
+  var dawn = Line { ..Line(:hinges), boxes_due: [0] }
+  dawn.stock.receive(24)
+  dawn.stock.suffer(Mistake { day: 0, cause: :misplaced, units: 12 })
+  for day in 0..70 {
+    var uncounted = copy dawn, counted = copy dawn
+    counted.stock.count(0)
+    _ = open_doors(edit uncounted, Today { seed, day, gear })
+    _ = open_doors(edit counted, Today { seed, day, gear })
+    expected: List<Mistake> = if day >= 60 or gear.has(:dock_scanner) {
+      counted.stock.mistakes
+    } else {
+      [Mistake { day, cause: :misplaced, units: 12 }]
+    }
+
+    expect uncounted.stock.mistakes[1..] == expected
+  }
+}
+
 test "a missed sale is unseen only if the computer showed stock" (seed: u32) {
   today = Today { seed, day: 0 }
   wanted = today.customers_for(:hinges)
