@@ -16,8 +16,6 @@ It's written in Stet, whose pages are experimental. It has only been tried in Ch
 
 The brief doesn't settle these.
 
-- **Should the delivery scanner stop the opening story?** Someone who buys it on the first day still
-  loses the box of hinges, though its label says that it stops 4 in 5.
 - **Should a rerun wait until it can afford an investment?** It doesn't, so the verdict can name a
   profit that the player couldn't quite have made.
 - **Should the clock stop while its tab is hidden?** It runs on to the end of the year, and a day
@@ -45,6 +43,9 @@ Your score is the cash and real stock that you leave with. The game is saved in 
   bought. Whether it counts depends only on what's in the books.
 - **A line's quiet days** are the days that it has traded since its last sale, or since it was last
   stocked if that's later. Marge goes by the same figure.
+- **The delivery scanner ends the opening story,** as counting the hinges does, and no other
+  equipment ends it. From then on hinges have their ordinary odds. A box that's already lost stays
+  lost.
 - **A saved game comes back exactly as it was left, or the page says that it may not have.** A save
   is the seed, the moves and the number of the rules that it was played by. One from any other rules,
   or with no number, is played again under the present ones, behind a notice that the figures may
@@ -110,8 +111,7 @@ new game.
 - A line is counted at most once a day, so a count by hand takes the place of that morning's round
   or alarm.
 - The replay doesn't correct the records. A record can go below zero.
-- Every game opens with the title's story: for 60 days, or until they're counted, each box of hinges
-  is misplaced, even with a scanner.
+- Every game opens with the title's story: for up to 60 days, each box of hinges is misplaced.
 - Orders, wages and bills can overdraw the shop, and investments can't. There's no bankruptcy.
 - A rerun has the same customers, and repeats your investments even if it would be short of cash.
   The silence alarm still makes its counts there.

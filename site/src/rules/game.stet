@@ -8,7 +8,7 @@ import ./promises { is_fair_day, is_fair_decision, is_in_order, is_untouched }
 import ./shop { Shop }
 
 // Add one to this with each change that could make a save play differently. README.md says how.
-pub const present_rules = 2
+pub const present_rules = 3
 
 pub data Move { day: Int, decision: Decision }
 

@@ -14,6 +14,7 @@ type Figures = (Int, Int, Int)
 table pinned(rules: Int) -> (Figures, Figures, Figures)? {
   1    => ((52_883, 229, 228), (75_882, 231, 230), (57_915, 222, 221))
   2    => ((52_883, 229, 228), (75_812, 223, 222), (57_915, 222, 221))
+  3    => ((52_883, 229, 228), (75_812, 223, 222), (60_735, 220, 219))
   else => none
 }
 

@@ -96,7 +96,7 @@ fn mistakes_met(gear: List<Gear>) -> Map<Cause, Int> {
   for seed in 0..50 {
     var shop = Shop { ..Shop(seed), on_sale: Product.all, gear }
     for edit line in shop.lines { (line.round, line.level) = (:weekly, 24) }
-    shop.count(:hinges)  // This ends the opening story, which no scanner stops.
+    shop.count(:hinges)  // This ends the opening story, whatever the equipment.
     pass_days(edit shop, 364)
     for mistake in shop.lines.flat_map(line => line.stock.counts.flat_map(it => it.mistakes)) {
       met.get_or_insert(mistake.cause, 0) += mistake.units

@@ -7,8 +7,9 @@ import ./mistakes { Cause, Mistake }
 import ./products { Product, Weakness, box_size, demand_percent }
 import ./stages { has_opened, has_traded }
 
-// Every game opens with the story in its title. Until this day, or until they're counted, each box
-// of hinges is misplaced and nothing else goes wrong with them.
+// Every game opens with the story in its title. Until this day, or until they're counted or the
+// delivery scanner is bought, each box of hinges is misplaced and nothing else goes wrong with
+// them.
 const opening_story_days = 60
 
 pub data Today { seed: Int, day: Int, gear: List<Gear> = [] }
@@ -57,7 +58,10 @@ fn Today.dice(self, product: Product, purpose: Dice) -> Rng {
 }
 
 fn Today.strikes(self, line: Line, cause: Cause, edit dice: Rng) -> Bool {
-  if line.product == :hinges and @day < opening_story_days and line.stock.counts.is_empty() {
+  if line.product == :hinges
+      and @day < opening_story_days
+      and line.stock.counts.is_empty()
+      and not @gear.has(:dock_scanner) {
     return cause == :misplaced
   }
 
