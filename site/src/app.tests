@@ -61,6 +61,20 @@ test "Trade works in a second tab while the first is keeping time" {
   expect second.is_visible("Pause") and first.is_visible("Trade")
 }
 
+test "the clock stops when its tab is hidden, until Trade is pressed again" {
+  tab = open_game(game_on(0))
+  tab.click("Trade")
+  wait(1s)
+  tab.hide()
+  wait(1m)
+  tab.show()
+  wait(1s)
+  expect tab.texts(css("#date")) == ["Jan 4"]
+  tab.click("Trade")
+  wait(1s)
+  expect tab.texts(css("#date")) == ["Jan 7"]
+}
+
 type Keeper = nobody | this_tab | other_tab
 
 // The buttons that open a dialog.
