@@ -114,6 +114,28 @@ test "time is kept by the tab that last asked for it, and by none behind a dialo
     == (after == :this_tab, after == :other_tab)
 }
 
+test "days pass only in a tab that has been in sight since it asked for them" {
+  set_time_limit(120s)
+  before = each(Keeper.all)
+  (tab, other) = (open_game(game_on(0)), open_tab("/"))
+  if before == :this_tab { tab.click("Trade") }
+  if before == :other_tab { other.click("Trade") }
+  wait(100ms)
+  tab.hide()
+  wait(each(0ms, 750ms))
+  tab.show()
+  date = tab.texts(css("#date"))
+  wait(750ms)
+  if before == :other_tab {
+    expect tab.texts(css("#date")) != date
+  } else {
+    expect tab.texts(css("#date")) == ["Jan 1"]
+  }
+
+  expect tab.texts(css("#date")) == other.texts(css("#date"))
+  expect tab.is_visible("Trade") and other.is_visible("Pause") == (before == :other_tab)
+}
+
 test "a damaged save starts a new game" {
   tab = open_tab("/")
   tab.store(:local, "twelve.game", each("nonsense", `{"seed":1,"day":99999999,"moves":[]}`))
