@@ -18,8 +18,6 @@ The brief doesn't settle these.
 
 - **Should a rerun wait until it can afford an investment?** It doesn't, so the verdict can name a
   profit that the player couldn't quite have made.
-- **Should the clock stop while its tab is hidden?** It runs on to the end of the year, and a day
-  can't be taken back.
 
 ## How to play
 
@@ -46,6 +44,8 @@ Your score is the cash and real stock that you leave with. The game is saved in 
 - **The delivery scanner ends the opening story,** as counting the hinges does, and no other
   equipment ends it. From then on hinges have their ordinary odds. A box that's already lost stays
   lost.
+- **A tab's clock stops when it's hidden,** and stays stopped until Trade is pressed. Hiding or
+  showing a tab that wasn't keeping time doesn't stop the one that is.
 - **A saved game comes back exactly as it was left, or the page says that it may not have.** A save
   is the seed, the moves and the number of the rules that it was played by. One from any other rules,
   or with no number, is played again under the present ones, behind a notice that the figures may

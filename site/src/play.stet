@@ -1,5 +1,6 @@
 // The game in progress. It's private to this file, so the shop's screen can only draw the books.
 import storage
+import tab
 import widgets/toasts
 import ./rules/advice { needs_first_count }
 import ./rules/books { books_of }
@@ -53,6 +54,13 @@ task keep_time {
       @is_running = false
     }
   }
+}
+
+// This isn't a press of the clock, so it leaves a tab that's keeping time alone.
+task stop_when_hidden {
+  run while not tab.visible
+
+  give_up_clock()
 }
 
 fn new_game() -> Game { Game(Random.below(1_000_000)) }
