@@ -12,13 +12,6 @@ It's written in Stet, whose pages are experimental. It has only been tried in Ch
     stet prove
     stet release        # writes the site to site/dist
 
-## Questions for the owner
-
-The brief doesn't settle these.
-
-- **Should a rerun wait until it can afford an investment?** It doesn't, so the verdict can name a
-  profit that the player couldn't quite have made.
-
 ## How to play
 
 - Press **Trade** to let the days pass. A line that goes quiet may have an empty shelf.
@@ -51,6 +44,8 @@ Your score is the cash and real stock that you leave with. The game is saved in 
   or with no number, is played again under the present ones, behind a notice that the figures may
   differ. That says how many decisions could no longer be made, if any, and offers to carry on or to
   start a new game. Until one is chosen, in any tab, the stored save is untouched and no day passes.
+- **A rerun keeps each investment on its own day,** even if it's short of cash, since reruns compare
+  ways of counting. The verdict's small print says so.
 
 ### Proved
 
@@ -113,8 +108,7 @@ new game.
 - The replay doesn't correct the records. A record can go below zero.
 - Every game opens with the title's story: for up to 60 days, each box of hinges is misplaced.
 - Orders, wages and bills can overdraw the shop, and investments can't. There's no bankruptcy.
-- A rerun has the same customers, and repeats your investments even if it would be short of cash.
-  The silence alarm still makes its counts there.
+- A rerun has the same customers, and the silence alarm still makes its counts there.
 - A bay draws at most 36 items, and its figure gives the whole number.
 - If two tabs are open, the one that last made a move, or started or stopped the clock, has the game,
   and the other pauses. If both save within a few milliseconds, one's move may be lost.

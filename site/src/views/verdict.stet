@@ -34,7 +34,8 @@ pub view Verdict(review: Review) {
       }
     </ol>
     <small class="muted">
-      "Each bar is a profit. The year was run again with the same customers, lines, levels and equipment, and one round in place of your counts and hunts."
+      "Each bar is a profit. The year was run again with the same customers, lines, levels and equipment, and one round in place of your counts and hunts. "
+      "Your investments stay on their own days, even where the rerun was short of cash."
     </small>
   </section>
 }

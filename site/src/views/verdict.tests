@@ -80,3 +80,11 @@ test "the table and the chart's legend give the days on which stock was only on 
   expect tab.texts(css(".for-phantom, .for-count"))
     == ["In stock, but not there: {days} days", "4 counts"]
 }
+
+test "the small print says that a rerun invests even when it's short of cash" {
+  tab = open_game(game_on(364))
+  expect tab.has_text(
+    css(".verdict > small"),
+    "hunts. Your investments stay on their own days, even where the rerun was short of cash.",
+  )
+}
