@@ -141,6 +141,7 @@ fn Shop.close_lines(edit self, today: Today, trades: Map<Product, Trade>) {
 
   for at, product in copy @on_sale {
     invariant has_closed_lines(old self, self, @on_sale[..at], trades)
+    invariant has_booked_trades(old @accounts, @accounts, @on_sale[..at], trades)
 
     twin_trade = if twin_of(product) is some(twin) { trades.get(twin) } else { none }
     @close_line(product, today, trades[product], twin_trade?.rung_as_twin else 0)
