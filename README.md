@@ -62,9 +62,9 @@ a call that panics, as one would if a number outgrew 64 bits.
 | Customers buy only real stock. | Every customer is served or missed, and each sale comes off the shelf. A shelf never goes below zero, and nobody is turned away from one that has goods. A miss is logged as unseen just when the record showed stock. | How many customers come. That the review prices the misses rightly. |
 | Every difference adds up. | The record minus the shelf always equals the sum of the mistakes logged since the last count. Each count slip and each day's closing is written with the true record, shelf and log. | Which mistakes happen, and how often. That the replay picks the right closing. |
 | A mix-up has two halves. | Each day, what one look-alike logs as rung up wrongly, the other logs as rung up for it. Nothing is mixed up unless both are on sale. | Which products look alike. |
-| Counting moves no goods. | Every count, whether by hand, on a round or for the alarm, sets the record to the shelf, keeps the mistakes that it settled and is charged its wage. No line's goods change. | The days on which the rounds and the alarm count. |
+| Counting moves no goods. | Every count, whether by hand, on a round or for the alarm, sets the record to the shelf, keeps the mistakes that it settled and is charged its wage. No line's goods change. | Which days a round falls on, and that the alarm waits for six silent ones. |
 | Nothing moves without a cause. | Goods move only by a delivery, a sale, a logged mistake, a hunt or the clearance of a dropped line. A record moves only by a delivery, the till, a count, a hunt or a clearance. A hunt is paid for, and shelves just what was misplaced. A new year moves nothing. | How much stock the shop opens with. |
-| You see only the books. | Two shops with the same records, orders, till totals, accounts, settings and paid looks give the same books, allow the same decisions at the same prices, and are due the same counts, whatever their shelves and logs hold. There's no review until the year is over. | That the page shows only these. |
+| You see only the books. | Two shops with the same records, orders, till totals, accounts, settings and paid looks give the same books, allow the same decisions at the same prices, and are due the same counts, whatever their shelves and logs hold. A day counts just the lines that are due. There's no review until the year is over. | That the page shows only these. |
 | The money gives nothing away. | Each day's takings are what the till rang up, its invoices are for the boxes that were due, and storage is charged on the records. Apart from rent and wages, a day moves no other money. | The rates of rent and storage. |
 | A decision does what it says, at its price. | One that's allowed changes just the level, round, line, equipment or bays that it names, and no day changes those. It takes its price from the cash, and a clearance gives back half of what the shelf cost. One that isn't allowed changes nothing. | What's allowed, and what each price is. |
 
@@ -75,13 +75,14 @@ starting levels as given.
 
 - **Whole games.** rules/lease.tests plays five years of random decisions beside a plain model. After
   each day and decision it compares the books, and every product's record, shelf, lost boxes and log.
-  It also checks each year's review, with the price of the missed sales.
+  The model keeps its own list of silent days for the alarm. The test also checks each year's review,
+  with the price of the missed sales.
 - **The luck,** which the model takes on trust: the customers, the seasons, the scanners, the
   opening story and the odds of each mistake.
 - **The reruns** of a year.
 - **Marge's suspicions,** which are compared with a daily tally through drawn games.
-- **Saving,** reloading and playing in two tabs, and that one save from the first release still plays
-  as it did.
+- **Saving,** reloading, playing in two tabs and hiding one, and the notice of other rules. The figures
+  of four saves are pinned, and one of them is from the first release.
 - **What the page shows.** Page tests read back its main figures, shelves, charts and lists, and each
   kind of mistake in the replay, and that a control takes the sum that it names.
   views/shop_floor.tests opens pairs of games that have the same books and different shelves, and
@@ -91,8 +92,8 @@ starting levels as given.
 
 A mistake can't move goods that aren't there, a line can't be opened twice, and a day can't pass
 once the year is over. Each of these is a `require`, which panics if it's broken. A save's day and
-reorder levels are checked as it's read, and if a save can't be read, the page says so and offers a
-new game.
+reorder levels are checked as it's read. If a save can't be read, as when later rules have added a
+kind of decision, the first screen says so and offers a new game.
 
 ## Choices that the brief left open
 

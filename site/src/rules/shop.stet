@@ -6,8 +6,8 @@ import ./gear { Gear, alarm_days }
 import ./line { Line }
 import ./products { Product, box_size, twin_of }
 import ./promises {
-  bay, is_fair_count, is_fair_day, is_in_order, is_untouched, keeps_premises, mixed_up,
-  touches_only,
+  bay, has_every_line, is_fair_count, is_fair_day, is_in_order, is_untouched, keeps_premises,
+  mixed_up, touches_only, was_counted,
 }
 import ./stages {
   has_booked, has_booked_trades, has_closed, has_closed_lines, has_made_rounds, has_opened_lines,
@@ -92,6 +92,7 @@ pub fn Shop.pass_day(edit self) {
   require not @is_year_over()
   proved require is_in_order(self)
   claim is_fair_day(old self, self)
+  claim counts_just_those_due(old self, self, @on_sale)
 
   today = Today { seed: @seed, day: @day, gear: @gear }
   @make_rounds()
@@ -108,9 +109,11 @@ pub fn Shop.pass_day(edit self) {
 fn Shop.make_rounds(edit self) {
   proved require is_in_order(self)
   claim keeps_premises(old self, self) and has_made_rounds(old self, self, @on_sale)
+  claim counts_just_those_due(old self, self, @on_sale)
 
   for at, product in copy @on_sale {
     invariant has_made_rounds(old self, self, @on_sale[..at])
+    invariant counts_just_those_due(old self, self, @on_sale[..at])
 
     if @is_due_a_count(@line(product)) { @count(product) }
   }
@@ -152,6 +155,12 @@ fn Shop.is_due_a_count(self, line: Line) -> Bool {
   if line.was_counted_on(@day) { return false }
   is_silent = @day - line.silent_since() >= alarm_days
   line.round.falls_on(@day) or (is_silent and @gear.has(:silence_alarm))
+}
+
+spec fn counts_just_those_due(was: Shop, now: Shop, products: [Product]) -> Bool {
+  has_every_line(was) and has_every_line(now) and every product in products {
+    was_counted(bay(was, product), bay(now, product)) == was.is_due_a_count(bay(was, product).line)
+  }
 }
 
 // A round or the alarm can't hint at the shelf by when it sends someone to look.
