@@ -46,6 +46,32 @@ Your score is the cash and real stock that you leave with. The game is saved in 
   start a new game. Until one is chosen, in any tab, the stored save is untouched and no day passes.
 - **A rerun keeps each investment on its own day,** even if it's short of cash, since reruns compare
   ways of counting. The verdict's small print says so.
+- **Year 5's review opens with the final rank.**
+
+### Builders, also set by the owner
+
+- **Every promise is settled exactly once, on its day.** Either the whole lot leaves the real shelf
+  and you're paid, or no goods move and you pay the forfeit.
+- **Until the year ends, a builder tells you nothing about the shelf** except whether your promise
+  was kept.
+- **Calls.** The builders' desk costs $2,000. Each four-week period has one morning, in its second or
+  third week, when a builder calls, if the day before closed with the desk installed and something on
+  sale. He wants 10 to 24 of one of those lines, 1 to 7 days later, for one and a half times their
+  shelf price, rounded down. The morning, line, amount and delay are drawn evenly, and depend only on
+  the seed and those lines.
+- **Answers.** A call stops the clock and cuts "+1 week" short, and the rest of the shop can still be
+  used. An answer is final. Trading on without one declines the call, and so does dropping the line.
+- **Until he comes,** each evening's order is worked out as if the promised goods were off the record.
+  The record doesn't change, nothing is set aside, and the line can't be dropped.
+- **He comes** after that day's counts, deliveries and mishaps, and before the other customers. If the
+  shelf holds the lot, he takes it and pays, and it's rung up as that line and never its look-alike.
+  Otherwise you forfeit his price, on the overdraft if need be, the clock stops, and Marge offers a
+  count. The record isn't corrected, and that evening's order no longer allows for him.
+- **At the year's end,** his payment is a sale, and forfeits have their own row and come off the
+  profit. A broken promise is a missed sale at his price: unseen if the record covered the lot when he
+  came, and otherwise sold out. A declined call isn't one. The review lists the calls, and picking a
+  promise takes the replay to its line and day.
+- **A rerun** has the same calls and answers, and its own shelves settle each promise.
 
 ### Proved
 
