@@ -11,4 +11,5 @@ pub table Gear  | label: Str         | price: Int {
   dock_scanner  | "Delivery scanner" | 2400
   door_scanner  | "Door scanner"     | 5000
   silence_alarm | "Silence alarm"    | 400
+  builders_desk | "Builders' desk"   | 2000
 }

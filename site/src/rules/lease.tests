@@ -164,7 +164,7 @@ test "five years of random decisions agree with the model" (seed: Int) {
 
 test "such a game can grow to full size, sell everything and meet every mistake" {
   set_time_limit(120s)
-  lease = play_lease(6)
+  lease = play_lease(46)
   expect lease.model.bays == 12 and lease.model.gear.size == Gear.all.size
   expect Product.all.all(product => Cause.all.any(cause => lease.met.has((product, cause))))
   expect Cause.all.all(cause => Product.all.any(product => lease.met.has((product, cause))))

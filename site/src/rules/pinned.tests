@@ -64,11 +64,11 @@ test "the rules haven't changed since they were last marked" {
   expect pinned(present_rules) == figures
 }
 
-test "the pinned saves sell everything, buy everything and grow to full size" {
+test "the pinned saves sell everything, buy everything but the desk and grow to full size" {
   set_time_limit(120s)
   shop = lease_after([:buy(:silence_alarm)]).shop
   expect shop.lines.all(line => line.stock.departed > 0)
-  expect shop.gear.size == Gear.all.size and shop.bays == 12
+  expect Gear.all.filter(gear => not shop.gear.has(gear)) == [:builders_desk] and shop.bays == 12
 }
 
 pub fn first_release_save() -> Text {

@@ -1,6 +1,7 @@
 // The whole shop, and how a day passes in it.
 import ./accounts { Accounts }
 import ./books { has_same_paperwork }
+import ./builders { Call, call_on }
 import ./calendar { days_in_year }
 import ./gear { Gear, alarm_days }
 import ./line { Line }
@@ -41,6 +42,8 @@ pub data Shop {
   lines: List<Line>,
   diaries: List<Diary>,
   accounts: Accounts,
+  // Every builder's call so far. Only the last can still be open.
+  calls: List<Call> = [],
 }
 
 pub fn Shop.new(seed: Int) -> Shop {
@@ -101,8 +104,10 @@ pub fn Shop.pass_day(edit self) {
   spec evening = self
   @close_lines(today, trades)
   spec booked = @accounts
+  @close_desk()
   @day += 1
   if @day % 7 == 0 { @pay_weekly_bills() }
+  @take_any_call()
   proof stages_make_a_day(old self, morning, evening, booked, self, trades)
 }
 
@@ -199,6 +204,16 @@ fn Shop.close_line(edit self, product: Product, today: Today, trade: Trade, rung
   }
 
   @diary(product).closings.push(closing)
+}
+
+fn Shop.close_desk(edit self) {
+  if @calls.last()?.status == :waiting { @calls[@calls.size - 1].status = :declined }
+}
+
+fn Shop.take_any_call(edit self) {
+  if @gear.has(:builders_desk) and call_on(@seed, @day, @on_sale) is some(call) {
+    @calls.push(call)
+  }
 }
 
 fn Shop.pay_weekly_bills(edit self) {

@@ -96,6 +96,7 @@ test "whatever takes money first says how much" {
   var offers: List<(Str?, Str, Str)> = [
     (none, ".looking button:last-child", ".looking button:last-child"),
     (none, ".extend", ".extend"),
+    (none, ".offer:nth-child(4) button", ".offer:nth-child(4) button"),
     (none, ".offer:last-child button", ".offer:last-child button"),
     ("Stock bay 6", "dialog .offer:first-child button", "dialog .offer:first-child button"),
     ("Drop this line", "dialog", "dialog button:last-child"),

@@ -1,4 +1,4 @@
-// The scanners and the alarm that are for sale.
+// The scanners, the alarm and the desk that are for sale.
 import icons { Icon }
 import ../play
 import ../rules/accounts { dollars }
@@ -11,6 +11,8 @@ fn describe(gear: Gear) -> Text {
     :dock_scanner => "{stops} misplaced boxes and short deliveries."
     :door_scanner => "{stops} thefts."
     :silence_alarm => "Pays for a count once a line has shown stock, unsold and uncounted, for {alarm_days} days in a row."
+    :builders_desk =>
+      "A builder calls every four weeks, and pays half as much again for a lot that you promise."
   }
 }
 
@@ -43,5 +45,6 @@ view GearIcon(gear: Gear) {
     :dock_scanner => <Icon name={icons.truck}/>
     :door_scanner => <Icon name={icons.door_open}/>
     :silence_alarm => <Icon name={icons.bell_ring}/>
+    :builders_desk => <Icon name={icons.hard_hat}/>
   }
 }

@@ -1,0 +1,40 @@
+// Builders, who telephone for a large lot and collect it a few days later.
+import random { Rng }
+import ./products { Product }
+
+pub const days_in_period = 28
+
+pub type Status = waiting | declined
+
+// He calls on the morning of `day`, and would collect on `due`. The shopkeeper knows all of this.
+pub data Call { day: Int, product: Product, units: Int, due: Int, status: Status = :waiting }
+
+// What he pays for the lot, which is also the forfeit.
+pub fn Call.price(self) -> Int { @units * @product.price * 3 / 2 }
+
+type Dice = morning | lot
+
+// The lines' dice have the streams from 0 up, so builders change nobody else's luck.
+fn dice_for(seed: Int, period: Int, purpose: Dice) -> Rng {
+  random.stream(seed, -1 - (period * Dice.all.size + Int(purpose)))
+}
+
+// The one day of this period on which a builder may call. It's in the second or third week, so he
+// has collected before the period or the year is over.
+pub fn morning_in(seed: Int, period: Int) -> Int {
+  var dice = dice_for(seed, period, :morning)
+  period * days_in_period + dice.between(7, 20)
+}
+
+// The call that a shop with a desk gets on this morning, if any.
+pub fn call_on(seed: Int, day: Int, on_sale: [Product]) -> Call? {
+  period = day / days_in_period
+  if day != morning_in(seed, period) or on_sale.is_empty() { return none }
+
+  // These are in the catalog's order, so it doesn't matter which line was stocked first.
+  lines = Product.all.filter(product => on_sale.has(product))
+  var dice = dice_for(seed, period, :lot)
+  units = dice.between(10, 24)
+  due = day + dice.between(1, 7)
+  Call { day, product: lines[dice.below(lines.size)], units, due }
+}
