@@ -1,6 +1,7 @@
 // All that the shopkeeper can know during the year. The shop's screen is drawn from this, so the
 // only real figures on it are ones that a count or a hunt has paid for.
 import ./accounts { Accounts }
+import ./builders { Call }
 import ./decisions { Decision, is_allowed, price_of }
 import ./gear { Gear }
 import ./line { Level, Round, Hunt }
@@ -34,6 +35,7 @@ pub data Books {
   gear: List<Gear>,
   accounts: Accounts,
   lines: List<LineBook>,
+  last_call: Call?,
 }
 
 pub fn books_of(shop: Shop) -> Books {
@@ -45,6 +47,7 @@ pub fn books_of(shop: Shop) -> Books {
     gear: shop.gear,
     accounts: shop.accounts,
     lines,
+    last_call: shop.calls.last(),
   }
 }
 
@@ -94,6 +97,7 @@ pub spec fn has_same_paperwork(a: Shop, b: Shop) -> Bool {
     and a.on_sale == b.on_sale
     and a.gear == b.gear
     and a.accounts == b.accounts
+    and a.calls == b.calls
     and every product: Product { has_same_pages(bay(a, product), bay(b, product)) }
 }
 

@@ -4,13 +4,19 @@ import ./products { Product }
 
 pub const days_in_period = 28
 
-pub type Status = waiting | declined
+pub type Status = waiting | declined | promised
 
 // He calls on the morning of `day`, and would collect on `due`. The shopkeeper knows all of this.
 pub data Call { day: Int, product: Product, units: Int, due: Int, status: Status = :waiting }
 
 // What he pays for the lot, which is also the forfeit.
 pub fn Call.price(self) -> Int { @units * @product.price * 3 / 2 }
+
+// How many of this product the evening's order has to allow for.
+pub fn promised_units(last_call: Call?, product: Product) -> Int {
+  call = last_call else return 0
+  if call.status == :promised and call.product == product { call.units } else { 0 }
+}
 
 type Dice = morning | lot
 

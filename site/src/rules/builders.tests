@@ -1,8 +1,11 @@
-// When builders call, and what they want.
+// When builders call, what they want, and what comes of an answer.
 import ./calendar { date }
-import ./decisions { carry_out }
+import ./decisions { Decision, carry_out, is_allowed }
 import ./game { Game }
+import ./mistakes { Cause, Mistake }
 import ./shop { Shop }
+import ./stock { Stock }
+import ./trade { Today }
 
 fn with_desk(seed: Int) -> Game {
   var game = Game(seed)
@@ -86,4 +89,68 @@ test "his price is one and a half times the shelf's, rounded down" {
     (Product.hoses, 18, 1026),
   )
   expect Call { day: 7, product, units, due: 8 }.price() == price
+}
+
+// It's the morning of day 100, and a builder is on the line. The shop sells only what he wants.
+fn called(seed: Int, product: Product, units: Int, delay: Int, recorded: Int, shelf: Int) -> Shop {
+  call = Call { day: 100, product, units, due: 100 + delay }
+  var shop = Shop { ..Shop(seed), day: 100, on_sale: [product], calls: [call] }
+  set_stock(edit shop, product, recorded, shelf)
+  shop
+}
+
+fn set_stock(edit shop: Shop, product: Product, recorded: Int, shelf: Int) {
+  day = shop.day - 1
+  edit stock = shop.line(product).stock
+  stock = Stock()
+  stock.receive(max(recorded, shelf))
+  cause: Cause = if recorded > shelf { :stolen } else { :rung_for_twin }
+  if recorded != shelf {
+    stock.suffer(Mistake { day, cause, units: (recorded - shelf).abs() })
+  }
+}
+
+// The first seed that brings this many customers for the product on this day.
+fn seed_with(customers: Int, product: Product, day: Int) -> Int {
+  List.filled_by(1000, seed => Today { seed, day }.customers_for(product)).find(customers)
+    else panic("no such day")
+}
+
+test "the evening's order allows for a promise, and the record doesn't" {
+  (units, answer, boxes) =
+    each((15, Decision.promise, 1), (15, Decision.decline, 0), (24, Decision.promise, 2))
+  var shop = called(seed_with(0, :faucets, 100), :faucets, units, 5, 20, 20)
+  shop.line(:faucets).level = 14
+  carry_out(edit shop, answer)
+  shop.pass_day()
+  expect shop.line(:faucets).boxes_due == List.filled(boxes, 109)
+  expect shop.line(:faucets).stock.recorded == 20
+}
+
+test "nothing is set aside from the other customers" {
+  var shop = called(seed_with(2, :hinges, 100), :hinges, 12, 5, 12, 12)
+  carry_out(edit shop, :promise)
+  shop.pass_day()
+  expect shop.line(:hinges).stock.shelf == 10
+}
+
+test "an answer is final, and only a promise stops the line from being dropped" {
+  var shop = called(1, :hinges, 12, 5, 12, 12)
+  shop.on_sale.push(:hammers)
+  expect [Decision.promise, :decline, :drop_line(:hinges)].all(it => is_allowed(shop, it))
+  answer = each(Decision.promise, Decision.decline)
+  carry_out(edit shop, answer)
+  expect not is_allowed(shop, :promise) and not is_allowed(shop, :decline)
+  expect is_allowed(shop, :drop_line(:hinges)) == (answer == :decline)
+  expect is_allowed(shop, :drop_line(:hammers))
+}
+
+test "dropping his line declines a call for good, and dropping another doesn't" {
+  var shop = called(1, :hinges, 12, 5, 12, 12)
+  shop.on_sale.push(:hammers)
+  carry_out(edit shop, :drop_line(:hammers))
+  expect is_allowed(shop, :promise)
+  carry_out(edit shop, :drop_line(:hinges))
+  carry_out(edit shop, :open_line(:hinges))
+  expect shop.calls.last()?.status == :declined and not is_allowed(shop, :promise)
 }

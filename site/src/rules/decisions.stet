@@ -1,5 +1,6 @@
 // Everything that the shopkeeper can do, what it costs, and when it's allowed.
 import ./accounts { Accounts }
+import ./builders { Status, promised_units }
 import ./calendar { years_in_lease }
 import ./gear { Gear }
 import ./line { Level, Round, Hunt }
@@ -23,6 +24,8 @@ pub type Decision =
   | buy(Gear)
   | extend
   | next_year
+  | promise
+  | decline
 
 // What the shopkeeper pays at once.
 pub fn price_of(shop: Shop, decision: Decision) -> Int {
@@ -33,7 +36,7 @@ pub fn price_of(shop: Shop, decision: Decision) -> Int {
     :open_line(product) => product.fitting
     :buy(gear) => gear.price
     :extend => if shop.bays == starting_bays { 8000 } else { 18_000 }
-    :set_level(_, _) | :set_round(_, _) | :next_year => 0
+    :set_level(_, _) | :set_round(_, _) | :next_year | :promise | :decline => 0
   }
 }
 
@@ -49,8 +52,9 @@ pub fn is_allowed(shop: Shop, decision: Decision) -> Bool {
 
   can_pay = price_of(shop, decision) <= shop.accounts.cash()
   match decision {
-    :set_level(product, _) | :set_round(product, _) | :drop_line(product) =>
-      shop.on_sale.has(product)
+    :set_level(product, _) | :set_round(product, _) => shop.on_sale.has(product)
+    :drop_line(product) =>
+      shop.on_sale.has(product) and promised_units(shop.calls.last(), product) == 0
     :count(product) => shop.on_sale.has(product) and not shop.line(product).was_counted_on(shop.day)
     :hunt(product) => shop.on_sale.has(product) and shop.line(product).last_hunt?.day != shop.day
     :open_line(product) =>
@@ -58,6 +62,7 @@ pub fn is_allowed(shop: Shop, decision: Decision) -> Bool {
     :buy(gear) => can_pay and not shop.gear.has(gear)
     :extend => can_pay and shop.bays < max_bays
     :next_year => false
+    :promise | :decline => shop.waiting_call() is not none
   }
 }
 
@@ -104,7 +109,15 @@ pub fn carry_out(edit shop: Shop, decision: Decision) {
     :buy(gear) => shop.gear.push(gear)
     :extend => shop.bays += bays_per_aisle
     :next_year => shop.start_next_year()
+    :promise => answer(edit shop, :promised)
+    :decline => answer(edit shop, :declined)
   }
+}
+
+fn answer(edit shop: Shop, status: Status) {
+  require shop.waiting_call() is not none
+
+  shop.mark_call(status)
 }
 
 fn make_sure(edit shop: Shop, product: Product) {
@@ -140,11 +153,12 @@ fn open_line(edit shop: Shop, product: Product) {
 // The wholesaler cancels the line's orders, and buys back what's on its shelf at half its cost.
 fn drop_line(edit shop: Shop, product: Product) {
   proved require is_in_order(shop)
-  claim touches_only(product, Shop { ..old shop, on_sale: shop.on_sale }, shop)
+  claim touches_only(product, Shop { ..old shop, on_sale: shop.on_sale, calls: shop.calls }, shop)
   claim is_fair_clearance(bay(old shop, product), bay(shop, product), shop.day)
 
   make_sure(edit shop, product)
   shop.on_sale.retain(other => other != product)
+  if shop.waiting_call()?.product == product { shop.mark_call(:declined) }
   edit line = shop.line(product)
   line.boxes_due.clear()
   returned = line.stock.sell(copy line.stock.shelf)

@@ -28,7 +28,7 @@ type Lease {
 }
 
 fn Lease.compare(self) {
-  expect books_of(@game.shop) == @model.books()
+  expect books_of(@game.shop) == @model.books() and @game.shop.calls == @model.calls()
   for product in Product.all {
     stock = @game.shop.line(product).stock
     line = @model.line(product)

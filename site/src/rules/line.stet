@@ -59,15 +59,16 @@ pub fn Line.silent_since(self) -> Int {
 // What the computer believes it has, or soon will.
 pub fn Line.expected(self) -> Int { @stock.recorded + @boxes_due.size * box_size }
 
-// Orders the fewest boxes that lift the record above the reorder level, and returns how many.
-pub fn Line.reorder(edit self, day: Int) -> Int {
-  claim (result > 0) == (old @stock.recorded + old @boxes_due.size * box_size <= @level)
+// Orders the fewest boxes that lift the record, less what's promised to a builder, above the
+// reorder level, and returns how many.
+pub fn Line.reorder(edit self, day: Int, promised: Int = 0) -> Int {
+  claim (result > 0) == (old @stock.recorded - promised + old @boxes_due.size * box_size <= @level)
   claim result >= 0 and @boxes_due.size == old @boxes_due.size + result
-  claim @expected() > @level
-  claim if result > 0 { @expected() - box_size <= @level }
+  claim @expected() - promised > @level
+  claim if result > 0 { @expected() - promised - box_size <= @level }
   claim identical(self, Line { ..old self, boxes_due: @boxes_due })
 
-  shortfall = @level - @expected()
+  shortfall = @level - (@expected() - promised)
   if shortfall < 0 { return 0 }
   boxes = shortfall / box_size + 1
   @boxes_due.grow_by(boxes, day + @product.lead)
@@ -75,12 +76,13 @@ pub fn Line.reorder(edit self, day: Int) -> Int {
 }
 
 // Put any other shelf behind the same record, and the computer orders just the same.
-pub proof fn orders_ignore_the_shelf(line: Line, other_stock: Stock, day: Int) {
+pub proof fn orders_ignore_the_shelf(line: Line, other_stock: Stock, day: Int, promised: Int) {
   require other_stock.recorded == line.stock.recorded
-  claim boxes_ordered(line, day) == boxes_ordered(Line { ..line, stock: other_stock }, day)
+  claim boxes_ordered(line, day, promised)
+    == boxes_ordered(Line { ..line, stock: other_stock }, day, promised)
 }
 
-spec fn boxes_ordered(line: Line, day: Int) -> Int {
+spec fn boxes_ordered(line: Line, day: Int, promised: Int) -> Int {
   var trial = line
-  trial.reorder(day)
+  trial.reorder(day, promised: promised)
 }

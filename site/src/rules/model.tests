@@ -1,7 +1,8 @@
 // A plain model of the shop, written from README.md, which follows a game one step at a time. It
-// takes only the luck from the real shop: who came, and which mistakes were logged.
+// takes only the luck from the real shop: who came or called, and which mistakes were logged.
 import ./accounts { Accounts }
 import ./books { Books, Entry, LineBook }
+import ./builders { Call, call_on }
 import ./decisions { Decision }
 import ./gear { Gear }
 import ./line { Hunt, Line }
@@ -28,6 +29,10 @@ pub data Model {
   accounts: Accounts = Accounts { opening_cash: 2500 },
   on_sale: List<Product> = [:hinges, :short_screws, :long_screws, :hammers],
   lines: List<ModelLine>,
+  // A call is waiting, then perhaps promised, and then done with.
+  waiting: Call? = none,
+  promise: Call? = none,
+  past_calls: List<Call> = [],
 }
 
 table opening_stock(product: Product) -> Int {
@@ -61,7 +66,23 @@ pub fn Model.line(self, product: Product) -> edit ModelLine { @lines[Int(product
 
 pub fn Model.books(self) -> Books {
   lines = @on_sale.map(product => @line(product).book)
-  Books { year: @year, day: @day, bays: @bays, gear: @gear, accounts: @accounts, lines }
+  Books {
+    year: @year,
+    day: @day,
+    bays: @bays,
+    gear: @gear,
+    accounts: @accounts,
+    lines,
+    last_call: @calls().last(),
+  }
+}
+
+pub fn Model.calls(self) -> List<Call> {
+  @past_calls + [@promise, @waiting].filter_map(call => call)
+}
+
+fn Model.decline(edit self) {
+  if @waiting.take() is some(call) { @past_calls.push(Call { ..call, status: :declined }) }
 }
 
 pub fn logged_on(shop: Shop, product: Product, day: Int) -> List<Mistake> {
@@ -105,10 +126,13 @@ fn Model.is_due_a_count(self, product: Product) -> Bool {
 // `after` is the real shop once it has had the same day.
 pub fn Model.pass_day(edit self, after: Shop) {
   day = copy @day
+  @decline()
   for product in copy @on_sale {
     if @is_due_a_count(product) { @count(product, after) }
     wanted = Today { seed: after.seed, day }.customers_for(product)
-    (delivered, rung_up) = @line(product).trade(day, wanted, logged_on(after, product, day))
+    promise = if @promise?.product == product { copy @promise } else { none }
+    (delivered, rung_up) =
+      @line(product).trade(day, wanted, logged_on(after, product, day), promise)
 
     // The real shop is paid for what it really sold. If that differed from what the till says, the
     // cash would give a mix-up away.
@@ -122,10 +146,18 @@ pub fn Model.pass_day(edit self, after: Shop) {
     @accounts.storage += book_value.ceil_div(25)
     @accounts.rent += 15 * @bays
   }
+
+  if @gear.has(:builders_desk) { @waiting = call_on(after.seed, @day, @on_sale) }
 }
 
 // Returns how many were booked in, and how many were rung up.
-fn ModelLine.trade(edit self, day: Int, wanted: Int, logged: [Mistake]) -> (Int, Int) {
+fn ModelLine.trade(
+  edit self,
+  day: Int,
+  wanted: Int,
+  logged: [Mistake],
+  promise: Call?,
+) -> (Int, Int) {
   boxes_delivered = @book.boxes_due.count(due => due == day)
   delivered = 12 * boxes_delivered
   @log.extend(logged)
@@ -146,7 +178,7 @@ fn ModelLine.trade(edit self, day: Int, wanted: Int, logged: [Mistake]) -> (Int,
   @trades.push(Trade { boxes_delivered, sold, rung_as_twin, missed_unseen, missed_sold_out })
 
   rung_up = sold - rung_as_twin + units(logged, [:rung_for_twin])
-  write_up(edit @book, day, delivered, rung_up)
+  write_up(edit @book, day, delivered, rung_up, promise?.units else 0)
   if rung_up == 0 and not @book.count_days.has(day) and @book.recorded > 0 {
     _ = @silent_days.add(day)
   }
@@ -154,13 +186,13 @@ fn ModelLine.trade(edit self, day: Int, wanted: Int, logged: [Mistake]) -> (Int,
   (delivered, rung_up)
 }
 
-fn write_up(edit book: LineBook, day: Int, delivered: Int, rung_up: Int) {
+fn write_up(edit book: LineBook, day: Int, delivered: Int, rung_up: Int, promised: Int) {
   book.recorded += delivered - rung_up
   book.quiet_days = if rung_up > 0 { 0 } else { book.quiet_days + 1 }
   if book.recorded <= 0 { book.last_sold_out = day }
   book.entries.push(Entry { day, recorded: book.recorded, rung_up })
   book.boxes_due.retain(due => due != day)
-  while book.recorded + 12 * book.boxes_due.size <= book.level {
+  while book.recorded - promised + 12 * book.boxes_due.size <= book.level {
     book.boxes_due.push(day + book.product.lead)
   }
 }
@@ -174,7 +206,7 @@ pub fn Model.price(self, decision: Decision) -> Int {
     :open_line(product) => product.fitting
     :buy(gear) => gear.price
     :extend => if @bays == 6 { 8000 } else { 18_000 }
-    :set_level(_, _) | :set_round(_, _) | :next_year => 0
+    :set_level(_, _) | :set_round(_, _) | :next_year | :promise | :decline => 0
   }
 }
 
@@ -185,13 +217,15 @@ pub fn Model.allows(self, decision: Decision) -> Bool {
   }
 
   match decision {
-    :set_level(product, _) | :set_round(product, _) | :drop_line(product) => @on_sale.has(product)
+    :set_level(product, _) | :set_round(product, _) => @on_sale.has(product)
+    :drop_line(product) => @on_sale.has(product) and @promise?.product != product
     :count(product) => @on_sale.has(product) and not @is_counted(product)
     :hunt(product) => @on_sale.has(product) and @line(product).book.last_hunt?.day != @day
     :open_line(product) => not @on_sale.has(product) and @on_sale.size < @bays
     :buy(gear) => not @gear.has(gear)
     :extend => @bays < 12
     :next_year => false
+    :promise | :decline => @waiting is not none
   }
 }
 
@@ -217,6 +251,8 @@ pub fn Model.decide(edit self, decision: Decision, after: Shop) {
     :buy(gear) => @gear.push(gear)
     :extend => @bays += 3
     :next_year => @start_next_year()
+    :promise => @promise = @waiting.take().map(call => Call { ..call, status: :promised })
+    :decline => @decline()
   }
 }
 
@@ -232,6 +268,7 @@ fn Model.hunt(edit self, product: Product) {
 
 fn Model.drop_line(edit self, product: Product) {
   @on_sale.retain(other => other != product)
+  if @waiting?.product == product { @decline() }
   @accounts.purchases -= @line(product).shelf * product.cost / 2
   edit line = @line(product)
   line.book.boxes_due = []

@@ -1,7 +1,7 @@
 // The whole shop, and how a day passes in it.
 import ./accounts { Accounts }
 import ./books { has_same_paperwork }
-import ./builders { Call, call_on }
+import ./builders { Call, Status, call_on, promised_units }
 import ./calendar { days_in_year }
 import ./gear { Gear, alarm_days }
 import ./line { Line }
@@ -70,6 +70,13 @@ pub fn Shop.line(self, product: Product) -> edit Line { @lines[Int(product)] }
 pub fn Shop.diary(self, product: Product) -> edit Diary { @diaries[Int(product)] }
 
 pub fn Shop.is_year_over(self) -> Bool { @day >= @year * days_in_year }
+
+pub fn Shop.waiting_call(self) -> Call? {
+  call = try @calls.last()
+  if call.status == :waiting { call } else { none }
+}
+
+pub fn Shop.mark_call(edit self, status: Status) { @calls[@calls.size - 1].status = status }
 
 pub fn Shop.pay_wages(edit self, product: Product, amount: Int) {
   @accounts.wages += amount
@@ -189,12 +196,13 @@ fn Shop.close_line(edit self, product: Product, today: Today, trade: Trade, rung
   @accounts.sales += trade.sold * product.price
   @accounts.purchases += trade.boxes_delivered * box_size * product.cost
 
+  promised = promised_units(@calls.last(), product)
   edit line = @line(product)
   ring_for_twin(edit line, today, rung_for_twin)
   rung_up = trade.sold - trade.rung_as_twin + rung_for_twin
   if rung_up > 0 { line.quiet_since = today.day + 1 }
   if line.stock.recorded <= 0 { line.last_sold_out = today.day }
-  boxes_ordered = line.reorder(today.day)
+  boxes_ordered = line.reorder(today.day, promised: promised)
   closing = Closing {
     audit: line.stock.audit(today.day),
     misplaced: line.stock.misplaced,
@@ -207,7 +215,7 @@ fn Shop.close_line(edit self, product: Product, today: Today, trade: Trade, rung
 }
 
 fn Shop.close_desk(edit self) {
-  if @calls.last()?.status == :waiting { @calls[@calls.size - 1].status = :declined }
+  if @waiting_call() is not none { @mark_call(:declined) }
 }
 
 fn Shop.take_any_call(edit self) {
