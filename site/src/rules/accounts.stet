@@ -7,11 +7,13 @@ pub data Accounts {
   wages: Int = 0,
   rent: Int = 0,
   storage: Int = 0,
+  // What builders were paid for broken promises.
+  forfeits: Int = 0,
   // Fittings, equipment and extensions.
   investment: Int = 0,
 }
 
-pub fn Accounts.running_costs(self) -> Int { @purchases + @wages + @rent + @storage }
+pub fn Accounts.running_costs(self) -> Int { @purchases + @wages + @rent + @storage + @forfeits }
 
 pub fn Accounts.cash(self) -> Int { @opening_cash + @sales - @running_costs() - @investment }
 

@@ -4,13 +4,17 @@ import ./products { Product }
 
 pub const days_in_period = 28
 
-pub type Status = waiting | declined | promised
+pub type Status = waiting | declined | promised | kept | broken
 
 // He calls on the morning of `day`, and would collect on `due`. The shopkeeper knows all of this.
 pub data Call { day: Int, product: Product, units: Int, due: Int, status: Status = :waiting }
 
 // What he pays for the lot, which is also the forfeit.
 pub fn Call.price(self) -> Int { @units * @product.price * 3 / 2 }
+
+// What he met when he came. The call is now kept or broken, and the rest is secret until the
+// review.
+pub data Visit { call: Call, recorded: Int, shelf: Int }
 
 // How many of this product the evening's order has to allow for.
 pub fn promised_units(last_call: Call?, product: Product) -> Int {

@@ -1,11 +1,13 @@
 // When builders call, what they want, and what comes of an answer.
+import ./books { books_of }
 import ./calendar { date }
 import ./decisions { Decision, carry_out, is_allowed }
 import ./game { Game }
-import ./mistakes { Cause, Mistake }
-import ./shop { Shop }
+import ./line { Line }
+import ./mistakes { Cause, Mistake, gap }
+import ./shop { Closing, Shop }
 import ./stock { Stock }
-import ./trade { Today }
+import ./trade { Today, open_doors }
 
 fn with_desk(seed: Int) -> Game {
   var game = Game(seed)
@@ -110,16 +112,10 @@ fn set_stock(edit shop: Shop, product: Product, recorded: Int, shelf: Int) {
   }
 }
 
-// The first seed that brings this many customers for the product on this day.
-fn seed_with(customers: Int, product: Product, day: Int) -> Int {
-  List.filled_by(1000, seed => Today { seed, day }.customers_for(product)).find(customers)
-    else panic("no such day")
-}
-
 test "the evening's order allows for a promise, and the record doesn't" {
   (units, answer, boxes) =
     each((15, Decision.promise, 1), (15, Decision.decline, 0), (24, Decision.promise, 2))
-  var shop = called(seed_with(0, :faucets, 100), :faucets, units, 5, 20, 20)
+  var shop = called(seed_for_day(:faucets, 0), :faucets, units, 5, 20, 20)
   shop.line(:faucets).level = 14
   carry_out(edit shop, answer)
   shop.pass_day()
@@ -128,7 +124,7 @@ test "the evening's order allows for a promise, and the record doesn't" {
 }
 
 test "nothing is set aside from the other customers" {
-  var shop = called(seed_with(2, :hinges, 100), :hinges, 12, 5, 12, 12)
+  var shop = called(seed_for_day(:hinges, 2), :hinges, 12, 5, 12, 12)
   carry_out(edit shop, :promise)
   shop.pass_day()
   expect shop.line(:hinges).stock.shelf == 10
@@ -153,4 +149,104 @@ test "dropping his line declines a call for good, and dropping another doesn't" 
   carry_out(edit shop, :drop_line(:hinges))
   carry_out(edit shop, :open_line(:hinges))
   expect shop.calls.last()?.status == :declined and not is_allowed(shop, :promise)
+}
+
+// It's the morning of day 100, and a builder who was promised this lot is about to come.
+fn his_day(seed: Int, product: Product, units: Int, recorded: Int, shelf: Int) -> Shop {
+  var shop = called(seed, product, units, 0, recorded, shelf)
+  shop.calls = [Call { day: 99, product, units, due: 100, status: :promised }]
+  shop
+}
+
+// The first seed whose day 100 brings a full shelf of the product this many customers, and no
+// mistake but a delivery that's this many short.
+fn seed_for_day(product: Product, customers: Int, short: Int = 0) -> Int {
+  for seed in 0..10_000 {
+    var line = Line { ..Line(product), boxes_due: [100] }
+    line.stock.receive(24)
+    line.stock.suffer(Mistake { day: 0, cause: :misplaced, units: 12 })
+    trade = open_doors(edit line, Today { seed, day: 100 })
+    expected: List<Mistake> = if short == 0 {
+      []
+    } else {
+      [Mistake { day: 100, cause: :short_delivery, units: short }]
+    }
+
+    if trade.sold == customers and line.stock.mistakes[1..] == expected { return seed }
+  }
+
+  panic("no such day")
+}
+
+fn close(edit shop: Shop, product: Product) -> Closing {
+  shop.pass_day()
+  shop.diary(product).closings.last() else panic("it traded")
+}
+
+fn takings_and_forfeits(shop: Shop) -> (Int, Int) { (shop.accounts.sales, shop.accounts.forfeits) }
+
+test "he takes the last eleven screws before the other customer, and not as their look-alike" {
+  var shop = his_day(seed_for_day(:short_screws, 1), :short_screws, 11, 14, 11)
+  shop.on_sale.push(:long_screws)
+  set_stock(edit shop, :long_screws, 0, 0)
+  screws = close(edit shop, :short_screws)
+  expect takings_and_forfeits(shop) == (148, 0) and shop.calls.last()?.status == :kept
+  expect (screws.audit.recorded, screws.audit.shelf, screws.rung_up) == (3, 0, 11)
+  expect (screws.trade.missed_unseen, screws.trade.missed_sold_out) == (1, 0)
+  expect books_of(shop).lines.map(line => line.recorded) == [3, 0]
+  expect books_of(shop).lines[0].quiet_days == 0
+}
+
+test "one hinge short, he takes nothing and is paid, on the overdraft if need be" {
+  var shop = his_day(seed_for_day(:hinges, 2), :hinges, 12, 12, 11)
+  shop.accounts.opening_cash = 0
+  closing = close(edit shop, :hinges)
+  expect takings_and_forfeits(shop) == (2 * 14, 252) and shop.accounts.cash() == 28 - 252
+  expect (closing.audit.recorded, closing.audit.shelf) == (10, 9)
+  expect shop.line(:hinges).stock.counts.is_empty() and shop.calls.last()?.status == :broken
+
+  // The level is 8, so an order would mean that it still allowed for him.
+  expect closing.boxes_ordered == 0
+  shop.pass_day()
+  expect shop.accounts.forfeits == 252
+}
+
+test "the books after a broken promise are the same however short the shelf was" {
+  seed = seed_for_day(:hinges, 2)
+  var nearly = his_day(seed, :hinges, 12, 12, 11), far = his_day(seed, :hinges, 12, 12, 3)
+  nearly.pass_day()
+  far.pass_day()
+  expect books_of(nearly) == books_of(far)
+}
+
+test "he's served from a shelf that holds more than its record, and that's no mistake" {
+  var shop = his_day(seed_for_day(:white_paint, 0), :white_paint, 10, 7, 12)
+  logged = copy shop.line(:white_paint).stock.mistakes
+  audit = close(edit shop, :white_paint).audit
+  expect takings_and_forfeits(shop) == (540, 0) and (audit.recorded, audit.shelf) == (-3, 2)
+  expect audit.mistakes == logged and logged.sum(gap) == -5
+}
+
+test "a box that's due on his day comes before him, whole or short" {
+  (short, sums, left) = each((0, (660, 0), 1), (2, (0, 660), 19))
+  var shop = his_day(seed_for_day(:padlocks, 0, short: short), :padlocks, 20, 9, 9)
+  shop.line(:padlocks).boxes_due = [100]
+  closing = close(edit shop, :padlocks)
+  expect takings_and_forfeits(shop) == sums and closing.audit.shelf == left
+  expect closing.trade.visit?.recorded == 21
+}
+
+test "a count on his morning corrects the record, and only a hunt saves the promise" {
+  (decision, sums, wages, met, left) = each<(Decision?, (Int, Int), Int, (Int, Int), Int)>(
+    (none, (0, 1026), 0, (20, 8), 8),
+    (Decision.count(:hoses), (0, 1026), 15, (8, 8), 8),
+    (Decision.hunt(:hoses), (1026, 0), 45, (20, 20), 2),
+  )
+  var shop = his_day(seed_for_day(:hoses, 0), :hoses, 18, 20, 20)
+  shop.line(:hoses).stock.suffer(Mistake { day: 99, cause: :misplaced, units: 12 })
+  if decision is some(chosen) { carry_out(edit shop, chosen) }
+  closing = close(edit shop, :hoses)
+  visit = closing.trade.visit else panic("he came")
+  expect (takings_and_forfeits(shop), shop.accounts.wages) == (sums, wages)
+  expect ((visit.recorded, visit.shelf), closing.audit.shelf) == (met, left)
 }

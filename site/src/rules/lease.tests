@@ -2,6 +2,7 @@
 import json
 import random { Rng }
 import ./books { books_of }
+import ./builders { Call, Status }
 import ./decisions { Decision, is_allowed, price_of }
 import ./game { Game, Saved, restore }
 import ./gear { Gear }
@@ -127,19 +128,36 @@ fn whim(edit dice: Rng, product: Product) -> Decision {
   }
 }
 
+fn whim_about(edit dice: Rng, call: Call) -> Decision {
+  match dice.below(8) {
+    0..=3 => :promise
+    4 => :decline
+    else => whim(edit dice, call.product)
+  }
+}
+
 // A morning's decisions are all about one product, so that they meet: a count and then a hunt, or a
 // line that's dropped and opened again.
 fn Lease.meddle(edit self, edit dice: Rng) {
   product = pick(edit dice, Product.all)
   while dice.below(2) == 0 { @decide(whim(edit dice, product)) }
+
+  // From a builder's call until the morning after his day, his line gets some more.
+  call = @model.calls().last() else return
+  if @model.day > call.due + 1 { return }
+  while dice.below(3) > 0 { @decide(whim_about(edit dice, call)) }
 }
 
-fn play_lease(seed: Int, years: Int = 5) -> Lease {
+// A calm shopkeeper leaves three mornings in four alone, unless a builder calls.
+fn play_lease(seed: Int, years: Int = 5, is_calm: Bool = false) -> Lease {
   var lease = Lease { game: Game(seed) }, dice = random.new(seed)
   lease.compare()
   for _ in 0..years {
     for _ in 0..364 {
-      lease.meddle(edit dice)
+      if not is_calm or lease.model.waiting is not none or dice.below(4) == 0 {
+        lease.meddle(edit dice)
+      }
+
       lease.pass_day()
     }
 
@@ -162,13 +180,21 @@ test "five years of random decisions agree with the model" (seed: Int) {
   expect play_lease(seed).game.shop.day == 5 * 364
 }
 
+test "so do five calmer years, in which the shop can more often afford to grow" (seed: Int) {
+  set_time_limit(120s)
+  expect play_lease(seed, is_calm: true).game.shop.day == 5 * 364
+}
+
 test "such a game can grow to full size, sell everything and meet every mistake" {
   set_time_limit(120s)
-  lease = play_lease(46)
+  lease = play_lease(93)
   expect lease.model.bays == 12 and lease.model.gear.size == Gear.all.size
   expect Product.all.all(product => Cause.all.any(cause => lease.met.has((product, cause))))
   expect Cause.all.all(cause => Product.all.any(product => lease.met.has((product, cause))))
   expect look_alikes.all(pair => lease.met.has((pair.0, :rung_for_twin)))
+  expect [Status.declined, :kept, :broken].all(
+    status => lease.model.past_calls.any(call => call.status == status)
+  )
 }
 
 test "a whole game comes back from its save, and a tab with any other game catches up" (seed: Int) {
@@ -198,11 +224,12 @@ test "in a grown shop too, the rerun with the shopkeeper's own round is the year
   round: Round,
 ) {
   set_time_limit(120s)
-  var game = play_lease(seed, years: 3).game, dice = random.stream(seed, 1)
+  var game = play_lease(seed, years: 3, is_calm: seed % 2 == 0).game, dice = random.stream(seed, 1)
   for _ in 0..364 {
     product = pick(edit dice, Product.all)
     decision = whim(edit dice, product)
     if decision is not :count(_) | :hunt(_) { game.decide(decision) }
+    game.decide(pick(edit dice, [Decision.promise, :promise, :decline, :buy(:builders_desk)]))
     for line in books_of(game.shop).lines {
       if line.round != round { game.decide(:set_round(line.product, round)) }
     }
@@ -210,7 +237,8 @@ test "in a grown shop too, the rerun with the shopkeeper's own round is the year
     game.pass_days(1)
   }
 
-  expect game.rerun_with(round).diaries == game.shop.diaries
+  rerun = game.rerun_with(round)
+  expect rerun.diaries == game.shop.diaries and rerun.calls == game.shop.calls
   review = review_of(game) else panic("the year is over")
   expect review.reruns.first_where(it => it.round == round)?.outcome == review.outcome
 }

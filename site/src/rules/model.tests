@@ -2,7 +2,7 @@
 // takes only the luck from the real shop: who came or called, and which mistakes were logged.
 import ./accounts { Accounts }
 import ./books { Books, Entry, LineBook }
-import ./builders { Call, call_on }
+import ./builders { Call, Status, Visit, call_on }
 import ./decisions { Decision }
 import ./gear { Gear }
 import ./line { Hunt, Line }
@@ -138,6 +138,7 @@ pub fn Model.pass_day(edit self, after: Shop) {
     // cash would give a mix-up away.
     @accounts.sales += rung_up * product.price
     @accounts.purchases += delivered * product.cost
+    if @line(product).trades.last()?.visit is some(visit) { @settle(copy visit.call) }
   }
 
   @day += 1
@@ -150,7 +151,19 @@ pub fn Model.pass_day(edit self, after: Shop) {
   if @gear.has(:builders_desk) { @waiting = call_on(after.seed, @day, @on_sale) }
 }
 
-// Returns how many were booked in, and how many were rung up.
+pub fn builders_price(call: Call) -> Int {
+  on_the_shelf = call.units * call.product.price
+  on_the_shelf + on_the_shelf / 2
+}
+
+fn Model.settle(edit self, call: Call) {
+  @promise = none
+  @past_calls.push(call)
+  if call.status == :kept { @accounts.sales += builders_price(call) }
+  if call.status == :broken { @accounts.forfeits += builders_price(call) }
+}
+
+// Returns how many were booked in, and how many were rung up at the shelf's price.
 fn ModelLine.trade(
   edit self,
   day: Int,
@@ -164,22 +177,37 @@ fn ModelLine.trade(
   @misplaced += units(logged, [:misplaced]) - units(logged, [:turned_up])
   @shelf += delivered + units(logged, [:turned_up])
   @shelf -= units(logged, [:misplaced, :short_delivery, :stolen, :broken])
+
+  var visit: Visit? = none, collected = 0, promised = promise?.units else 0
+  if promise is some(call) and call.due == day {
+    if promised <= @shelf { collected = promised }
+    status: Status = if collected > 0 { :kept } else { :broken }
+    visit = Visit {
+      call: Call { ..call, status },
+      recorded: @book.recorded + delivered,
+      shelf: @shelf,
+    }
+
+    @shelf -= collected
+    promised = 0
+  }
+
   sold = min(wanted, @shelf)
   @shelf -= sold
 
   rung_as_twin = units(logged, [:rung_as_twin])
-  shows_stock = @book.recorded + delivered - (sold - rung_as_twin) > 0
+  shows_stock = @book.recorded + delivered - collected - (sold - rung_as_twin) > 0
   (missed_unseen, missed_sold_out) = if shows_stock {
     (wanted - sold, 0)
   } else {
     (0, wanted - sold)
   }
 
-  @trades.push(Trade { boxes_delivered, sold, rung_as_twin, missed_unseen, missed_sold_out })
+  @trades.push(Trade { boxes_delivered, visit, sold, rung_as_twin, missed_unseen, missed_sold_out })
 
   rung_up = sold - rung_as_twin + units(logged, [:rung_for_twin])
-  write_up(edit @book, day, delivered, rung_up, promise?.units else 0)
-  if rung_up == 0 and not @book.count_days.has(day) and @book.recorded > 0 {
+  write_up(edit @book, day, delivered, collected + rung_up, promised)
+  if collected + rung_up == 0 and not @book.count_days.has(day) and @book.recorded > 0 {
     _ = @silent_days.add(day)
   }
 

@@ -109,9 +109,9 @@ pub fn Shop.pass_day(edit self) {
   spec morning = self
   trades = @open_lines(today)
   spec evening = self
+  @close_desk(trades)
   @close_lines(today, trades)
   spec booked = @accounts
-  @close_desk()
   @day += 1
   if @day % 7 == 0 { @pay_weekly_bills() }
   @take_any_call()
@@ -142,10 +142,34 @@ fn Shop.open_lines(edit self, today: Today) -> Map<Product, Trade> {
     invariant has_opened_lines(old self, self, @on_sale[..at], trades)
 
     has_twin = twin_of(product) is some(twin) and @on_sale.has(twin)
-    trades[product] = open_doors(edit @line(product), today, has_twin: has_twin)
+    promise = @promise_due(product)
+    trades[product] = open_doors(edit @line(product), today, has_twin: has_twin, promise: promise)
   }
 
   trades
+}
+
+fn Shop.promise_due(self, product: Product) -> Call? {
+  call = try @calls.last()
+  if call.status == :promised and call.product == product and call.due == @day {
+    call
+  } else {
+    none
+  }
+}
+
+// This comes before the evening's orders, so that they don't allow for a builder who has been.
+fn Shop.close_desk(edit self, trades: Map<Product, Trade>) {
+  if @waiting_call() is not none { @mark_call(:declined) }
+  product = @calls.last()?.product else return
+  visit = trades.get(product)?.visit else return
+  call = visit.call
+  @mark_call(call.status)
+  if call.status == :kept {
+    @accounts.sales += call.price()
+  } else {
+    @accounts.forfeits += call.price()
+  }
 }
 
 fn Shop.close_lines(edit self, today: Today, trades: Map<Product, Trade>) {
@@ -199,7 +223,7 @@ fn Shop.close_line(edit self, product: Product, today: Today, trade: Trade, rung
   promised = promised_units(@calls.last(), product)
   edit line = @line(product)
   ring_for_twin(edit line, today, rung_for_twin)
-  rung_up = trade.sold - trade.rung_as_twin + rung_for_twin
+  rung_up = trade.collected() + trade.sold - trade.rung_as_twin + rung_for_twin
   if rung_up > 0 { line.quiet_since = today.day + 1 }
   if line.stock.recorded <= 0 { line.last_sold_out = today.day }
   boxes_ordered = line.reorder(today.day, promised: promised)
@@ -212,10 +236,6 @@ fn Shop.close_line(edit self, product: Product, today: Today, trade: Trade, rung
   }
 
   @diary(product).closings.push(closing)
-}
-
-fn Shop.close_desk(edit self) {
-  if @waiting_call() is not none { @mark_call(:declined) }
 }
 
 fn Shop.take_any_call(edit self) {

@@ -1,5 +1,6 @@
-// What really happens to one line in one day: deliveries, mishaps and customers.
+// What really happens to one line in one day: deliveries, mishaps, a builder and customers.
 import random { Rng }
+import ./builders { Call, Visit }
 import ./calendar { month_of }
 import ./gear { Gear, scanner_miss_rate }
 import ./line { Line }
@@ -16,12 +17,19 @@ pub data Today { seed: Int, day: Int, gear: List<Gear> = [] }
 
 pub data Trade {
   boxes_delivered: Int = 0,
+  // The figures below leave the builder out.
+  visit: Visit? = none,
   sold: Int = 0,
   rung_as_twin: Int = 0,
   // Customers who left with nothing while the computer showed stock.
   missed_unseen: Int = 0,
   // Customers who left with nothing while it showed none.
   missed_sold_out: Int = 0,
+}
+
+// How many a builder took away.
+pub fn Trade.collected(self) -> Int {
+  if @visit is some(visit) and visit.call.status == :kept { visit.call.units } else { 0 }
 }
 
 // The chance of a mistake, in thousandths. It's for each box that's delivered, for each sale of a
@@ -126,6 +134,19 @@ fn suffer_mishaps(edit line: Line, today: Today) {
   }
 }
 
+// He takes the whole lot or nothing, whatever the record says.
+fn serve_builder(edit line: Line, promise: Call) -> Visit {
+  is_kept = line.stock.shelf >= promise.units
+  visit = Visit {
+    call: Call { ..promise, status: if is_kept { :kept } else { :broken } },
+    recorded: line.stock.recorded,
+    shelf: line.stock.shelf,
+  }
+
+  if is_kept { _ = line.stock.sell(promise.units) }
+  visit
+}
+
 fn mix_up_sales(edit line: Line, today: Today, sold: Int) -> Int {
   claim has_traded(old line, line, today.day, Trade { rung_as_twin: result })
   claim line.stock.shelf == old line.stock.shelf and line.boxes_due == old line.boxes_due
@@ -145,8 +166,14 @@ pub fn ring_for_twin(edit line: Line, today: Today, units: Int) {
   log(edit line, today, :rung_for_twin, units)
 }
 
-// `has_twin` says whether the shop also sells this line's look-alike.
-pub fn open_doors(edit line: Line, today: Today, has_twin: Bool = false) -> Trade {
+// `has_twin` says whether the shop also sells this line's look-alike, and `promise` is one
+// of this line's that falls due today.
+pub fn open_doors(
+  edit line: Line,
+  today: Today,
+  has_twin: Bool = false,
+  promise: Call? = none,
+) -> Trade {
   // Nobody is turned away from a shelf that has goods on it, whatever the record says.
   claim result.missed_unseen + result.missed_sold_out == 0 or line.stock.shelf == 0
   claim result.missed_unseen >= 0 and result.missed_sold_out >= 0
@@ -162,6 +189,7 @@ pub fn open_doors(edit line: Line, today: Today, has_twin: Bool = false) -> Trad
 
   boxes_delivered = take_deliveries(edit line, today)
   suffer_mishaps(edit line, today)
+  visit = if promise is some(call) { some(serve_builder(edit line, call)) } else { none }
   wanted = today.customers_for(line.product)
   sold = line.stock.sell(wanted)
   rung_as_twin = if has_twin { mix_up_sales(edit line, today, sold) } else { 0 }
@@ -170,6 +198,7 @@ pub fn open_doors(edit line: Line, today: Today, has_twin: Bool = false) -> Trad
   missed_unseen = if line.stock.recorded > 0 { wanted - sold } else { 0 }
   Trade {
     boxes_delivered,
+    visit,
     sold,
     rung_as_twin,
     missed_unseen,
