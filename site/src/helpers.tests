@@ -43,3 +43,17 @@ pub fn missed_in(game: Game) -> Int {
     product => product.price * game.shop.diary(product).closings.sum(it => it.trade.missed_unseen)
   )
 }
+
+// The first year of a shop that buys the desk at once, counts every four weeks, and promises every
+// lot but the year's second.
+pub fn year_with_builders() -> Game {
+  var game = game_on(0)
+  game.decide(:buy(:builders_desk))
+  for product in copy game.shop.on_sale { game.decide(:set_round(product, :four_weekly)) }
+  for _ in 0..364 {
+    if game.shop.calls.size != 2 { game.decide(:promise) }
+    game.pass_days(1)
+  }
+
+  game
+}

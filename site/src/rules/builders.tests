@@ -5,6 +5,7 @@ import ./decisions { Decision, carry_out, is_allowed }
 import ./game { Game }
 import ./line { Line }
 import ./mistakes { Cause, Mistake, gap }
+import ./outcome { Outcome, outcome_of }
 import ./shop { Closing, Shop }
 import ./stock { Stock }
 import ./trade { Today, open_doors }
@@ -183,6 +184,11 @@ fn close(edit shop: Shop, product: Product) -> Closing {
   shop.diary(product).closings.last() else panic("it traded")
 }
 
+// What was sold, missed unseen and missed sold out.
+fn prices(closing: Closing, product: Product) -> (Int, Int, Int) {
+  (closing.trade.sales(product), closing.trade.unseen(product), closing.trade.sold_out(product))
+}
+
 fn takings_and_forfeits(shop: Shop) -> (Int, Int) { (shop.accounts.sales, shop.accounts.forfeits) }
 
 test "he takes the last eleven screws before the other customer, and not as their look-alike" {
@@ -192,7 +198,7 @@ test "he takes the last eleven screws before the other customer, and not as thei
   screws = close(edit shop, :short_screws)
   expect takings_and_forfeits(shop) == (148, 0) and shop.calls.last()?.status == :kept
   expect (screws.audit.recorded, screws.audit.shelf, screws.rung_up) == (3, 0, 11)
-  expect (screws.trade.missed_unseen, screws.trade.missed_sold_out) == (1, 0)
+  expect prices(screws, :short_screws) == (148, 9, 0)
   expect books_of(shop).lines.map(line => line.recorded) == [3, 0]
   expect books_of(shop).lines[0].quiet_days == 0
 }
@@ -233,14 +239,21 @@ test "a box that's due on his day comes before him, whole or short" {
   shop.line(:padlocks).boxes_due = [100]
   closing = close(edit shop, :padlocks)
   expect takings_and_forfeits(shop) == sums and closing.audit.shelf == left
-  expect closing.trade.visit?.recorded == 21
+  expect prices(closing, :padlocks) == (sums.0, sums.1, 0)
 }
 
 test "a count on his morning corrects the record, and only a hunt saves the promise" {
-  (decision, sums, wages, met, left) = each<(Decision?, (Int, Int), Int, (Int, Int), Int)>(
-    (none, (0, 1026), 0, (20, 8), 8),
-    (Decision.count(:hoses), (0, 1026), 15, (8, 8), 8),
-    (Decision.hunt(:hoses), (1026, 0), 45, (20, 20), 2),
+  (decision, sums, wages, met, left, priced) = each<(
+    Decision?,
+    (Int, Int),
+    Int,
+    (Int, Int),
+    Int,
+    (Int, Int, Int),
+  )>(
+    (none, (0, 1026), 0, (20, 8), 8, (0, 1026, 0)),
+    (Decision.count(:hoses), (0, 1026), 15, (8, 8), 8, (0, 0, 1026)),
+    (Decision.hunt(:hoses), (1026, 0), 45, (20, 20), 2, (1026, 0, 0)),
   )
   var shop = his_day(seed_for_day(:hoses, 0), :hoses, 18, 20, 20)
   shop.line(:hoses).stock.suffer(Mistake { day: 99, cause: :misplaced, units: 12 })
@@ -249,4 +262,35 @@ test "a count on his morning corrects the record, and only a hunt saves the prom
   visit = closing.trade.visit else panic("he came")
   expect (takings_and_forfeits(shop), shop.accounts.wages) == (sums, wages)
   expect ((visit.recorded, visit.shelf), closing.audit.shelf) == (met, left)
+  expect prices(closing, :hoses) == priced
+}
+
+test "a forfeit comes off the profit, and is missed unseen just if the record covered the lot" {
+  (recorded, unseen, sold_out) = each((12, 252, 0), (11, 0, 252))
+  dawn = his_day(seed_for_day(:hinges, 0), :hinges, 12, recorded, 11)
+  var shop = copy dawn
+  expect prices(close(edit shop, :hinges), :hinges) == (0, unseen, sold_out)
+  expect outcome_of(dawn, shop) == Outcome { sales: 0, unseen, wages: 0, profit: -252 }
+}
+
+test "a rerun has the same call and answer, and forfeits where a hunt had saved the promise" {
+  for seed in 0..200 {
+    var game = with_desk(seed)
+    game.pass_days(morning_in(seed, 1))
+    call = game.shop.waiting_call() else panic("it's his morning")
+    if call.product != :hinges or call.units > 12 { continue }
+
+    // The opening story has left twelve on the record, and their box in the back room.
+    game.decide(:promise)
+    game.pass_days(call.due - call.day)
+    game.decide(:hunt(:hinges))
+    game.pass_days(1)
+    rerun = game.rerun_with(:no_round)
+    expect game.shop.calls[1..] == [Call { ..call, status: :kept }]
+    expect rerun.calls == [game.shop.calls[0], Call { ..call, status: :broken }]
+    expect (game.shop.accounts.forfeits, rerun.accounts.forfeits) == (0, 21 * call.units)
+    return
+  }
+
+  panic("no builder wanted a few hinges")
 }

@@ -8,7 +8,7 @@ import ./game { Game, Saved, restore }
 import ./gear { Gear }
 import ./line { Round }
 import ./mistakes { Cause }
-import ./model { Model, logged_on, units }
+import ./model { Model, builders_price, logged_on, units }
 import ./outcome { Outcome }
 import ./products { Product }
 import ./review { review_of }
@@ -94,7 +94,11 @@ fn Lease.check_review(edit self) {
   var unseen = 0, worth = @model.accounts.cash()
   for product in Product.all {
     line = @model.line(product)
+    let_down = line.trades
+      .filter_map(trade => trade.visit)
+      .filter(visit => visit.shelf < visit.call.units <= visit.recorded)
     missed = product.price * line.trades.sum(trade => trade.missed_unseen)
+      + let_down.sum(visit => builders_price(visit.call))
     told = review.lines.filter(it => it.product == product)
     expect told.flat_map(it => it.diary.closings.map(closing => closing.trade)) == line.trades
     expect (told.sum(it => it.unseen()), told.sum(it => it.diary.wages))
@@ -109,6 +113,17 @@ fn Lease.check_review(edit self) {
   @opening_worth = worth
   expect (review.worth, review.accounts, review.years) == (worth, accounts, @years)
   expect review.outcome == @years.last()
+
+  // The lines' sales add up to the year's, and every sale that was on offer was made or missed.
+  for line in review.lines {
+    (product, trades) = (line.product, @model.line(line.product).trades)
+    wanted = product.price * trades.sum(it => it.sold + it.missed_unseen + it.missed_sold_out)
+      + trades.filter_map(it => it.visit).sum(visit => builders_price(visit.call))
+    expect trades.sum(it => it.sales(product) + it.unseen(product) + it.sold_out(product)) == wanted
+  }
+
+  expect review.lines.sum(line => line.diary.closings.sum(it => it.trade.sales(line.product)))
+    == accounts.sales
 }
 
 fn pick<T: Copy>(edit dice: Rng, items: [T]) -> T { items[dice.below(items.size)] }

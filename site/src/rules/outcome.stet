@@ -16,7 +16,7 @@ pub fn outcome_of(new_year: Shop, shop: Shop) -> Outcome {
   Outcome {
     sales: accounts.sales,
     unseen: Product.all.sum(
-      product => product.price * shop.diary(product).closings.sum(it => it.trade.missed_unseen)
+      product => shop.diary(product).closings.sum(it => it.trade.unseen(product))
     ),
     wages: accounts.wages,
     profit: accounts.sales - accounts.running_costs() + shelf_value(shop) - shelf_value(new_year),

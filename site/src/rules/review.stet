@@ -16,6 +16,7 @@ pub data Review {
   year: Int,
   // Every line that was on sale at any time in the year.
   lines: List<LineReview>,
+  has_desk: Bool,
   accounts: Accounts,
   stock_change: Int,
   // Cash, plus the real stock at cost.
@@ -39,6 +40,7 @@ pub fn review_of(game: Game) -> Review? {
   Review {
     year: shop.year,
     lines: traded.map(product => LineReview { product, diary: shop.diary(product) }),
+    has_desk: shop.gear.has(:builders_desk),
     accounts: shop.accounts,
     stock_change: shelf_value(shop) - shelf_value(game.new_year),
     worth: shop.accounts.cash() + shelf_value(shop),
@@ -58,8 +60,7 @@ pub fn LineReview.closing_on(self, day: Int) -> Closing? {
 
 // The price of the sales that had been missed unseen by the end of this day.
 pub fn LineReview.unseen_by(self, day: Int) -> Int {
-  @product.price
-    * @diary.closings.sum(it => if it.audit.day <= day { it.trade.missed_unseen } else { 0 })
+  @diary.closings.sum(it => if it.audit.day <= day { it.trade.unseen(@product) } else { 0 })
 }
 
 pub fn LineReview.unseen(self) -> Int { @unseen_by(Int.max_value()) }

@@ -32,6 +32,27 @@ pub fn Trade.collected(self) -> Int {
   if @visit is some(visit) and visit.call.status == :kept { visit.call.units } else { 0 }
 }
 
+// These three put a price on the day: the shelf's for customers, and his own for a builder.
+pub fn Trade.sales(self, product: Product) -> Int {
+  @sold * product.price + @builders_price_if(visit => visit.call.status == :kept)
+}
+
+pub fn Trade.unseen(self, product: Product) -> Int {
+  @missed_unseen * product.price + @builders_price_if(
+    visit => visit.call.status == :broken and visit.recorded >= visit.call.units
+  )
+}
+
+pub fn Trade.sold_out(self, product: Product) -> Int {
+  @missed_sold_out * product.price + @builders_price_if(
+    visit => visit.call.status == :broken and visit.recorded < visit.call.units
+  )
+}
+
+fn Trade.builders_price_if(self, counts: fn(Visit) -> Bool) -> Int {
+  if @visit is some(visit) and counts(visit) { visit.call.price() } else { 0 }
+}
+
 // The chance of a mistake, in thousandths. It's for each box that's delivered, for each sale of a
 // look-alike, and otherwise for each day.
 table odds(cause: Cause, weakness: Weakness) -> Int {

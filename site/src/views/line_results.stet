@@ -10,9 +10,9 @@ pub Row is fields.Fields
 fn row_of(line: LineReview) -> Row {
   Row {
     line: line.product.label,
-    sales: line.product.price * line.diary.closings.sum(it => it.trade.sold),
+    sales: line.diary.closings.sum(it => it.trade.sales(line.product)),
     unseen: line.unseen(),
-    sold_out: line.product.price * line.diary.closings.sum(it => it.trade.missed_sold_out),
+    sold_out: line.diary.closings.sum(it => it.trade.sold_out(line.product)),
     phantom_days: line.phantom_days().size,
     wages: line.diary.wages,
   }

@@ -36,6 +36,9 @@ pub view Verdict(review: Review) {
     <small class="muted">
       "Each bar is a profit. The year was run again with the same customers, lines, levels and equipment, and one round in place of your counts and hunts. "
       "Your investments stay on their own days, even where the rerun was short of cash."
+      if review.has_desk {
+        " Reruns have the same builders' calls and your answers, but their own shelves settle each promise."
+      }
     </small>
   </section>
 }
@@ -67,6 +70,9 @@ pub view YearAccounts(review: Review) {
       <Sum label="Stock bought" amount={-@accounts.purchases}/>
       <Sum label="Change in stock on the shelves" amount={review.stock_change}/>
       <Sum label="Counting wages" amount={-@accounts.wages}/>
+      if review.has_desk {
+        <Sum label="Forfeits to builders" amount={-@accounts.forfeits}/>
+      }
       <Sum label="Storage" amount={-@accounts.storage}/>
       <Sum label="Rent" amount={-@accounts.rent}/>
       <Sum class="total" label="Profit" amount={review.outcome.profit}/>

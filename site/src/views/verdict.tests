@@ -1,5 +1,5 @@
 import test_tabs { css }
-import ../helpers { game_on, missed_in, numbers, open_game }
+import ../helpers { game_on, missed_in, numbers, open_game, year_with_builders }
 import ../rules/game { Game }
 import ../rules/line { Round }
 
@@ -86,5 +86,39 @@ test "the small print says that a rerun invests even when it's short of cash" {
   expect tab.has_text(
     css(".verdict > small"),
     "hunts. Your investments stay on their own days, even where the rerun was short of cash.",
+  )
+}
+
+// Of this year's promises, the kept ones paid $2,460. One for $315 was broken with the lot on the
+// record, and the others that were broken came to $2,094.
+test "builders count at their own price, in the accounts and in each figure for sales" {
+  game = year_with_builders()
+  tab = open_game(game)
+  sums = numbers(tab, ".accounts dd")
+  expect tab.texts(css(".accounts dt"))[4] == "Forfeits to builders" and sums[4] == -315 - 2094
+  worth = game.shop.accounts.cash() + game.shop.lines.sum(it => it.stock.shelf * it.product.cost)
+  expect sums[..7].sum() == sums[7] and sums[7] == worth + 2000 - 2836
+
+  var sold = 2460, sold_out = 2094
+  for product in game.shop.on_sale {
+    sold += product.price * game.shop.diary(product).closings.sum(it => it.trade.sold)
+    sold_out += product.price
+      * game.shop.diary(product).closings.sum(it => it.trade.missed_sold_out)
+  }
+
+  unseen = missed_in(game) + 315
+  expect sums[0] == sold and numbers(tab, ".line-results tbody tr > :nth-child(2)").sum() == sold
+  expect numbers(tab, ".line-results tbody tr > :nth-child(4)").sum() == sold_out
+  expect numbers(tab, ".line-results td b").sum() == unseen
+  expect tab.has_text(css(".headline"), "Another ${unseen.with_commas()} walked")
+  tab.type("Day of the replay", "363")
+  expect numbers(tab, "#missed-so-far") == [unseen] and numbers(tab, ".missed b").sum() == unseen
+
+  // Its own round was every four weeks.
+  labels = tab.texts(css(".verdict li small"))
+  expect labels[0] == "$1,105 in wages, ${unseen.with_commas()} missed" and labels[3] == labels[0]
+  expect tab.has_text(
+    css(".verdict > small"),
+    "the same builders' calls and your answers, but their own shelves settle each promise.",
   )
 }

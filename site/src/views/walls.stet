@@ -57,7 +57,7 @@ view RealBay(product: Product, closing: Closing, unseen: Int) {
       <span class="lost">"{@lost_boxes.with_noun("box", "boxes")} lost"</span>
     }
   </span>
-  <Customer is_there={closing.trade.missed_unseen > 0}/>
+  <Customer is_there={closing.trade.unseen(product) > 0}/>
 }
 
 view ClosedBay(product: Product) {
