@@ -44,11 +44,18 @@ pub fn missed_in(game: Game) -> Int {
   )
 }
 
+// This shop bought the desk at once. On day 7, a builder calls for 15 hinges on day 11.
+pub fn desk_on(day: Int) -> Game {
+  var game = game_on(0)
+  game.decide(:buy(:builders_desk))
+  game.pass_days(day)
+  game
+}
+
 // The first year of a shop that buys the desk at once, counts every four weeks, and promises every
 // lot but the year's second.
 pub fn year_with_builders() -> Game {
-  var game = game_on(0)
-  game.decide(:buy(:builders_desk))
+  var game = desk_on(0)
   for product in copy game.shop.on_sale { game.decide(:set_round(product, :four_weekly)) }
   for _ in 0..364 {
     if game.shop.calls.size != 2 { game.decide(:promise) }

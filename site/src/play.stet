@@ -93,8 +93,8 @@ pub fn start_over() {
 
 pub fn pass_days(days: Int) {
   if @have_rules_changed { return }
-  @game.pass_days(days)
-  if @game.shop.is_year_over() { @is_running = false }
+  is_interrupted = @game.trade_for(days)
+  if is_interrupted or @game.shop.is_year_over() { @is_running = false }
   save()
 }
 

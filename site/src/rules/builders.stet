@@ -12,6 +12,14 @@ pub data Call { day: Int, product: Product, units: Int, due: Int, status: Status
 // What he pays for the lot, which is also the forfeit.
 pub fn Call.price(self) -> Int { @units * @product.price * 3 / 2 }
 
+// Whether a box that's ordered on the evening of the call would come before he does.
+pub fn Call.leaves_time_to_order(self) -> Bool { @day + @product.lead <= @due }
+
+// The clock stops on the morning of a call, and on the one after a forfeit.
+pub fn Call.stops_clock_on(self, day: Int) -> Bool {
+  @status == :waiting or (@status == :broken and day == @due + 1)
+}
+
 // What he met when he came. The call is now kept or broken, and the rest is secret until the
 // review.
 pub data Visit { call: Call, recorded: Int, shelf: Int }

@@ -124,6 +124,13 @@ test "the evening's order allows for a promise, and the record doesn't" {
   expect shop.line(:faucets).stock.recorded == 20
 }
 
+test "a box that's ordered tonight is in time if it comes on his day or before" {
+  (product, delay, is_in_time) =
+    each((Product.faucets, 5, false), (Product.hinges, 4, true), (Product.hinges, 3, false))
+  expect Call { day: 100, product, units: 15, due: 100 + delay }.leaves_time_to_order()
+    == is_in_time
+}
+
 test "nothing is set aside from the other customers" {
   var shop = called(seed_for_day(:hinges, 2), :hinges, 12, 5, 12, 12)
   carry_out(edit shop, :promise)

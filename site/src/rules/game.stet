@@ -82,6 +82,16 @@ pub fn Game.pass_days(edit self, days: Int) {
   }
 }
 
+// Passes days as the page does, and returns true if it has stopped for a builder.
+pub fn Game.trade_for(edit self, days: Int) -> Bool {
+  for _ in 0..days {
+    @pass_days(1)
+    if @shop.calls.last() is some(call) and call.stops_clock_on(@shop.day) { return true }
+  }
+
+  false
+}
+
 // A decision that isn't allowed changes nothing.
 pub fn Game.decide(edit self, decision: Decision) {
   claim if is_allowed(old @shop, decision) {

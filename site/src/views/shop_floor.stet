@@ -1,5 +1,6 @@
 // The screen on which a year is played.
 import ../play
+import ./builders_desk { BuildersDesk }
 import ./clipboard { LineSheet }
 import ./clock { ClockBar }
 import ./equipment { Equipment }
@@ -10,7 +11,11 @@ pub view ShopFloor() {
   <main class="floor">
     <ClockBar/>
     <div class="desk">
-      <div class="stack"><Marge/><Monitor/></div>
+      <div class="stack">
+        if play.books.gear.has(:builders_desk) { <BuildersDesk/> }
+        <Marge/>
+        <Monitor/>
+      </div>
       if play.picked_line is some(line) {
         <LineSheet key={line.product} line={line}/>
       } else {

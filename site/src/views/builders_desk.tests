@@ -1,0 +1,122 @@
+import test_tabs { BrowserTab, css, open_tab, wait }
+import ../helpers { desk_on, game_on, numbers, open_game }
+import ../rules/line { Level }
+
+with test_tabs
+
+fn news(tab: BrowserTab) -> Text { tab.texts(css("#builders-news")).join("") }
+
+fn card(tab: BrowserTab) -> List<Text> { tab.texts(css(".call h2, .call dd")) }
+
+const first_card: List<Text> = [
+  "15 × Hinges",
+  "$315",
+  "Jan 12",
+  "$315",
+  "18",
+  "8 a week, all year",
+  "None",
+  "In time, takes 4 days",
+]
+
+test "the desk is bought, and its first call stops the clock or cuts a week short" {
+  tab = open_game(game_on(3))
+  expect tab.count(css("#builders")) == 0
+  cash = numbers(tab, "#cash")[0]
+  tab.click("Buy Builders' desk for $2,000")
+  expect numbers(tab, "#cash") == [cash - 2000] and news(tab) == "No builder has called yet."
+  for button in each<List<Text>>(["Trade"], ["+1 week"], ["Trade", "+1 week"]) { tab.click(button) }
+  wait(5s)
+  expect tab.texts(css("#date")) == ["Jan 8"] and tab.is_visible("Trade")
+  expect news(tab) == "A builder is on the phone." and card(tab) == first_card
+}
+
+test "the card gives each day's boxes, and says which would come too late" {
+  // On Mar 18 he wants 16 hammers in two days, and they take six.
+  (level, due, words) = each<(Level, List<Int>, Text)>(
+    (16, [77, 81], "12 on Mar 19 12 on Mar 23, too late"),
+    (12, [81, 81], "24 on Mar 23, too late"),
+  )
+  var game = desk_on(71)
+  game.decide(:set_level(:hammers, level))
+  game.pass_days(4)
+  game.decide(:set_level(:hammers, 24))
+  game.pass_days(1)
+  expect game.shop.line(:hammers).boxes_due == due
+  shown = card(open_game(game))
+  expect shown[..4] == ["16 × Hammers", "$576", "Mar 20", "$576"]
+  expect shown[6..] == [words, "Too late, takes 6 days"]
+}
+
+test "he waits while the shelf is counted from the card, and the lost box is hunted" {
+  tab = open_game(desk_on(7))
+  tab.click(css(".bay-hammers"))
+  tab.click("Count first · $20")
+  expect numbers(tab, "#wages, .prospects .figure") == [20, 6]
+  expect tab.is_disabled("Counted: 6 on the shelf")
+    and tab.texts(css("#clipboard h2")) == ["Hinges"]
+  tab.click("Hunt lost boxes · $30")
+  expect tab.is_disabled("Counted: 18 on the shelf")
+  tab.click("Promise")
+  expect news(tab) == "You've promised 15 × Hinges for Jan 12, at $315."
+}
+
+test "a call is declined by its button, by trading on, or by dropping the line" {
+  tab = open_game(desk_on(7))
+  for button in each<List<Text>>(
+    ["Decline"],
+    ["+1 week"],
+    ["Trade"],
+    ["Drop this line", "Drop it", "Stock bay 5", "Stock Hinges for $300"],
+  ) {
+    tab.click(button)
+  }
+
+  wait(300ms)
+  expect news(tab) == "You declined a call for 15 × Hinges on Jan 8." and card(tab) == []
+  tab.reload()
+  expect news(tab) == "You declined a call for 15 × Hinges on Jan 8." and card(tab) == []
+}
+
+test "a reload and a second tab show the same card, and one answer does for both" {
+  first = open_game(desk_on(3))
+  first.click("+1 week")
+  first.reload()
+  second = open_tab("/")
+  expect card(first) == first_card and card(second) == first_card
+  each(first, second).click("Promise")
+  wait(1s)
+  for tab in [first, second] {
+    expect news(tab) == "You've promised 15 × Hinges for Jan 12, at $315."
+    expect not tab.is_visible("Promise") and not tab.is_visible("Decline")
+  }
+}
+
+test "a forfeit stops the clock on the next morning, and only then" {
+  tab = open_game(desk_on(7))
+  tab.click("Promise")
+  tab.click(each("Trade", "+1 week"))
+  wait(5s)
+  expect tab.texts(css("#date")) == ["Jan 13"] and tab.is_visible("Trade")
+  expect news(tab)
+    == "The builder came for 15 × Hinges on Jan 12, and left with nothing. You paid a forfeit of $315."
+  expect tab.is_visible("Nobody has looked at this shelf yet.")
+  tab.click("+1 week")
+  expect tab.texts(css("#date")) == ["Jan 20"]
+}
+
+test "on a phone, a call brings the whole card into sight, with buttons that fit a thumb" {
+  tab = open_game(desk_on(3))
+  tab.resize(360, 640)
+  tab.click(css(".bay-hammers"))
+  wait(1s)
+  tab.click("+1 week")
+  wait(1s)
+  (bar, desk) = (tab.bounding_box(css(".clock-bar")), tab.bounding_box(css("#builders")))
+  expect bar.y + bar.height <= desk.y and desk.y + desk.height <= 640.0
+  for label in ["Promise", "Decline", "Count first · $20"] {
+    expect tab.bounding_box(label).height >= 44.0 and tab.bounding_box(label).width >= 140.0
+  }
+
+  expect not tab.overflows_horizontally(css("html"))
+}
