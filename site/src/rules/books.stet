@@ -1,7 +1,7 @@
 // All that the shopkeeper can know during the year. The shop's screen is drawn from this, so the
 // only real figures on it are ones that a count or a hunt has paid for.
 import ./accounts { Accounts }
-import ./builders { Call }
+import ./builders { Call, promise_of }
 import ./decisions { Decision, is_allowed, price_of }
 import ./gear { Gear }
 import ./line { Level, Round, Hunt }
@@ -37,6 +37,8 @@ pub data Books {
   lines: List<LineBook>,
   last_call: Call?,
 }
+
+pub fn Books.promise(self, product: Product) -> Call? { promise_of(product, @last_call) }
 
 pub fn books_of(shop: Shop) -> Books {
   lines = shop.on_sale.map(product => book_of(shop, product))

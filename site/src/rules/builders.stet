@@ -24,10 +24,10 @@ pub fn Call.stops_clock_on(self, day: Int) -> Bool {
 // review.
 pub data Visit { call: Call, recorded: Int, shelf: Int }
 
-// How many of this product the evening's order has to allow for.
-pub fn promised_units(last_call: Call?, product: Product) -> Int {
-  call = last_call else return 0
-  if call.status == :promised and call.product == product { call.units } else { 0 }
+// The promise of this product that's still to be settled, which can only be the last call.
+pub fn promise_of(product: Product, last_call: Call?) -> Call? {
+  call = try last_call
+  if call.status == :promised and call.product == product { call } else { none }
 }
 
 type Dice = morning | lot

@@ -1,6 +1,6 @@
 // Everything that the shopkeeper can do, what it costs, and when it's allowed.
 import ./accounts { Accounts }
-import ./builders { Status, promised_units }
+import ./builders { Status, promise_of }
 import ./calendar { years_in_lease }
 import ./gear { Gear }
 import ./line { Level, Round, Hunt }
@@ -54,7 +54,7 @@ pub fn is_allowed(shop: Shop, decision: Decision) -> Bool {
   match decision {
     :set_level(product, _) | :set_round(product, _) => shop.on_sale.has(product)
     :drop_line(product) =>
-      shop.on_sale.has(product) and promised_units(shop.calls.last(), product) == 0
+      shop.on_sale.has(product) and promise_of(product, shop.calls.last()) is none
     :count(product) => shop.on_sale.has(product) and not shop.line(product).was_counted_on(shop.day)
     :hunt(product) => shop.on_sale.has(product) and shop.line(product).last_hunt?.day != shop.day
     :open_line(product) =>

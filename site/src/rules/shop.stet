@@ -1,7 +1,7 @@
 // The whole shop, and how a day passes in it.
 import ./accounts { Accounts }
 import ./books { has_same_paperwork }
-import ./builders { Call, Status, call_on, promised_units }
+import ./builders { Call, Status, call_on, promise_of }
 import ./calendar { days_in_year }
 import ./gear { Gear, alarm_days }
 import ./line { Line }
@@ -150,12 +150,8 @@ fn Shop.open_lines(edit self, today: Today) -> Map<Product, Trade> {
 }
 
 fn Shop.promise_due(self, product: Product) -> Call? {
-  call = try @calls.last()
-  if call.status == :promised and call.product == product and call.due == @day {
-    call
-  } else {
-    none
-  }
+  promise = try promise_of(product, @calls.last())
+  if promise.due == @day { promise } else { none }
 }
 
 // This comes before the evening's orders, so that they don't allow for a builder who has been.
@@ -220,7 +216,7 @@ fn Shop.close_line(edit self, product: Product, today: Today, trade: Trade, rung
   @accounts.sales += trade.sold * product.price
   @accounts.purchases += trade.boxes_delivered * box_size * product.cost
 
-  promised = promised_units(@calls.last(), product)
+  promised = promise_of(product, @calls.last())?.units else 0
   edit line = @line(product)
   ring_for_twin(edit line, today, rung_for_twin)
   rung_up = trade.collected() + trade.sold - trade.rung_as_twin + rung_for_twin

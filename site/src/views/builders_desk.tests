@@ -89,7 +89,34 @@ test "a reload and a second tab show the same card, and one answer does for both
   for tab in [first, second] {
     expect news(tab) == "You've promised 15 × Hinges for Jan 12, at $315."
     expect not tab.is_visible("Promise") and not tab.is_visible("Decline")
+    expect tab.is_disabled("Drop this line")
   }
+}
+
+test "a promise shows on its own bay and clipboard, and holds the line until he has come" {
+  tab = open_game(desk_on(7))
+  expect tab.texts(css(".bay-hinges .bay-news")) == ["Stock OK"]
+  tab.click("Drop this line")
+  expect tab.has_text(css("dialog"), "This declines the builder's call.")
+  tab.click("Keep it")
+  tab.click("Promise")
+  expect tab.texts(css(".promised")) == ["15 promised Jan 12"]
+  expect tab.texts(css(".bay-hinges :is(.figure, .promised, .bay-news)"))
+    == ["18", "15 promised Jan 12", "To order"]
+  expect tab.texts(css(".promise b")) == ["15 promised for Jan 12, at $315."]
+  tab.click(css(".bay-hammers"))
+  expect tab.count(css(".promise")) == 0 and not tab.is_disabled("Drop this line")
+  tab.click(css(".bay-hinges"))
+  tab.click("+1 week")
+  expect tab.count(css(".promise, .promised")) == 0 and not tab.is_disabled("Drop this line")
+}
+
+test "a line that's promised in one tab isn't dropped by a question that was open in another" {
+  (first, second) = (open_game(desk_on(7)), open_tab("/"))
+  first.click("Drop this line")
+  second.click("Promise")
+  first.click("Drop it")
+  for tab in [first, second] { expect tab.texts(css(".promised")) == ["15 promised Jan 12"] }
 }
 
 test "a forfeit stops the clock on the next morning, and only then" {

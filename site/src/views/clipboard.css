@@ -30,6 +30,7 @@ h3 { margin: 0 0 0.2rem; font-size: 0.95rem; }
 .looking button { flex: auto; padding-inline: 0.5rem; }
 .count:enabled { border-color: var(--pine); background: var(--pine); color: var(--sheet); }
 .slip { padding: 0.6rem 0.7rem; border-radius: 0.2rem; background: #fdf5cf; box-shadow: 0 1px 3px #4a351540; }
+.promise { margin: 0; padding: 0.4rem 0.6rem; border-left: 0.3rem solid #f6c518; background: #fdf5cf; font-size: 0.8rem; }
 .hunt-result { margin-top: 0.4rem; }
 .level-line { stroke: #d08a1d; stroke-dasharray: 5 3; }
 

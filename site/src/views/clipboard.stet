@@ -4,7 +4,7 @@ import widgets/dialog
 import ../play
 import ../rules/accounts { dollars }
 import ../rules/books { LineBook }
-import ../rules/calendar { date_seen_from, days_in_year }
+import ../rules/calendar { date, date_seen_from, days_in_year }
 import ../rules/line { Level, Round, max_level }
 import ../rules/products { Product }
 import ./chart { Chart, Point, steps }
@@ -16,9 +16,12 @@ action offer_to_drop(product: Product) {
   skip if running
 
   play.set_running(false)
+  is_wanted =
+    play.books.last_call is some(call) and call.status == :waiting and call.product == product
+  warning = if is_wanted { " This declines the builder's call." } else { "" }
   wage = play.price(:drop_line(product))
   cost = if wage > 0 { "You pay {dollars(wage)} for a last count. " } else { "" }
-  terms = "{cost}The wholesaler buys back what's on the shelf at half its cost. The fittings aren't refunded."
+  terms = "{cost}The wholesaler buys back what's on the shelf at half its cost. The fittings aren't refunded.{warning}"
   if await dialog.confirm(
     "Stop selling {product.label}?",
     detail: terms,
@@ -45,11 +48,18 @@ pub view LineSheet(line: LineBook) {
         class="ghost icon"
         aria-label="Drop this line"
         data-tip="Drop this line"
+        disabled={not play.can(:drop_line(@product))}
         on.click={offer_to_drop(@product)}
       >
         <Icon name={icons.package_x}/>
       </button>
     </header>
+    if play.books.promise(@product) is some(call) {
+      <p class="promise">
+        <b>"{call.units} promised for {date(call.due)}, at {dollars(call.price())}. "</b>
+        "Orders allow for them, and the line can't be dropped until the builder has come."
+      </p>
+    }
     <RecordChart line={line}/>
     <Settings line={line}/>
     <Looking line={line}/>

@@ -22,6 +22,14 @@
 .screen :global(td select) { max-width: 100%; font-size: 0.7rem; }
 .screen .extend:disabled { color: var(--phosphor-dim); opacity: 1; }
 
+/* This is stuck over the top shelf, so that the bay keeps its size. */
+.bay { position: relative; }
+.promised { position: absolute; top: 2.3rem; right: 0.4rem; padding: 0 0.35rem; border-radius: 0.2rem; background: var(--amber); color: var(--glass); font-size: 0.7rem; font-weight: 700; }
+
 @media (min-width: 1200px) {
   .bays.full-size { grid-template-columns: repeat(4, minmax(0, 1fr)); }
+}
+
+@media (max-width: 640px) {
+  .promised { top: 1.9rem; font-size: 0.62rem; }
 }

@@ -72,6 +72,8 @@ view Bays(on.stock) {
 }
 
 view Bay(line: LineBook) {
+  live promise = play.books.promise(line.product)
+
   // On a narrow screen, the clipboard is out of sight below the computer.
   fn pick() {
     play.pick(line.product)
@@ -85,13 +87,20 @@ view Bay(line: LineBook) {
   >
     <BayTitle product={line.product} figure="{line.recorded}"/>
     <Shelf product={line.product} units={line.recorded}/>
+    if @promise is some(call) {
+      <span class="promised">"{call.units} promised {date(call.due)}"</span>
+    }
     <span class="bay-news">
       if line.boxes_due.last() is some(due) {
         when = if line.boxes_due.first() == due { "due" } else { "by" }
         <span>"{line.boxes_due.size * box_size} {when} {date(due)}"</span>
       } else {
         <span>
-          if line.recorded > line.level { "Stock OK" } else { "To order" }
+          if line.recorded - (@promise?.units else 0) > line.level {
+            "Stock OK"
+          } else {
+            "To order"
+          }
         </span>
       }
       if line.quiet_days >= alarm_days { <span class="quiet">"Quiet {line.quiet_days}d"</span> }
