@@ -1,6 +1,7 @@
 // Helpers for page tests, which pass a known game to the page through its storage.
 import json
 import test_tabs { BrowserTab, css, open_tab }
+import ./rules/builders { Call, call_on, morning_in }
 import ./rules/game { Game }
 
 pub fn game_on(day: Int) -> Game {
@@ -50,6 +51,21 @@ pub fn desk_on(day: Int) -> Game {
   game.decide(:buy(:builders_desk))
   game.pass_days(day)
   game
+}
+
+// Finds a shop that gets such a call in this period, and promises it.
+pub fn promising(period: Int, is_wanted: fn(Call) -> Bool) -> Game {
+  for seed in 0..10_000 {
+    var game = Game(seed)
+    day = morning_in(seed, period)
+    if not is_wanted(call_on(seed, day, game.shop.on_sale) else panic("it's his morning")) { continue }
+    game.decide(:buy(:builders_desk))
+    game.pass_days(day)
+    game.decide(:promise)
+    return game
+  }
+
+  panic("no builder made such a call")
 }
 
 // The first year of a shop that buys the desk at once, counts every four weeks, and promises every

@@ -2,6 +2,7 @@
 import storage
 import tab
 import widgets/toasts
+import ./builders_words { news_of }
 import ./rules/advice { needs_first_count }
 import ./rules/books { books_of }
 import ./rules/decisions { Decision, is_allowed, price_of }
@@ -93,9 +94,16 @@ pub fn start_over() {
 
 pub fn pass_days(days: Int) {
   if @have_rules_changed { return }
+  was_promised = @books.last_call?.status == :promised
   is_interrupted = @game.trade_for(days)
   if is_interrupted or @game.shop.is_year_over() { @is_running = false }
   save()
+
+  // The desk has this news too, but it may be out of sight, or gone with the year.
+  if was_promised and @books.last_call is some(call) and call.status != :promised {
+    kind: toasts.Kind = if call.status == :kept { :success } else { :warning }
+    toasts.show(news_of(call, call.due), kind: kind)
+  }
 }
 
 pub fn set_running(is_on: Bool) {

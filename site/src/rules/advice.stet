@@ -11,6 +11,7 @@ const news_days = 14
 
 pub type Advice =
   | welcome
+  | let_a_builder_down(product: Product)
   | needs_a_round(product: Product, recorded: Int, found: Int)
   | too_quiet(product: Product, days: Int, recorded: Int)
   | below_zero(product: Product)
@@ -40,6 +41,15 @@ fn is_too_quiet(line: LineBook, today: Int) -> Bool {
 pub fn advice_on(books: Books) -> Advice {
   if books.day == 0 { return :welcome }
 
+  if books.last_call is some(call)
+      and call.status == :broken
+      and books.day == call.due + 1
+      and books.lines.any(
+        line => line.product == call.product and line.last_count?.day != books.day
+      ) {
+    return :let_a_builder_down(call.product)
+  }
+
   for line in books.lines.sorted_by(line => -(line.last_count?.day else 0)) {
     count = line.last_count else continue
     if line.round == :no_round
@@ -64,5 +74,7 @@ pub fn advice_on(books: Books) -> Advice {
 
 // Whether a new shopkeeper, who has never paid for a count, has a reason to.
 pub fn needs_first_count(books: Books) -> Bool {
-  books.year == 1 and books.accounts.wages == 0 and advice_on(books) is :too_quiet(_, _, _)
+  books.year == 1
+    and books.accounts.wages == 0
+    and books.lines.any(line => is_too_quiet(line, books.day))
 }

@@ -1,12 +1,12 @@
 // The builders' desk: the card of a call that's waiting, or else what came of the last one.
 import icons { Icon }
+import ../builders_words { goods_in, news_of }
 import ../play
 import ../rules/accounts { dollars }
 import ../rules/books { LineBook }
 import ../rules/builders { Call }
 import ../rules/calendar { date }
 import ../rules/products { box_size }
-import ./builders_words { goods_in, news_of }
 import ./goods { Portrait }
 
 pub view BuildersDesk() {

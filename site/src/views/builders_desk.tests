@@ -132,6 +132,21 @@ test "a forfeit stops the clock on the next morning, and only then" {
   expect tab.texts(css("#date")) == ["Jan 20"]
 }
 
+test "a kept promise is told once, and doesn't stop the clock" {
+  var game = desk_on(7)
+  game.decide(:promise)
+  game.pass_days(4)
+  game.decide(:hunt(:hinges))
+  tab = open_game(game)
+  tab.click("+1 week")
+  told = "The builder collected 15 × Hinges on Jan 12, and paid $315."
+  expect news(tab) == told and tab.has_text(css(".toast"), told)
+  expect tab.texts(css("#date")) == ["Jan 19"]
+  wait(10s)
+  tab.click("+1 week")
+  expect news(tab) == told and tab.count(css(".toast")) == 0
+}
+
 test "on a phone, a call brings the whole card into sight, with buttons that fit a thumb" {
   tab = open_game(desk_on(3))
   tab.resize(360, 640)

@@ -2,6 +2,7 @@
 import ../play
 import ../rules/accounts { dollars }
 import ../rules/advice { Advice, advice_on }
+import ../rules/books { Books }
 import ../rules/products { Product }
 
 const small_talk = [
@@ -14,19 +15,29 @@ const small_talk = [
   "A count writes a lost box off. It takes a hunt to get it back.",
 ]
 
-fn remark(advice: Advice, day: Int) -> Text {
+fn remark(advice: Advice, books: Books) -> Text {
   match advice {
     :welcome => "The computer does the ordering, and it believes every word on that screen. Stock a free bay if you like, then press Trade."
+    :let_a_builder_down(product) =>
+      "{product.label}: we hadn't enough on the shelf for the builder. Shall I go and look?"
     :too_quiet(product, days, recorded) => {
       figure = if recorded == 12 { "twelve" } else { "{recorded}" }
-      "{product.label}: not one sold in {days} days. The computer says {figure}, so it won't order any. Shall I go and look?"
+
+      // With a promise to allow for, it may well order.
+      worry = if books.promise(product) is none {
+        "so it won't order any"
+      } else {
+        "and a builder is counting on it"
+      }
+
+      "{product.label}: not one sold in {days} days. The computer says {figure}, {worry}. Shall I go and look?"
     }
     :needs_a_round(product, recorded, found) => "{product.label}: the computer said {recorded}, and I found {found}. It'll drift again. Set a counting round, and I'll look without being asked."
     :below_zero(product) =>
       "It says we have less than no {product.label}. Someone's ringing up the wrong thing."
     :overdrawn => "We're overdrawn. The bank will cover orders and wages, but nothing new."
     :free_bay => "We pay rent on an empty bay, same as a full one."
-    :nothing => small_talk[day / 42 % small_talk.size]
+    :nothing => small_talk[books.day / 42 % small_talk.size]
   }
 }
 
@@ -40,8 +51,8 @@ pub view Marge() {
 
   <aside class="marge" aria-label="Marge's advice">
     <Face/>
-    <p><b>"Marge "</b><span id="remark">{remark(@advice, play.books.day)}</span></p>
-    if @advice is :too_quiet(product, _, _) {
+    <p><b>"Marge "</b><span id="remark">{remark(@advice, play.books)}</span></p>
+    if @advice is :too_quiet(product, _, _) | :let_a_builder_down(product) {
       <button on.click={count(product)}>"Go and look · {dollars(product.wage)}"</button>
     }
   </aside>

@@ -1,5 +1,5 @@
 import test_tabs { css, wait }
-import ../helpers { game_on, open_game }
+import ../helpers { desk_on, game_on, open_game, promising }
 
 with test_tabs
 
@@ -24,4 +24,40 @@ test "she doesn't stop the clock again for a shopkeeper who ignores her" {
   tab.click("Trade")
   wait(20s)
   expect tab.is_visible("Pause")
+}
+
+test "she offers a count after a forfeit, until it's made or the shop trades on" {
+  var game = desk_on(7)
+  game.decide(:promise)
+  game.pass_days(5)
+  tab = open_game(game)
+  tab.click(css(".bay-hammers"))
+  expect tab.has_text(css("#remark"), "Hinges: we hadn't enough on the shelf for the builder.")
+  button = each("Go and look · $20", "+1 week")
+  tab.click(button)
+  expect tab.is_visible("Counted on Jan 13") == (button != "+1 week")
+  expect not tab.has_text(css("#remark"), "builder")
+}
+
+test "she doesn't say that a promised line won't be ordered, or stop the clock afresh after it" {
+  tab = open_game(promising(1, call => call.product == :hinges and call.day == 48))
+  expect tab.has_text(css("#remark"), "The computer says twelve, and a builder is counting on it.")
+  tab.click("Trade")
+  wait(5s)
+  expect tab.has_text(css("#remark"), "we hadn't enough")
+  tab.click("Trade")
+  wait(1s)
+  expect tab.has_text(css("#remark"), "so it won't order any") and tab.is_visible("Pause")
+}
+
+test "a forfeit on the year's last day is told at once, and she offers its count in the new year" {
+  game = promising(12, call => call.product == :hinges and call.units == 24 and call.due == 363)
+  tab = open_game(game)
+  for _ in 0..2 { tab.press("w") }
+  expect tab.has_text(css(".toast"), "24 × Hinges on Dec 30, and left with nothing.")
+  tab.click("Open year 2")
+  expect tab.has_text(css("#builders-news"), "on Dec 30, year 1, and left with nothing.")
+  expect tab.is_visible("Go and look · $20")
+  tab.click("+1 week")
+  expect tab.texts(css("#date")) == ["Jan 8"]
 }

@@ -2,6 +2,7 @@
 import test_tabs { BrowserTab, css }
 import ../helpers { open_game }
 import ../rules/books { books_of }
+import ../rules/builders { Status, call_on }
 import ../rules/game { Game }
 import ../rules/mistakes { Cause }
 import ../rules/products { Product }
@@ -81,4 +82,41 @@ test "no figure, price or button on the shop floor gives a mistake away, until i
   (lucky_free, lucky_paid) = look_around(lucky, product)
   expect free == lucky_free
   expect paid != lucky_paid
+}
+
+// Finds two games in which a promise of ten hammers has just ended in this way, with the same books
+// and different shelves.
+fn two_visits(status: Status) -> (Game, Game) {
+  var games = List<Game>()
+  for seed in 0..1_000_000 {
+    call = call_on(seed, 7, [:hammers]) else continue
+    if call.due != 8 or call.units != 10 { continue }
+    var game = shop_selling([:hammers], seed, 0)
+    game.decide(:buy(:builders_desk))
+    if status == :kept { game.decide(:set_level(:hammers, 24)) }
+    game.pass_days(7)
+    game.decide(:promise)
+    game.pass_days(2)
+    if game.shop.calls.last()?.status != status { continue }
+    shelf = game.shop.line(:hammers).stock.shelf
+    if games.first_where(
+      other => other.shop.line(:hammers).stock.shelf != shelf
+        and books_of(other.shop) == books_of(game.shop)
+    ) is some(twin) {
+      return (game, twin)
+    }
+
+    games.push(game)
+  }
+
+  panic("the books gave every shelf away")
+}
+
+test "a builder's visit doesn't show what the shelf held, whether he was served or not" {
+  set_time_limit(120s)
+  (one, other) = two_visits(each(Status.kept, Status.broken))
+  (free, paid) = look_around(one, :hammers)
+  (other_free, other_paid) = look_around(other, :hammers)
+  expect free == other_free and free[0].contains("10 × Hammers on Jan 9")
+  expect paid != other_paid
 }

@@ -1,7 +1,7 @@
 // How the page speaks of a builder's call.
-import ../rules/accounts { dollars }
-import ../rules/builders { Call }
-import ../rules/calendar { date_seen_from }
+import ./rules/accounts { dollars }
+import ./rules/builders { Call }
+import ./rules/calendar { date_seen_from }
 
 pub fn goods_in(call: Call) -> Text { "{call.units} × {call.product.label}" }
 
