@@ -114,6 +114,16 @@ fn Lease.check_review(edit self) {
   expect (review.worth, review.accounts, review.years) == (worth, accounts, @years)
   expect review.outcome == @years.last()
 
+  calls = @model.calls().filter(call => call.day >= @model.day - 364)
+  visits = @model.lines.flat_map(line => line.trades.filter_map(trade => trade.visit))
+  expect review.calls.map(it => it.call) == calls
+  expect review.calls.filter_map(it => it.visit) == visits.sorted_by(visit => visit.call.day)
+  expect review.calls.all(it => if it.call.status == :declined {
+    it.visit is none
+  } else {
+    it.visit?.call == it.call
+  })
+
   // The lines' sales add up to the year's, and every sale that was on offer was made or missed.
   for line in review.lines {
     (product, trades) = (line.product, @model.line(line.product).trades)

@@ -1,13 +1,17 @@
 // The truth about a year, which is only told once it's over.
 import ./accounts { Accounts }
-import ./calendar { days_in_year }
+import ./builders { Call, Visit }
+import ./calendar { days_in_year, year_of }
 import ./game { Game }
 import ./line { Round }
 import ./outcome { Outcome, outcome_of, shelf_value }
 import ./products { Product }
-import ./shop { Closing, Diary }
+import ./shop { Closing, Diary, Shop }
 
 pub data LineReview { product: Product, diary: Diary }
+
+// There's a visit if the call was answered with a promise.
+pub data CallReview { call: Call, visit: Visit? }
 
 // The outcome with every line on one counting round.
 pub data Rerun { round: Round, outcome: Outcome }
@@ -17,6 +21,7 @@ pub data Review {
   // Every line that was on sale at any time in the year.
   lines: List<LineReview>,
   has_desk: Bool,
+  calls: List<CallReview>,
   accounts: Accounts,
   stock_change: Int,
   // Cash, plus the real stock at cost.
@@ -41,6 +46,7 @@ pub fn review_of(game: Game) -> Review? {
     year: shop.year,
     lines: traded.map(product => LineReview { product, diary: shop.diary(product) }),
     has_desk: shop.gear.has(:builders_desk),
+    calls: shop.calls.filter(call => year_of(call.day) == shop.year).map(call => CallReview { call, visit: visit_for(shop, call) }),
     accounts: shop.accounts,
     stock_change: shelf_value(shop) - shelf_value(game.new_year),
     worth: shop.accounts.cash() + shelf_value(shop),
@@ -51,6 +57,10 @@ pub fn review_of(game: Game) -> Review? {
       outcome: outcome_of(game.new_year, game.rerun_with(round)),
     }),
   }
+}
+
+fn visit_for(shop: Shop, call: Call) -> Visit? {
+  shop.diary(call.product).closings.first_where(it => it.audit.day == call.due)?.trade.visit
 }
 
 // This is none on a day when the line wasn't on sale.

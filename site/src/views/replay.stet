@@ -1,10 +1,12 @@
 // Plays the year again, a day at a time.
 import icons { Icon }
 import ../rules/accounts { dollars }
+import ../rules/builders { Call }
 import ../rules/calendar { date, days_in_year }
 import ../rules/review { Review }
 import ./line_story { LineStory }
 import ./walls { Walls }
+import ./year_calls { YearCalls }
 
 const last_day = days_in_year - 1
 const day_length = 70ms
@@ -29,6 +31,13 @@ pub view Replay(review: Review) {
   fn play_or_pause() {
     if @day_of_year == last_day { @day_of_year = 0 }
     @is_playing = not @is_playing
+  }
+
+  fn go_to(promise: Call) {
+    @is_playing = false
+    @day_of_year = promise.due % days_in_year
+    @picked = promise.product
+    Window.scroll_into_view("real-{promise.product.name}")
   }
 
   <div class="replay stack">
@@ -62,5 +71,6 @@ pub view Replay(review: Review) {
     for line in review.lines key line.product {
       if @picked == line.product { <LineStory line={line} day={@day}/> }
     }
+    if review.has_desk { <YearCalls calls={review.calls} on.pick={go_to(value)}/> }
   </div>
 }

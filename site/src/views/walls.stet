@@ -15,6 +15,7 @@ pub view Walls(lines: [LineReview], day: Int, picked: Product?, on.pick: Product
         <div class="bays" class.few={lines.size <= 4}>
           for line in lines key line.product {
             <button
+              id={if is_real { "real-{line.product.name}" } else { none }}
               class="plain bay bay-{line.product.name}"
               aria-pressed={picked == line.product}
               on.click={on.pick(line.product)}
