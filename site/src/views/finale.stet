@@ -18,20 +18,26 @@ fn rank_of(worth: Int) -> Rank {
 
 expect [-5, 19_999, 20_000, 170_000].map(rank_of) == [:museum, :museum, :getting_by, :legend]
 
-pub view Finale(review: Review) {
+pub view FinalRank(review: Review) {
   live rank = rank_of(review.worth)
-  live widest = max(review.years.map(year => year.sales + year.unseen).max() else 0, 1)
 
-  <section class="sheet finale">
-    <Storefront/>
+  <section class="final-rank">
     <p>"The lease is up. What the town says about your store:"</p>
-    <h2>"“{@rank.title}”"</h2>
+    <h2 tabindex="-1" autofocus>"“{@rank.title}”"</h2>
     <p>
       "You leave with " <b id="worth">{dollars(review.worth)}</b> " in cash and real stock."
       if Rank.all.get(Int(@rank) + 1) is some(next) {
         " They'd say better of you at {dollars(next.least_worth)}."
       }
     </p>
+  </section>
+}
+
+pub view Finale(review: Review) {
+  live widest = max(review.years.map(year => year.sales + year.unseen).max() else 0, 1)
+
+  <section class="sheet finale">
+    <Storefront/>
     <ol>
       for i, year in review.years key i {
         <li>

@@ -1,4 +1,4 @@
-import test_tabs { css }
+import test_tabs { css, wait }
 import ../helpers { game_on, missed_in, numbers, open_game }
 
 with test_tabs
@@ -21,4 +21,22 @@ test "the fifth year ends the lease, with each year's figures and a fresh start"
   tab.click("Play again")
   tab.reload()
   expect tab.is_visible("Year 1 of 5") and tab.texts(css("#date, #cash")) == ["Jan 1", "$2,500"]
+}
+
+test "the rank is the first thing in year 5's review, and in no other" {
+  var game = game_on(364)
+  year = each(4, 5)
+  for _ in 1..year {
+    game.decide(:next_year)
+    game.pass_days(if game.shop.year == year { 360 } else { 364 })
+  }
+
+  tab = open_game(game)
+  tab.resize(360, 640)
+  tab.click(css(".bay-hammers"))
+  tab.click("+1 week")
+  wait(1s)
+  expect tab.count(css(".final-rank")) == if year == 5 { 1 } else { 0 }
+  first = css(if year == 5 { ".final-rank h2" } else { ".headline h2" })
+  expect tab.is_focused(first) and 0.0 < tab.bounding_box(first).y < 200.0
 }

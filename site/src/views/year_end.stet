@@ -1,18 +1,22 @@
 // The screen that ends each year.
 import ../play
 import ../rules/accounts { dollars }
+import ../rules/calendar { years_in_lease }
 import ../rules/review { Review }
-import ./finale { Finale }
+import ./finale { FinalRank, Finale }
 import ./line_results { LineResults }
 import ./replay { Replay }
 import ./storefront { Storefront }
 import ./verdict { Verdict, YearAccounts }
 
 pub view YearEnd(review: Review) {
+  live is_last = review.year == years_in_lease
+
   <main class="floor">
+    if @is_last { <FinalRank review={review}/> }
     <header class="headline">
       <p>"December 31, year {review.year}. The doors are locked, and the tape is rewound."</p>
-      <h2 tabindex="-1" autofocus>
+      <h2 tabindex="-1" autofocus={not @is_last}>
         "You sold {dollars(review.outcome.sales)}. "
         if review.outcome.unseen > 0 {
           <em>"Another {dollars(review.outcome.unseen)} walked out"</em>
