@@ -37,6 +37,7 @@ h1, h2, h3 { font-family: var(--font-heading); }
 .masthead button { color: inherit; }
 .masthead button:hover { background: #fff2; }
 dialog.help { width: 36rem; max-width: calc(100vw - 1.5rem); }
+dialog.help h2 { outline: none; }
 .floor { display: grid; grid-template-columns: minmax(0, 1fr); gap: 0.9rem; max-width: 80rem; margin: auto; padding: 0 1rem 3rem; }
 .desk { display: grid; grid-template-columns: minmax(0, 1fr) var(--side-width, 23rem); grid-template-rows: auto 1fr; align-items: start; gap: 1.2rem; }
 .sheet { min-width: 0; padding: 1rem; border: 1px solid var(--rule); border-radius: 0.5rem; background: var(--sheet); }

@@ -1,5 +1,5 @@
 import test_tabs { css, open_tab, wait }
-import ./helpers { game_on, open_game }
+import ./helpers { desk_on, game_on, open_game, year_with_builders }
 
 with test_tabs
 
@@ -165,6 +165,16 @@ test "the keys count, skip and trade, but not behind the instructions" {
   expect tab.texts(css("#date")) == ["Jan 8"]
 }
 
+test "the instructions explain builders, and open at their top on a phone" {
+  tab = open_game(game_on(0))
+  tab.resize(360, 640)
+  tab.click("How to play")
+  wait(1s)
+  expect tab.has_text(css("dialog"), "a builder calls every four weeks")
+  expect tab.has_text(css("dialog"), "he takes none and you pay him his price")
+  expect tab.bounding_box(css("dialog h2")).y > 0.0
+}
+
 test "a key pressed in the replay doesn't start the next year's clock" {
   tab = open_game(game_on(364))
   tab.press("p")
@@ -176,6 +186,11 @@ test "a key pressed in the replay doesn't start the next year's clock" {
 test "random clicks never break the page" {
   set_time_limit(120s)
   open_game(game_on(each(20, 357))).run_random_steps(60)
+}
+
+test "nor do they with a builder on the phone, or in the review" {
+  set_time_limit(120s)
+  open_game(if each(true, false) { desk_on(7) } else { year_with_builders() }).run_random_steps(60)
 }
 
 test "the shop and the replay fit a phone" {

@@ -44,7 +44,7 @@ pub view Masthead() {
 
 view Help(on.close) {
   <dialog.Dialog class="help" aria-label="How to play" on.close={on.close()}>
-    <h2>"How to play"</h2>
+    <h2 tabindex="-1" autofocus>"How to play"</h2>
     <p>"Leave after {years_in_lease} years with as much cash and real stock as you can."</p>
     <ul>
       <li>
@@ -61,6 +61,14 @@ view Help(on.close) {
       <li>
         <b>"Each week you pay "</b>
         "{dollars(weekly_rent_per_bay)} a bay in rent, and {storage_percent}% of the recorded stock's cost for storage."
+      </li>
+      <li>
+        <b>"With the builders' desk, "</b>
+        "a builder calls every four weeks. He wants a large lot within a week, at one and a half times the shelf price. Promise or decline, and count first if you like. Trading on declines."
+      </li>
+      <li>
+        <b>"A promise is kept from the shelf. "</b>
+        "The computer orders for it, but nothing is set aside. He comes after that day's deliveries, and if the whole lot isn't there, he takes none and you pay him his price."
       </li>
       <li><b>"Each year ends with a replay "</b>"of what was really on the shelves."</li>
     </ul>
