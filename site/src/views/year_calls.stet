@@ -33,7 +33,7 @@ fn row_of(review: CallReview) -> Row {
 
 pub view YearCalls(calls: [CallReview], on.pick: Call) {
   live columns = [
-    column("day", "Called"),
+    column("day", "Called", width: 90),
     column("goods", "Goods", sortable: false),
     column("answer", "Your answer", sortable: false),
     column("recorded", "On the record"),
