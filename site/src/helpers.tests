@@ -58,7 +58,10 @@ pub fn promising(period: Int, is_wanted: fn(Call) -> Bool) -> Game {
   for seed in 0..10_000 {
     var game = Game(seed)
     day = morning_in(seed, period)
-    if not is_wanted(call_on(seed, day, game.shop.on_sale) else panic("it's his morning")) { continue }
+    if not is_wanted(call_on(seed, day, game.shop.on_sale) else panic("it's his morning")) {
+      continue
+    }
+
     game.decide(:buy(:builders_desk))
     game.pass_days(day)
     game.decide(:promise)

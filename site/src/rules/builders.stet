@@ -1,6 +1,7 @@
 // Builders, who telephone for a large lot and collect it a few days later.
 import random { Rng }
 import ./products { Product }
+import ./promises { is_fair_call }
 
 pub const days_in_period = 28
 
@@ -40,12 +41,17 @@ fn dice_for(seed: Int, period: Int, purpose: Dice) -> Rng {
 // The one day of this period on which a builder may call. It's in the second or third week, so he
 // has collected before the period or the year is over.
 pub fn morning_in(seed: Int, period: Int) -> Int {
+  claim 7 <= result - 28 * period < 21
+
   var dice = dice_for(seed, period, :morning)
   period * days_in_period + dice.between(7, 20)
 }
 
 // The call that a shop with a desk gets on this morning, if any.
 pub fn call_on(seed: Int, day: Int, on_sale: [Product]) -> Call? {
+  claim (result is none) == (on_sale.is_empty() or day != morning_in(seed, day / 28))
+  claim if result is some(call) { is_fair_call(call, day, on_sale) }
+
   period = day / days_in_period
   if day != morning_in(seed, period) or on_sale.is_empty() { return none }
 

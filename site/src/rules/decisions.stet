@@ -152,6 +152,7 @@ fn open_line(edit shop: Shop, product: Product) {
 
 // The wholesaler cancels the line's orders, and buys back what's on its shelf at half its cost.
 fn drop_line(edit shop: Shop, product: Product) {
+  require promise_of(product, shop.calls.last()) is none
   proved require is_in_order(shop)
   claim touches_only(product, Shop { ..old shop, on_sale: shop.on_sale, calls: shop.calls }, shop)
   claim is_fair_clearance(bay(old shop, product), bay(shop, product), shop.day)

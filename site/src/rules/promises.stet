@@ -1,5 +1,6 @@
 // The brief's rules, as what a step of the game may do to a shop. None of this runs. It's written
 // apart from the code that it judges, so that one slip can't change both.
+import ./builders { Call, Status, morning_in }
 import ./decisions { Decision, bays_per_aisle, hunt_wage }
 import ./line { Hunt, Line }
 import ./mistakes { Cause, Mistake }
@@ -33,7 +34,7 @@ pub spec fn is_in_order(shop: Shop) -> Bool {
 
 // The shop opens with true records and nothing misplaced.
 pub spec fn is_untouched(shop: Shop) -> Bool {
-  shop.day == 0 and shop.year == 1 and every line in shop.lines {
+  shop.day == 0 and shop.year == 1 and shop.calls.is_empty() and every line in shop.lines {
     line.stock.mistakes.is_empty() and line.stock.counts.is_empty() and line.stock.misplaced == 0
   }
 }
@@ -55,7 +56,9 @@ pub spec fn is_fair_day(was: Shop, now: Shop) -> Bool {
   has_every_line(was)
     and is_in_order(now)
     and now.day == was.day + 1
-    and keeps_premises(Shop { ..was, day: now.day }, now)
+    and keeps_premises(Shop { ..was, day: now.day, calls: now.calls }, now)
+    and moves_calls_on(was, now)
+    and takes_any_call(was, now)
     and pays_by_the_books(was, now)
     and (every product: Product {
       was.on_sale.has(product) or identical(bay(now, product), bay(was, product))
@@ -70,6 +73,7 @@ pub spec fn is_fair_day(was: Shop, now: Shop) -> Bool {
         was.day,
         customers(was, product),
         mixed_up_by_twin(now, product),
+        promise_for(was, product),
       )
     }
 }
@@ -89,7 +93,8 @@ pub spec fn pays_by_the_books(was: Shop, now: Shop) -> Bool {
     (0, 0)
   }
 
-  after.sales == before.sales + takings
+  after.sales == before.sales + takings + settled_as(:kept, was, now)
+    and after.forfeits == before.forfeits + settled_as(:broken, was, now)
     and after.purchases == before.purchases + invoices
     and after.rent == before.rent + rent
     and after.storage == before.storage + storage
@@ -97,10 +102,12 @@ pub spec fn pays_by_the_books(was: Shop, now: Shop) -> Bool {
     and after.investment == before.investment
 }
 
+// This leaves out a builder's lot, which has its own price.
 pub spec fn rung_up_for(now: Shop, product: Product) -> Int {
   require has_every_line(now)
 
-  product.price * (bay(now, product).diary.closings.last()?.rung_up else 0)
+  closing = bay(now, product).diary.closings.last() else return 0
+  product.price * (closing.rung_up - lot_taken(closing.trade))
 }
 
 pub spec fn invoiced_for(was: Shop, product: Product) -> Int {
@@ -110,7 +117,14 @@ pub spec fn invoiced_for(was: Shop, product: Product) -> Int {
 }
 
 // `from_twin` is how many of the look-alike's sales were rung up as this line's.
-pub spec fn is_fair_day_for(was: Bay, now: Bay, day: Int, customers: Int, from_twin: Int) -> Bool {
+pub spec fn is_fair_day_for(
+  was: Bay,
+  now: Bay,
+  day: Int,
+  customers: Int,
+  from_twin: Int,
+  promise: Call?,
+) -> Bool {
   opaque
   closing = now.diary.closings.last() else return false
   trade = closing.trade
@@ -126,17 +140,19 @@ pub spec fn is_fair_day_for(was: Bay, now: Bay, day: Int, customers: Int, from_t
     and trade.boxes_delivered == was.line.boxes_due.count(due => due <= day)
     and only_adds_to_log(earlier, stock, day)
     and accounts_for_goods(was.line.stock, stock, earlier, trade)
+    and serves_builder_first(trade, promise, day, opening_record, stock)
     and serves_from_shelf(trade, customers, stock)
     and tells_misses_apart(trade, stock.recorded + from_twin)
     and logged(earlier, stock, :rung_as_twin) == trade.rung_as_twin
     and logged(earlier, stock, :rung_for_twin) == from_twin
-    and closing.rung_up == trade.sold - trade.rung_as_twin + from_twin
+    and closing.rung_up == lot_taken(trade) + trade.sold - trade.rung_as_twin + from_twin
     and stock.recorded == opening_record + trade.boxes_delivered * box_size - closing.rung_up
     and orders_from_record(
       now.line,
       was.line.boxes_due.filter(due => due > day),
       day,
       closing.boxes_ordered,
+      still_promised(promise, day),
     )
     and is_written_up(was, now, day, closing)
 }
@@ -184,7 +200,13 @@ pub spec fn accounts_for_goods(was: Stock, now: Stock, earlier: [Mistake], trade
   lost = logged(earlier, now, :short_delivery)
     + logged(earlier, now, :stolen)
     + logged(earlier, now, :broken)
-  now.shelf == was.shelf + trade.boxes_delivered * box_size - trade.sold - strayed - lost
+  now.shelf
+      == was.shelf
+        + trade.boxes_delivered * box_size
+        - lot_taken(trade)
+        - trade.sold
+        - strayed
+        - lost
     and now.misplaced == was.misplaced + strayed
 }
 
@@ -203,9 +225,16 @@ pub spec fn tells_misses_apart(trade: Trade, recorded: Int) -> Bool {
   if recorded > 0 { trade.missed_sold_out == 0 } else { trade.missed_unseen == 0 }
 }
 
-// The fewest boxes are ordered that lift the record, with what's on its way, above the level.
-pub spec fn orders_from_record(now: Line, on_its_way: [Int], day: Int, boxes: Int) -> Bool {
-  expected = now.stock.recorded + on_its_way.size * box_size
+// The fewest boxes are ordered that lift the record, with what's on its way and without what's
+// promised, above the level.
+pub spec fn orders_from_record(
+  now: Line,
+  on_its_way: [Int],
+  day: Int,
+  boxes: Int,
+  promised: Int,
+) -> Bool {
+  expected = now.stock.recorded - promised + on_its_way.size * box_size
   boxes >= 0
     and expected + boxes * box_size > now.level
     and (boxes == 0 or expected + (boxes - 1) * box_size <= now.level)
@@ -280,6 +309,7 @@ pub spec fn is_fair_decision(was: Shop, now: Shop, decision: Decision) -> Bool {
     and now.day == was.day
     and now.year == year
     and does_just_as_asked(was, now, decision)
+    and answers_only_a_waiting_call(was, now, decision)
     and every product: Product {
       (before, after) = (bay(was, product), bay(now, product))
       match decision {
@@ -357,4 +387,119 @@ pub spec fn is_fair_clearance(was: Bay, now: Bay, day: Int) -> Bool {
     and now.line.stock.shelf == 0
     and now.line.stock.misplaced == was.line.stock.misplaced
     and identical(now.line, Line { ..was.line, stock: now.line.stock, boxes_due: [] })
+}
+
+// The promise of this product that hasn't been settled yet.
+pub spec fn promise_for(shop: Shop, product: Product) -> Call? {
+  call = try shop.calls.last()
+  if call.product == product and call.status == :promised { call } else { none }
+}
+
+// On the evening of his own day, he has been.
+pub spec fn still_promised(promise: Call?, day: Int) -> Int {
+  if promise is some(call) and call.due != day { call.units } else { 0 }
+}
+
+pub spec fn lot_taken(trade: Trade) -> Int {
+  if trade.visit is some(visit) and visit.call.status == :kept { visit.call.units } else { 0 }
+}
+
+// A builder comes just on the day of a promise. He meets the day's deliveries and mishaps, and all
+// that the customers went on to buy, and he's served just if that shelf holds the whole lot.
+pub spec fn serves_builder_first(
+  trade: Trade,
+  promise: Call?,
+  day: Int,
+  opening_record: Int,
+  now: Stock,
+) -> Bool {
+  if promise?.due != day { return trade.visit is none }
+  promise is some(call)
+    and trade.visit is some(visit)
+    and visit.shelf == now.shelf + trade.sold + lot_taken(trade)
+    and visit.recorded == opening_record + trade.boxes_delivered * box_size
+    and visit.call
+      == Call { ..call, status: if visit.shelf >= call.units { :kept } else { :broken } }
+}
+
+// The day leaves the last call with this status, and the ones before it as they were.
+pub spec fn moves_calls_on(was: Shop, now: Shop) -> Bool {
+  require has_every_line(now)
+
+  was.calls.size <= now.calls.size and every i, call in was.calls {
+    now.calls[i] == if i < was.calls.size - 1 { call } else { call_by_night(call, was, now) }
+  }
+}
+
+pub spec fn call_by_night(call: Call, was: Shop, now: Shop) -> Call {
+  require has_every_line(now)
+
+  if call.status == :waiting { return Call { ..call, status: :declined } }
+  if not was.on_sale.has(call.product) { return call }
+  bay(now, call.product).diary.closings.last()?.trade.visit?.call else call
+}
+
+// The price of a promise that has just ended in this way, or else nothing.
+pub spec fn settled_as(status: Status, was: Shop, now: Shop) -> Int {
+  call = was.calls.last() else return 0
+  if call.status == :promised and now.calls.get(was.calls.size - 1)?.status == status {
+    3 * call.units * call.product.price / 2
+  } else {
+    0
+  }
+}
+
+// There's a new call just on a period's own morning, if there's a desk and something on sale.
+pub spec fn takes_any_call(was: Shop, now: Shop) -> Bool {
+  if was.gear.has(:builders_desk)
+      and not was.on_sale.is_empty()
+      and now.day == morning_in(was.seed, now.day / 28) {
+    now.calls.size == was.calls.size + 1
+      and now.calls.last() is some(call)
+      and is_fair_call(call, now.day, was.on_sale)
+  } else {
+    now.calls.size == was.calls.size
+  }
+}
+
+pub spec fn is_fair_call(call: Call, day: Int, on_sale: [Product]) -> Bool {
+  call.day == day
+    and call.status == :waiting
+    and on_sale.has(call.product)
+    and 10 <= call.units <= 24
+    and 1 <= call.due - day <= 7
+    and 7 <= day % 28 < 21
+}
+
+// An answer is final, and a line can't be dropped from under a promise.
+pub spec fn answers_only_a_waiting_call(was: Shop, now: Shop, decision: Decision) -> Bool {
+  waiting = if was.calls.last()?.status == :waiting { was.calls.last() } else { none }
+  answer: Status = match decision {
+    :promise => :promised
+    :decline => :declined
+    :drop_line(product) if waiting?.product == product => :declined
+    :drop_line(product) => return now.calls == was.calls and promise_for(was, product) is none
+    else => return now.calls == was.calls
+  }
+
+  waiting is some(call)
+    and now.calls == was.calls[..was.calls.size - 1] + [Call { ..call, status: answer }]
+}
+
+// No promise is left open past its day or settled before it, and none is lost behind a later call.
+pub spec fn has_no_loose_ends(shop: Shop) -> Bool {
+  opaque
+  every i, call in shop.calls {
+    is_open = i == shop.calls.size - 1 and shop.on_sale.has(call.product)
+    call.day == morning_in(shop.seed, call.day / 28)
+      and 0 <= call.day <= shop.day
+      and call.day < call.due
+      and call.due / 28 == call.day / 28
+      and match call.status {
+        :waiting => is_open and shop.day == call.day
+        :promised => is_open and shop.day <= call.due
+        :kept | :broken => shop.day > call.due
+        :declined => true
+      }
+  }
 }

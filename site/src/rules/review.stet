@@ -46,7 +46,9 @@ pub fn review_of(game: Game) -> Review? {
     year: shop.year,
     lines: traded.map(product => LineReview { product, diary: shop.diary(product) }),
     has_desk: shop.gear.has(:builders_desk),
-    calls: shop.calls.filter(call => year_of(call.day) == shop.year).map(call => CallReview { call, visit: visit_for(shop, call) }),
+    calls: shop.calls
+      .filter(call => year_of(call.day) == shop.year)
+      .map(call => CallReview { call, visit: visit_for(shop, call) }),
     accounts: shop.accounts,
     stock_change: shelf_value(shop) - shelf_value(game.new_year),
     worth: shop.accounts.cash() + shelf_value(shop),

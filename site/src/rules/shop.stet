@@ -8,11 +8,11 @@ import ./line { Line }
 import ./products { Product, box_size, twin_of }
 import ./promises {
   bay, has_every_line, is_fair_count, is_fair_day, is_in_order, is_untouched, keeps_premises,
-  mixed_up, touches_only, was_counted,
+  mixed_up, promise_for, touches_only, was_counted,
 }
 import ./stages {
-  has_booked, has_booked_trades, has_closed, has_closed_lines, has_made_rounds, has_opened_lines,
-  pays_only_wages, stages_make_a_day,
+  has_booked, has_booked_trades, has_closed, has_closed_desk, has_closed_lines, has_made_rounds,
+  has_opened_lines, pays_only_wages, stages_make_a_day,
 }
 import ./stock { Audit, has_same_goods }
 import ./trade { Today, Trade, open_doors, ring_for_twin }
@@ -110,12 +110,13 @@ pub fn Shop.pass_day(edit self) {
   trades = @open_lines(today)
   spec evening = self
   @close_desk(trades)
+  spec settled = self
   @close_lines(today, trades)
   spec booked = @accounts
   @day += 1
   if @day % 7 == 0 { @pay_weekly_bills() }
   @take_any_call()
-  proof stages_make_a_day(old self, morning, evening, booked, self, trades)
+  proof stages_make_a_day(old self, morning, evening, settled, booked, self, trades)
 }
 
 fn Shop.make_rounds(edit self) {
@@ -142,20 +143,17 @@ fn Shop.open_lines(edit self, today: Today) -> Map<Product, Trade> {
     invariant has_opened_lines(old self, self, @on_sale[..at], trades)
 
     has_twin = twin_of(product) is some(twin) and @on_sale.has(twin)
-    promise = @promise_due(product)
+    promise = promise_of(product, @calls.last())
     trades[product] = open_doors(edit @line(product), today, has_twin: has_twin, promise: promise)
   }
 
   trades
 }
 
-fn Shop.promise_due(self, product: Product) -> Call? {
-  promise = try promise_of(product, @calls.last())
-  if promise.due == @day { promise } else { none }
-}
-
 // This comes before the evening's orders, so that they don't allow for a builder who has been.
 fn Shop.close_desk(edit self, trades: Map<Product, Trade>) {
+  claim has_closed_desk(old self, self, trades)
+
   if @waiting_call() is not none { @mark_call(:declined) }
   product = @calls.last()?.product else return
   visit = trades.get(product)?.visit else return
@@ -204,7 +202,14 @@ pub proof fn counts_ignore_the_shelf(a: Shop, b: Shop, product: Product) {
 fn Shop.close_line(edit self, product: Product, today: Today, trade: Trade, rung_for_twin: Int) {
   proved require is_in_order(self) and rung_for_twin >= 0
   claim touches_only(product, old self, self)
-  claim has_closed(bay(old self, product), bay(self, product), today.day, trade, rung_for_twin)
+  claim has_closed(
+    bay(old self, product),
+    bay(self, product),
+    today.day,
+    trade,
+    rung_for_twin,
+    promise_for(old self, product)?.units else 0,
+  )
   claim mixed_up(self, product) == trade.rung_as_twin
   claim has_booked(
     old @accounts,

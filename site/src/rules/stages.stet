@@ -1,13 +1,15 @@
 // The proof that a day is fair: what each of its stages does, and that together they keep the
 // promises. To see what's proved, read promises.stet instead.
 import ./accounts { Accounts }
+import ./builders { Call }
 import ./line { Line }
 import ./products { Product, box_size, twin_of }
 import ./promises {
   Bay, accounts_for_goods, bay, customers, has_every_line, invoiced_for, is_fair_count, is_fair_day,
   is_fair_day_for, is_in_order, is_written_up, keeps_premises, logged, mixed_up, mixed_up_by_twin,
   only_adds_to_log, orders_from_record, pays_for_any_count, rung_up_for, sells_twin_of,
-  serves_from_shelf, tells_misses_apart, was_counted,
+  call_by_night, lot_taken, moves_calls_on, promise_for, serves_builder_first, still_promised,
+  takes_any_call, serves_from_shelf, tells_misses_apart, was_counted,
 }
 import ./shop { Shop, storage_percent, weekly_rent_per_bay }
 import ./trade { Trade }
@@ -22,19 +24,38 @@ pub spec fn has_traded(was: Line, now: Line, day: Int, trade: Trade) -> Bool {
     and logged(earlier, now.stock, :rung_as_twin) == trade.rung_as_twin
     and logged(earlier, now.stock, :rung_for_twin) == 0
     and now.stock.recorded
-      == was.stock.recorded + trade.boxes_delivered * box_size - trade.sold + trade.rung_as_twin
+      == was.stock.recorded
+        + trade.boxes_delivered * box_size
+        - lot_taken(trade)
+        - trade.sold
+        + trade.rung_as_twin
 }
 
-pub spec fn has_opened(was: Line, now: Line, day: Int, customers: Int, trade: Trade) -> Bool {
+pub spec fn has_opened(
+  was: Line,
+  now: Line,
+  day: Int,
+  customers: Int,
+  trade: Trade,
+  promise: Call?,
+) -> Bool {
   opaque
   has_traded(was, now, day, trade)
+    and serves_builder_first(trade, promise, day, was.stock.recorded, now.stock)
     and serves_from_shelf(trade, customers, now.stock)
     and tells_misses_apart(trade, now.stock.recorded)
     and trade.boxes_delivered == was.boxes_due.count(due => due <= day)
     and now.boxes_due == was.boxes_due.filter(due => due > day)
 }
 
-pub spec fn has_closed(was: Bay, now: Bay, day: Int, trade: Trade, from_twin: Int) -> Bool {
+pub spec fn has_closed(
+  was: Bay,
+  now: Bay,
+  day: Int,
+  trade: Trade,
+  from_twin: Int,
+  promised: Int,
+) -> Bool {
   opaque
   closing = now.diary.closings.last() else return false
   earlier = was.line.stock.mistakes
@@ -48,9 +69,9 @@ pub spec fn has_closed(was: Bay, now: Bay, day: Int, trade: Trade, from_twin: In
     and stock.shelf == was.line.stock.shelf
     and logged(earlier, stock, :rung_as_twin) == 0
     and logged(earlier, stock, :rung_for_twin) == from_twin
-    and closing.rung_up == trade.sold - trade.rung_as_twin + from_twin
+    and closing.rung_up == lot_taken(trade) + trade.sold - trade.rung_as_twin + from_twin
     and stock.recorded == was.line.stock.recorded - from_twin
-    and orders_from_record(now.line, was.line.boxes_due, day, closing.boxes_ordered)
+    and orders_from_record(now.line, was.line.boxes_due, day, closing.boxes_ordered, promised)
 }
 
 pub spec fn pays_only_wages(was: Shop, now: Shop) -> Bool {
@@ -84,6 +105,7 @@ pub spec fn has_opened_lines(
             was.day,
             customers(was, product),
             trade,
+            promise_for(was, product),
           )
           and trade.rung_as_twin >= 0
           and (sells_twin_of(was, product) or trade.rung_as_twin == 0)
@@ -91,6 +113,20 @@ pub spec fn has_opened_lines(
         not trades.has(product) and identical(bay(now, product), bay(was, product))
       }
     }
+}
+
+// The last call has lapsed, or is as its builder left it, and his money is booked.
+pub spec fn has_closed_desk(was: Shop, now: Shop, trades: Map<Product, Trade>) -> Bool {
+  call = was.calls.last() else return identical(now, was)
+  visited = trades.get(call.product)?.visit?.call
+  status = visited?.status else (if call.status == :waiting { :declined } else { call.status })
+  price = if visited is some(it) { 3 * it.units * it.product.price / 2 } else { 0 }
+  (before, after) = (was.accounts, now.accounts)
+  identical(now, Shop { ..was, calls: now.calls, accounts: after })
+    and now.calls == was.calls[..was.calls.size - 1] + [Call { ..call, status }]
+    and after == Accounts { ..before, sales: after.sales, forfeits: after.forfeits }
+    and after.sales == before.sales + (if status == :kept { price } else { 0 })
+    and after.forfeits == before.forfeits + (if status == :kept { 0 } else { price })
 }
 
 pub spec fn has_closed_lines(
@@ -108,6 +144,7 @@ pub spec fn has_closed_lines(
           was.day,
           trade,
           twins_share(trades, product),
+          promise_for(was, product)?.units else 0,
         )
         and mixed_up(now, product) == trade.rung_as_twin
     } else {
@@ -200,29 +237,34 @@ proof fn stages_make_a_day_for(
   customers: Int,
   trade: Trade,
   from_twin: Int,
+  promise: Call?,
 ) {
   require identical(morning, dawn) or is_fair_count(dawn, morning, day)
-  require has_opened(morning.line, evening.line, day, customers, trade)
+  require has_opened(morning.line, evening.line, day, customers, trade, promise)
   require identical(evening.diary, morning.diary)
-  require has_closed(evening, night, day, trade, from_twin)
-  claim is_fair_day_for(dawn, night, day, customers, from_twin)
+  require has_closed(evening, night, day, trade, from_twin, still_promised(promise, day))
+  claim is_fair_day_for(dawn, night, day, customers, from_twin, promise)
 }
 
 pub proof fn stages_make_a_day(
   dawn: Shop,
   morning: Shop,
   evening: Shop,
+  settled: Shop,
   booked: Accounts,
   night: Shop,
   trades: Map<Product, Trade>,
 ) {
   require is_in_order(dawn) and is_in_order(morning) and is_in_order(evening) and is_in_order(night)
   require keeps_premises(dawn, morning) and keeps_premises(morning, evening)
-  require night.day == dawn.day + 1 and keeps_premises(Shop { ..evening, day: night.day }, night)
+  require night.day == dawn.day + 1
+    and keeps_premises(Shop { ..settled, day: night.day, calls: night.calls }, night)
+  require takes_any_call(settled, night) and night.calls[..settled.calls.size] == settled.calls
   require has_made_rounds(dawn, morning, dawn.on_sale)
   require has_opened_lines(morning, evening, morning.on_sale, trades)
-  require has_closed_lines(evening, night, evening.on_sale, trades)
-  require has_booked_trades(evening.accounts, booked, evening.on_sale, trades)
+  require has_closed_desk(evening, settled, trades)
+  require has_closed_lines(settled, night, evening.on_sale, trades)
+  require has_booked_trades(settled.accounts, booked, evening.on_sale, trades)
   require pays_any_bills(booked, night)
   claim is_fair_day(dawn, night)
 
@@ -235,6 +277,7 @@ pub proof fn stages_make_a_day(
       dawn.day,
       customers(dawn, product),
       mixed_up_by_twin(night, product),
+      promise_for(dawn, product),
     )
   } by {
     stages_make_a_day_for(
@@ -246,6 +289,7 @@ pub proof fn stages_make_a_day(
       customers(dawn, product),
       trades[product],
       twins_share(trades, product),
+      promise_for(dawn, product),
     )
   }
 }

@@ -187,8 +187,8 @@ pub fn ring_for_twin(edit line: Line, today: Today, units: Int) {
   log(edit line, today, :rung_for_twin, units)
 }
 
-// `has_twin` says whether the shop also sells this line's look-alike, and `promise` is one
-// of this line's that falls due today.
+// `has_twin` says whether the shop also sells this line's look-alike, and `promise` is this
+// line's promise to a builder, if it has one.
 pub fn open_doors(
   edit line: Line,
   today: Today,
@@ -204,13 +204,25 @@ pub fn open_doors(
     result.missed_unseen == 0
   }
 
-  claim has_opened(old line, line, today.day, today.customers_for(old line.product), result)
+  claim has_opened(
+    old line,
+    line,
+    today.day,
+    today.customers_for(old line.product),
+    result,
+    promise,
+  )
   claim line.product == old line.product
   claim 0 <= result.rung_as_twin <= if has_twin { result.sold } else { 0 }
 
   boxes_delivered = take_deliveries(edit line, today)
   suffer_mishaps(edit line, today)
-  visit = if promise is some(call) { some(serve_builder(edit line, call)) } else { none }
+  visit = if promise is some(call) and call.due == today.day {
+    some(serve_builder(edit line, call))
+  } else {
+    none
+  }
+
   wanted = today.customers_for(line.product)
   sold = line.stock.sell(wanted)
   rung_as_twin = if has_twin { mix_up_sales(edit line, today, sold) } else { 0 }
