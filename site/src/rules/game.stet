@@ -4,7 +4,8 @@ import ./calendar { days_in_lease, days_in_year }
 import ./decisions { Decision, carry_out, costs_its_price, is_allowed }
 import ./line { Round }
 import ./outcome { Outcome, outcome_of }
-import ./promises { is_fair_day, is_fair_decision, is_in_order, is_untouched }
+import ./promises { has_no_loose_ends, is_fair_day, is_fair_decision, is_in_order, is_untouched }
+import ./settling { day_leaves_no_loose_ends, decision_leaves_no_loose_ends }
 import ./shop { Shop }
 
 // Add one to this with each change that could make a save play differently. README.md says how.
@@ -27,6 +28,7 @@ pub type Game {
   moves_this_year: List<Move> = [],
 }
   claim @shop.day >= 0 and is_in_order(@shop) and is_in_order(@new_year)
+  claim has_no_loose_ends(@shop)
   // However a game was made, loaded or played, fair days and its own moves can lead to its shop.
   claim is_fairly_reached(@shop, @earlier_moves + @moves_this_year)
 
@@ -55,12 +57,18 @@ spec fn is_fair_move(was: Shop, now: Shop, move: Move) -> Bool {
 
 proof fn reached_by_a_day(was: Shop, now: Shop, moves: [Move]) {
   require is_fairly_reached(was, moves) and was.day >= 0 and is_fair_day(was, now)
-  claim is_fairly_reached(now, moves)
+  require has_no_loose_ends(was)
+  claim is_fairly_reached(now, moves) and has_no_loose_ends(now)
+
+  day_leaves_no_loose_ends(was, now)
 }
 
 proof fn reached_by_a_move(was: Shop, now: Shop, moves: [Move], move: Move) {
   require is_fairly_reached(was, moves) and is_fair_move(was, now, move)
-  claim is_fairly_reached(now, moves + [move])
+  require has_no_loose_ends(was)
+  claim is_fairly_reached(now, moves + [move]) and has_no_loose_ends(now)
+
+  decision_leaves_no_loose_ends(was, now, move.decision)
 }
 
 pub fn Game.new(seed: Int) -> Game { Game { shop: Shop(seed), new_year: Shop(seed) } }
