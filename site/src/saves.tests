@@ -133,3 +133,10 @@ test "a first visit says nothing of a save" {
   tab = open_tab("/")
   expect tab.is_visible("Take the keys") and not tab.is_visible(unread)
 }
+
+// This is how the release before builders wrote that game, and it showed these figures.
+test "a save from before the desk loads as it was left, with no notice" {
+  tab = open_save(first_release_save().replace(`{"seed"`, `{"rules":3,"seed"`))
+  expect numbers(tab, "#cash, .bay .figure") == [6904, 11, 8, 2, 11]
+  expect tab.count(css("dialog, #builders")) == 0
+}

@@ -1,5 +1,6 @@
-// Pins what the rules make of three long saves. A save holds no figures, so if these change, so do
+// Pins what the rules make of four long saves. A save holds no figures, so if these change, so do
 // the games that people have saved. README.md says what to do then.
+import ./builders { Status }
 import ./decisions { Decision }
 import ./game { Game, Move, Saved, present_rules, restore }
 import ./gear { Gear }
@@ -15,6 +16,12 @@ table pinned(rules: Int) -> (Figures, Figures, Figures)? {
   1    => ((52_883, 229, 228), (75_882, 231, 230), (57_915, 222, 221))
   2    => ((52_883, 229, 228), (75_812, 223, 222), (57_915, 222, 221))
   3    => ((52_883, 229, 228), (75_812, 223, 222), (60_735, 220, 219))
+  else => none
+}
+
+// The same for a game that begins with the builders' desk, which came while the mark was 3.
+table pinned_with_desk(rules: Int) -> Figures? {
+  3    => (56_697, 185, 184)
   else => none
 }
 
@@ -43,6 +50,11 @@ fn lease_after(first: [Decision]) -> Game {
   var moves = first.map(decision => Move { day: 0, decision })
   for week in 0..260 {
     moves.extend(decisions_in(week).map(decision => Move { day: 7 * week, decision }))
+
+    // Calls on a week's last day are left to lapse. Without a desk, all of these are refused.
+    for day in 7 * week..7 * week + 6 {
+      moves.push(Move { day, decision: if day % 7 == 0 { :decline } else { :promise } })
+    }
   }
 
   restore(Saved { seed: 77, day: 1820, moves })
@@ -62,6 +74,7 @@ test "the rules haven't changed since they were last marked" {
   figures =
     (figures_after([]), figures_after([:buy(:silence_alarm)]), figures_after([:buy(:dock_scanner)]))
   expect pinned(present_rules) == figures
+  expect pinned_with_desk(present_rules) == figures_after([:buy(:builders_desk)])
 }
 
 test "the pinned saves sell everything, buy everything but the desk and grow to full size" {
@@ -69,6 +82,12 @@ test "the pinned saves sell everything, buy everything but the desk and grow to 
   shop = lease_after([:buy(:silence_alarm)]).shop
   expect shop.lines.all(line => line.stock.departed > 0)
   expect Gear.all.filter(gear => not shop.gear.has(gear)) == [:builders_desk] and shop.bays == 12
+}
+
+test "the pinned save with the desk declines calls, and keeps and breaks promises" {
+  set_time_limit(120s)
+  calls = lease_after([:buy(:builders_desk)]).shop.calls
+  expect [Status.declined, :kept, :broken].all(status => calls.any(call => call.status == status))
 }
 
 pub fn first_release_save() -> Text {
