@@ -5,7 +5,7 @@ import ./decisions { Decision, carry_out, costs_its_price, is_allowed }
 import ./line { Round }
 import ./outcome { Outcome, outcome_of }
 import ./promises { has_no_loose_ends, is_fair_day, is_fair_decision, is_in_order, is_untouched }
-import ./settling { day_leaves_no_loose_ends, decision_leaves_no_loose_ends }
+import ./settling { day_leaves_no_loose_ends }
 import ./shop { Shop }
 
 // Add one to this with each change that could make a save play differently. README.md says how.
@@ -67,8 +67,6 @@ proof fn reached_by_a_move(was: Shop, now: Shop, moves: [Move], move: Move) {
   require is_fairly_reached(was, moves) and is_fair_move(was, now, move)
   require has_no_loose_ends(was)
   claim is_fairly_reached(now, moves + [move]) and has_no_loose_ends(now)
-
-  decision_leaves_no_loose_ends(was, now, move.decision)
 }
 
 pub fn Game.new(seed: Int) -> Game { Game { shop: Shop(seed), new_year: Shop(seed) } }

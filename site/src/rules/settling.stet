@@ -1,16 +1,10 @@
-// What follows from fair days and decisions: every promise is settled exactly once, on its day.
+// What follows from fair days: every promise is settled exactly once, on its day.
 import ./calendar { days_in_year }
-import ./decisions { Decision }
-import ./promises { bay, has_no_loose_ends, is_fair_day, is_fair_decision, lot_taken, settled_as }
+import ./promises { bay, has_no_loose_ends, is_fair_day, lot_taken, settled_as }
 import ./shop { Shop }
 
 pub proof fn day_leaves_no_loose_ends(was: Shop, now: Shop) {
   require has_no_loose_ends(was) and was.day >= 0 and is_fair_day(was, now)
-  claim has_no_loose_ends(now)
-}
-
-pub proof fn decision_leaves_no_loose_ends(was: Shop, now: Shop, decision: Decision) {
-  require has_no_loose_ends(was) and is_fair_decision(was, now, decision)
   claim has_no_loose_ends(now)
 }
 

@@ -139,6 +139,7 @@ fn Shop.open_lines(edit self, today: Today) -> Map<Product, Trade> {
 
   var trades = Map<Product, Trade>()
   for at, product in copy @on_sale {
+    // Each line meets the same day and the same promise, whichever lines came before it.
     invariant keeps_premises(old self, self)
     invariant has_opened_lines(old self, self, @on_sale[..at], trades)
 

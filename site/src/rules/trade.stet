@@ -125,6 +125,8 @@ fn take_deliveries(edit line: Line, today: Today) -> Int {
   var dice = today.dice(line.product, :deliveries)
   for unpacked in 0..boxes {
     invariant has_traded(old line, line, today.day, Trade { boxes_delivered: unpacked })
+
+    // Unpacking a box leaves the later orders alone.
     invariant line.boxes_due == old line.boxes_due.filter(due => due > today.day)
 
     line.stock.receive(box_size)
