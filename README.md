@@ -18,6 +18,8 @@ It's written in Stet, whose pages are experimental. It has only been tried in Ch
 - Pick a bay to set its **reorder level** and **counting round**, to **count** it now, or to **hunt**
   for its lost boxes.
 - Grow by stocking free bays, buying scanners and taking over next door.
+- Buy the **builders' desk**, and a builder calls every four weeks for a large lot. **Promise** it
+  only if you believe the record, since a shelf that's one short costs you his whole price.
 - Each year ends with a **replay** of the real shelves beside the recorded ones. It prices the sales
   that you missed, traces any day's difference to its mistakes, and runs the year again with each
   counting round, to show whether yours was worth the wages.
@@ -84,15 +86,17 @@ a call that panics, as one would if a number outgrew 64 bits.
 
 | Rule | What's proved | Where the proof stops |
 |-|-|-|
-| Orders use recorded stock. | Each evening, each line on sale orders the fewest boxes that lift its record, plus what's on order, above its reorder level. Any other shelf behind the same record gets the same order. | The level that a line starts with. |
-| Customers buy only real stock. | Every customer is served or missed, and each sale comes off the shelf. A shelf never goes below zero, and nobody is turned away from one that has goods. A miss is logged as unseen just when the record showed stock. | How many customers come. That the review prices the misses rightly. |
+| Orders use recorded stock. | Each evening, each line on sale orders the fewest boxes that lift its record, plus what's on order and less what's still promised, above its reorder level. Any other shelf behind the same record gets the same order. | The level that a line starts with. |
+| Customers buy only real stock. | Every customer is served or missed, and each sale comes off the shelf. A shelf never goes below zero, and nobody but a builder is turned away from one that has goods. A customer's miss is logged as unseen just when the record showed stock. | How many customers come. That the review prices the misses rightly. |
 | Every difference adds up. | The record minus the shelf always equals the sum of the mistakes logged since the last count. Each count slip and each day's closing is written with the true record, shelf and log. | Which mistakes happen, and how often. That the replay picks the right closing. |
 | A mix-up has two halves. | Each day, what one look-alike logs as rung up wrongly, the other logs as rung up for it. Nothing is mixed up unless both are on sale. | Which products look alike. |
 | Counting moves no goods. | Every count, whether by hand, on a round or for the alarm, sets the record to the shelf, keeps the mistakes that it settled and is charged its wage. No line's goods change. | Which days a round falls on, and that the alarm waits for six silent ones. |
 | Nothing moves without a cause. | Goods move only by a delivery, a sale, a logged mistake, a hunt or the clearance of a dropped line. A record moves only by a delivery, the till, a count, a hunt or a clearance. A hunt is paid for, and shelves just what was misplaced. A new year moves nothing. | How much stock the shop opens with. |
-| You see only the books. | Two shops with the same records, orders, till totals, accounts, settings and paid looks give the same books, allow the same decisions at the same prices, and are due the same counts, whatever their shelves and logs hold. A day counts just the lines that are due. There's no review until the year is over. | That the page shows only these. |
-| The money gives nothing away. | Each day's takings are what the till rang up, its invoices are for the boxes that were due, and storage is charged on the records. Apart from rent and wages, a day moves no other money. | The rates of rent and storage. |
-| A decision does what it says, at its price. | One that's allowed changes just the level, round, line, equipment or bays that it names, and no day changes those. It takes its price from the cash, and a clearance gives back half of what the shelf cost. One that isn't allowed changes nothing. | What's allowed, and what each price is. |
+| You see only the books. | Two shops with the same records, orders, till totals, accounts, settings, paid looks and builders' calls (with their answers, and whether each was kept) give the same books, allow the same decisions at the same prices, and are due the same counts, whatever their shelves and logs hold. A day counts just the lines that are due. There's no review until the year is over. | That the page shows only these. |
+| The money gives nothing away. | Each day's takings are what the till rang up, with a builder's lot at his own price, its invoices are for the boxes that were due, and storage is charged on the records. Apart from rent, wages and a forfeit, a day moves no other money. | The rates of rent and storage. |
+| A decision does what it says, at its price. | One that's allowed changes just the level, round, line, equipment or bays that it names, and no day changes those. It changes a call only by answering it or dropping its line. It takes its price from the cash, and a clearance gives back half of what the shelf cost. One that isn't allowed changes nothing. | What's allowed, and what each price is. |
+| Every promise is settled once, on its day. | He comes on that day and no other, after the counts, deliveries and mishaps and before the customers. If the shelf holds the lot, all of it leaves, is rung up as that line and is paid for. Otherwise none leaves, and the forfeit is paid. The record and shelf that he met are written down truly. No promise is lost to a dropped line, a later call or the year's end. | That the clock stops, what you're told, and how the review prices and lists it. |
+| Builders call by the rules. | There's a call just on each period's one morning, in its second or third week, if there's a desk and something on sale. It's for 10 to 24 of a line on sale, 1 to 7 days later. Only a waiting call can be answered, and trading on or dropping its line declines it. | That the draws are even, and depend only on the seed and the lines. |
 
 ### Only tested
 
@@ -101,23 +105,26 @@ starting levels as given.
 
 - **Whole games.** rules/lease.tests plays five years of random decisions beside a plain model. After
   each day and decision it compares the books, and every product's record, shelf, lost boxes and log.
-  The model keeps its own list of silent days for the alarm. The test also checks each year's review,
+  The model keeps its own list of silent days for the alarm, and settles its own promises. The test also checks each year's review,
   with the price of the missed sales.
 - **The luck,** which the model takes on trust: the customers, the seasons, the scanners, the
   opening story and the odds of each mistake.
 - **The reruns** of a year.
+- **A game without the desk** plays as it did before there were builders, going by the pinned saves.
 - **Marge's suspicions,** which are compared with a daily tally through drawn games.
 - **Saving,** reloading, playing in two tabs and hiding one, and the notice of other rules. The figures
-  of four saves are pinned, and one of them is from the first release.
+  of five saves are pinned. One of them is from the first release, and one has builders.
 - **What the page shows.** Page tests read back its main figures, shelves, charts and lists, and each
   kind of mistake in the replay, and that a control takes the sum that it names.
   views/shop_floor.tests opens pairs of games that have the same books and different shelves, and
-  expects the same text, prices, buttons and number of items drawn.
+  expects the same text, prices, buttons and number of items drawn. It does so after a kept promise
+  and a broken one too.
 
 ### Checked as it runs
 
 A mistake can't move goods that aren't there, a line can't be opened twice, and a day can't pass
-once the year is over. Each of these is a `require`, which panics if it's broken. A save's day and
+once the year is over. Nor can a rerun answer a call that isn't waiting, or drop a promised line.
+Each of these is a `require`, which panics if it's broken. A save's day and
 reorder levels are checked as it's read. If a save can't be read, as when later rules have added a
 kind of decision, the first screen says so and offers a new game.
 
@@ -136,6 +143,13 @@ kind of decision, the first screen says so and offers a new game.
 - Every game opens with the title's story: for up to 60 days, each box of hinges is misplaced.
 - Orders, wages and bills can overdraw the shop, and investments can't. There's no bankruptcy.
 - A rerun has the same customers, and the silence alarm still makes its counts there.
+- A call that isn't answered is declined when its day passes, so Trade and a quick Pause leave it
+  waiting. The review lists it as declined.
+- Marge offers a count on the morning after a forfeit, and on no later one. After Dec 30, that's the
+  new year's first.
+- A builder's card gives the catalog's weekly demand and season, as the clipboard does.
+- The review speaks of builders and forfeits only if the shop has the desk. Its list gives the record
+  and shelf as he found them, and the replay shows them at that day's close.
 - A bay draws at most 36 items, and its figure gives the whole number.
 - If two tabs are open, the one that last made a move, or started or stopped the clock, has the game,
   and the other pauses. If both save within a few milliseconds, one's move may be lost.
@@ -155,13 +169,14 @@ sortable or zoomable. Stet has no part for charts here, so those are drawn by ha
 
 Mark the rules as changed whenever the same seed and moves could give other cash, records, shelves
 or counts, or allow other decisions. That includes a price, the odds, the order in which dice are
-thrown, and adding or moving a product. Wording, looks and Marge's advice need no mark.
+thrown, and adding or moving a product. Wording, looks and Marge's advice need no mark, and nor does
+something that no earlier save could have bought, such as the builders' desk.
 
 1. Add one to `present_rules` in site/src/rules/game.stet. Never use a number twice, and don't keep
    the old rules for old saves.
-2. Run `stet test site/src/rules/pinned.tests`, and add the figures that it prints to its table, as
-   a row for the new number. Leave the earlier rows as they are.
+2. Run `stet test site/src/rules/pinned.tests`, and add the figures that it prints to its tables, as
+   rows for the new number. Leave the earlier rows as they are.
 3. Correct any other test that gives a save's figures.
 
-That test fails when its three five-year saves play differently and the number hasn't changed. It
+That test fails when its four five-year saves play differently and the number hasn't changed. It
 can't notice a change that none of them meets, so mark one even if the test still passes.
