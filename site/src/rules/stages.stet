@@ -6,10 +6,10 @@ import ./line { Line }
 import ./products { Product, box_size, twin_of }
 import ./promises {
   Bay, accounts_for_goods, bay, customers, has_every_line, invoiced_for, is_fair_count, is_fair_day,
-  is_fair_day_for, is_in_order, is_written_up, keeps_premises, logged, mixed_up, mixed_up_by_twin,
-  only_adds_to_log, orders_from_record, pays_for_any_count, rung_up_for, sells_twin_of,
-  call_by_night, lot_taken, moves_calls_on, promise_for, serves_builder_first, still_promised,
-  takes_any_call, serves_from_shelf, tells_misses_apart, was_counted,
+  is_fair_day_for, is_in_order, is_written_up, keeps_premises, logged, lot_taken, mixed_up,
+  mixed_up_by_twin, only_adds_to_log, orders_from_record, pays_for_any_count, promise_for,
+  rung_up_for, sells_twin_of, serves_builder_first, serves_from_shelf, still_promised,
+  takes_any_call, tells_misses_apart, was_counted,
 }
 import ./shop { Shop, storage_percent, weekly_rent_per_bay }
 import ./trade { Trade }
