@@ -17,7 +17,8 @@ It's written in Stet, whose pages are experimental. It has only been tried in Ch
 - Press **Trade** to let the days pass. A line that goes quiet may have an empty shelf.
 - Pick a bay to set its **reorder level** and **counting round**, to **count** it now, or to **hunt**
   for its lost boxes.
-- Grow by stocking free bays, buying scanners and taking over next door.
+- Grow by stocking free bays, buying scanners and taking over next door. **Undo** takes any of those
+  back, until you make another decision or a day passes.
 - Buy the **builders' desk**, and a builder calls every four weeks for a large lot. **Promise** it
   only if you believe the record, since a shelf that's one short costs you his whole price.
 - Each year ends with a **replay** of the real shelves beside the recorded ones. It prices the sales
@@ -61,8 +62,12 @@ Your score is the cash and real stock that you leave with. The game is saved in 
   sale. He wants 10 to 24 of one of those lines, 1 to 7 days later, for one and a half times their
   shelf price, rounded down. The morning, line, amount and delay are drawn evenly, and depend only on
   the seed and those lines.
-- **Answers.** A call stops the clock and cuts "+1 week" short, and the rest of the shop can still be
-  used. An answer is final. Trading on without one declines the call, and so does dropping the line.
+- **No day passes while a builder waits for your answer.** A call stops the clock and cuts "+1 week"
+  short. Trade and "+1 week" are then greyed out, and their keys do nothing, but the rest of the shop
+  can still be used.
+- **Answers.** Promising, declining or dropping his line frees the day, and doesn't start the clock.
+  An answer is final, and dropping the line declines. In a save, a call that was left unanswered on an
+  earlier day stays declined.
 - **Until he comes,** each evening's order is worked out as if the promised goods were off the record.
   The record doesn't change, nothing is set aside, and the line can't be dropped.
 - **He comes** after that day's counts, deliveries and mishaps, and before the other customers. If the
@@ -74,6 +79,24 @@ Your score is the cash and real stock that you leave with. The game is saved in 
   came, and otherwise sold out. A declined call isn't one. The review lists the calls, and picking a
   promise takes the replay to its line and day.
 - **A rerun** has the same calls and answers, and its own shelves settle each promise.
+
+### Undo, also set by the owner
+
+- **After an Undo, the game plays, saves and is reviewed just as if that decision had never been
+  made.** The money comes back in full. If the decision before it could be undone then, it can be now.
+  There's no redo.
+- **It's offered for** stocking a bay, buying equipment and taking over next door, by a button that
+  names the decision and the sum. A decision that cost nothing has none, and nor has anything that a
+  passing day charges.
+- **A paid look can't be undone.** The owner asked for Undo on every decision that costs money, but
+  also that you see only the books unless you pay someone to look. A count, a hunt and the last count
+  of a dropped line each show the real shelf, so a refund would make looking free. There, the older
+  rule is kept.
+- **The offer lasts** until another decision is made or a day passes. It survives a reload, and shows
+  in every tab. Behind the notice of other rules, nothing can be undone.
+- **Buying equipment or taking over next door stops the clock.**
+- **Undo stays in sight** however the page is scrolled, and its coming and going puts no other button
+  under a finger.
 
 ### Proved
 
@@ -143,8 +166,8 @@ kind of decision, the first screen says so and offers a new game.
 - Every game opens with the title's story: for up to 60 days, each box of hinges is misplaced.
 - Orders, wages and bills can overdraw the shop, and investments can't. There's no bankruptcy.
 - A rerun has the same customers, and the silence alarm still makes its counts there.
-- A call that isn't answered is declined when its day passes, so Trade and a quick Pause leave it
-  waiting. The review lists it as declined.
+- Only a decision that's carried out ends the offer of Undo, so C on a line that has been counted
+  doesn't. Nor do Trade and a quick Pause. Undo neither starts nor stops its own tab's clock.
 - Marge offers a count on the morning after a forfeit, and on no later one. After Dec 30, that's the
   new year's first.
 - A builder's card gives the catalog's weekly demand and season, as the clipboard does.
