@@ -171,6 +171,7 @@ test "the instructions explain builders, and open at their top on a phone" {
   tab.click("How to play")
   wait(1s)
   expect tab.has_text(css("dialog"), "a builder calls every four weeks")
+  expect tab.has_text(css("dialog"), "count first if you like. No day passes until you answer.")
   expect tab.has_text(css("dialog"), "he takes none and you pay him his price")
   expect tab.bounding_box(css("dialog h2")).y > 0.0
 }

@@ -38,6 +38,9 @@ pub live is_save_unreadable = @slot.is_unreadable
 pub live have_rules_changed = @slot.found is some(saved) and saved.rules != present_rules
 pub live lost_decisions = @slot.value.moves.size - @game.saved().moves.size
 
+// A builder who is waiting for an answer holds the day, and so does the notice of other rules.
+pub live can_trade = not @have_rules_changed and @game.shop.waiting_call() is none
+
 pub live books = books_of(@game.shop)
 pub live review = review_of(@game)
 pub live picked_line = @books.lines.get(@books.lines.find_where(it => it.product == @picked) else 0)
@@ -93,7 +96,7 @@ pub fn start_over() {
 }
 
 pub fn pass_days(days: Int) {
-  if @have_rules_changed { return }
+  if not @can_trade { return }
   was_promised = @books.last_call?.status == :promised
   is_interrupted = @game.trade_for(days)
   if is_interrupted or @game.shop.is_year_over() { @is_running = false }
@@ -107,7 +110,7 @@ pub fn pass_days(days: Int) {
 }
 
 pub fn set_running(is_on: Bool) {
-  if @have_rules_changed { return }
+  if not @can_trade { return }
   @is_running = is_on
   @clock_presses.change(count => count += 1)
 }

@@ -140,3 +140,21 @@ test "a save from before the desk loads as it was left, with no notice" {
   expect numbers(tab, "#cash, .bay .figure") == [6904, 11, 8, 2, 11]
   expect tab.count(css("dialog, #builders")) == 0
 }
+
+// This is how the release in which trading on declined a call wrote that game, and it showed these
+// figures.
+test "a save with calls left unanswered loads as it was left, and they stay declined" {
+  set_time_limit(120s)
+  tab = open_save(
+    `{"rules":3,"seed":1,"day":59,"moves":[{"day":0,"decision":{"buy":"builders_desk"}}]}`
+  )
+  expect tab.texts(css("#date")) == ["Mar 1"] and tab.count(css("dialog, .call")) == 0
+  expect numbers(tab, "#cash, .bay .figure") == [1201, 12, 8, 16, 9]
+  while tab.is_visible("+1 week") {
+    if tab.is_visible("Promise") { tab.click("Promise") } else { tab.press("w") }
+  }
+
+  cells = tab.texts(css(".year-calls tbody tr:has(td + td) > :nth-child(-n + 3)"))
+  expect cells[..6] == ["Jan 8", "15 × Hinges", "Declined", "Feb 8", "16 × Screws #8", "Declined"]
+  expect cells.count(cell => cell == "Declined") == 2
+}

@@ -71,7 +71,8 @@ proof fn reached_by_a_move(was: Shop, now: Shop, moves: [Move], move: Move) {
 
 pub fn Game.new(seed: Int) -> Game { Game { shop: Shop(seed), new_year: Shop(seed) } }
 
-// Time stops at the end of the year, until the shopkeeper decides to go on.
+// Time stops at the end of the year, until the shopkeeper decides to go on. A call that's waiting
+// is declined, since older saves left calls unanswered. The page goes through `trade_for` instead.
 pub fn Game.pass_days(edit self, days: Int) {
   spec days_left = max(old @shop.year * days_in_year - old @shop.day, 0)
   claim @shop.day == old @shop.day + min(max(days, 0), days_left)
@@ -88,8 +89,10 @@ pub fn Game.pass_days(edit self, days: Int) {
   }
 }
 
-// Passes days as the page does, and returns true if it has stopped for a builder.
+// Passes days as the page does, and returns true if it has stopped for a builder. No day passes
+// while one waits for an answer.
 pub fn Game.trade_for(edit self, days: Int) -> Bool {
+  if @shop.waiting_call() is not none { return true }
   for _ in 0..days {
     @pass_days(1)
     if @shop.calls.last() is some(call) and call.stops_clock_on(@shop.day) { return true }

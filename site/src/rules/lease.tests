@@ -49,7 +49,15 @@ fn Lease.decide(edit self, decision: Decision) {
 
 fn Lease.pass_day(edit self) {
   day = copy @model.day
-  @game.pass_days(1)
+  if @model.waiting is not none {
+    expect @game.trade_for(7)
+    @compare()
+
+    // Half of these are left unanswered, as they can be in an older save.
+    if day % 2 == 0 { @decide(:decline) }
+  }
+
+  if @model.waiting is none { _ = @game.trade_for(1) } else { @game.pass_days(1) }
   @model.pass_day(@game.shop)
   for product in copy @model.on_sale {
     @check_mistakes(product, day)

@@ -123,7 +123,8 @@ fn Model.is_due_a_count(self, product: Product) -> Bool {
   (is_round_day or is_alarm_ringing) and not @is_counted(product)
 }
 
-// `after` is the real shop once it has had the same day.
+// `after` is the real shop once it has had the same day. Only an older save passes one while a call
+// is waiting.
 pub fn Model.pass_day(edit self, after: Shop) {
   day = copy @day
   @decline()

@@ -62,7 +62,7 @@ view Card(call: Call, line: LineBook) {
         <div class="forfeit"><dt>"Forfeit"</dt><dd>{dollars(call.price())}</dd></div>
       </dl>
       <p class="small-print">
-        "He comes in {(call.due - call.day).with_noun("day", "days")}. Nothing is set aside, and you pay the forfeit if the shelf is even one short. Trading on declines the call."
+        "He comes in {(call.due - call.day).with_noun("day", "days")}. Nothing is set aside, and you pay the forfeit if the shelf is even one short. No day passes until you answer."
       </p>
     </div>
     <Prospects call={call} line={line}/>

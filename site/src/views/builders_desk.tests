@@ -61,12 +61,10 @@ test "he waits while the shelf is counted from the card, and the lost box is hun
   expect news(tab) == "You've promised 15 × Hinges for Jan 12, at $315."
 }
 
-test "a call is declined by its button, by trading on, or by dropping the line" {
+test "a call is declined by its button, or by dropping the line" {
   tab = open_game(desk_on(7))
   for button in each<List<Text>>(
     ["Decline"],
-    ["+1 week"],
-    ["Trade"],
     ["Drop this line", "Drop it", "Stock bay 5", "Stock Hinges for $300"],
   ) {
     tab.click(button)
@@ -76,6 +74,57 @@ test "a call is declined by its button, by trading on, or by dropping the line" 
   expect news(tab) == "You declined a call for 15 × Hinges on Jan 8." and card(tab) == []
   tab.reload()
   expect news(tab) == "You declined a call for 15 × Hinges on Jan 8." and card(tab) == []
+}
+
+fn is_held(tab: BrowserTab) -> Bool { tab.is_disabled("Trade") and tab.is_disabled("+1 week") }
+
+test "ten presses of +1 week end at the first call, which holds the day in every tab" {
+  first = open_game(game_on(0))
+  first.click("Buy Builders' desk for $2,000")
+  first.click("+1 week")
+  saved = first.stored(:local, "twelve.game")
+  for _ in 0..9 {
+    first.pointer_down()
+    first.pointer_up()
+  }
+
+  second = open_tab("/")
+  if each(false, true) { first.reload() }
+  for tab in [first, second] {
+    for key in ["w", "p"] { tab.press(key) }
+    wait(1s)
+    expect tab.texts(css("#date")) == ["Jan 8"] and card(tab) == first_card and is_held(tab)
+    expect tab.stored(:local, "twelve.game") == saved
+    expect tab.has_text(css(".call"), "even one short. No day passes until you answer.")
+  }
+
+  // The focus was on a button that's now greyed out, and the other keys are still heard.
+  first.press("c")
+  expect numbers(first, "#wages") == [20] and is_held(first)
+}
+
+test "an answer frees the day in every tab, and doesn't start the clock" {
+  set_time_limit(120s)
+  (first, second) = (open_game(desk_on(6)), open_tab("/"))
+  first.click("Trade")
+  wait(1s)
+  first.press("p")
+  expect is_held(first) and is_held(second)
+  for button in each<List<Text>>(["Promise"], ["Decline"], ["Drop this line", "Drop it"]) {
+    first.click(button)
+  }
+
+  wait(1s)
+  for tab in [first, second] {
+    expect tab.texts(css("#date")) == ["Jan 8"]
+    expect tab.is_enabled("Trade") and tab.is_enabled("+1 week")
+  }
+
+  first.click("Trade")
+  wait(300ms)
+  expect second.texts(css("#date")) == ["Jan 9"]
+  second.click("+1 week")
+  expect first.texts(css("#date")) != ["Jan 9"]
 }
 
 test "a reload and a second tab show the same card, and one answer does for both" {

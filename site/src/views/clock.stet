@@ -28,8 +28,8 @@ pub view ClockBar() {
           </button>
         }
       </div>
-      <button on.click={play.pass_days(7)}>"+1 week"</button>
-      <button class="primary run" on.click={play.set_running(not play.is_running)}>
+      <button disabled={not play.can_trade} on.click={play.pass_days(7)}>"+1 week"</button>
+      <button class="primary run" disabled={not play.can_trade} on.click={play.set_running(not play.is_running)}>
         if play.is_running {
           <Icon name={icons.pause}/> "Pause"
         } else {

@@ -64,7 +64,7 @@ view Help(on.close) {
       </li>
       <li>
         <b>"With the builders' desk, "</b>
-        "a builder calls every four weeks. He wants a large lot within a week, at one and a half times the shelf price. Promise or decline, and count first if you like. Trading on declines."
+        "a builder calls every four weeks. He wants a large lot within a week, at one and a half times the shelf price. Promise or decline, and count first if you like. No day passes until you answer."
       </li>
       <li>
         <b>"A promise is kept from the shelf. "</b>
