@@ -66,6 +66,10 @@ pub fn is_allowed(shop: Shop, decision: Decision) -> Bool {
   }
 }
 
+// Only an investment can be taken back. Whatever else has a price shows the real shelf, and that
+// can't be forgotten, so a refund would make looking free.
+pub fn can_be_undone(decision: Decision) -> Bool { decision is :open_line(_) | :buy(_) | :extend }
+
 // The cash falls by the price that was shown. A clearance then earns half of what the shelf cost.
 // Only a new year changes the rest of the accounts, which it starts again.
 pub spec fn costs_its_price(was: Shop, now: Shop, decision: Decision) -> Bool {

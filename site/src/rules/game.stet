@@ -1,7 +1,7 @@
 // A game is a seed and a list of moves. That's all that is saved, and it lets a year be run again.
 import json { Json }
 import ./calendar { days_in_lease, days_in_year }
-import ./decisions { Decision, carry_out, costs_its_price, is_allowed }
+import ./decisions { Decision, can_be_undone, carry_out, costs_its_price, is_allowed, price_of }
 import ./line { Round }
 import ./outcome { Outcome, outcome_of }
 import ./promises { has_no_loose_ends, is_fair_day, is_fair_decision, is_in_order, is_untouched }
@@ -19,6 +19,9 @@ pub data Saved { rules: Int = 0, seed: Int, day: Int, moves: List<Move> }
 
 Saved is Json
 
+// What an Undo would take back.
+pub data Refund { decision: Decision, amount: Int }
+
 pub type Game {
   pub readonly shop: Shop,
   // The shop as it stood before this year's first move.
@@ -26,6 +29,9 @@ pub type Game {
   pub readonly earlier_years: List<Outcome> = [],
   earlier_moves: List<Move> = [],
   moves_this_year: List<Move> = [],
+  // The game before its last move, for as long as that can be undone. It isn't saved, since playing
+  // the moves again brings it back.
+  before_last_move: Frozen<Game>? = none,
 }
   claim @shop.day >= 0 and is_in_order(@shop) and is_in_order(@new_year)
   claim has_no_loose_ends(@shop)
@@ -83,6 +89,7 @@ pub fn Game.pass_days(edit self, days: Int) {
       and passed <= days_left
 
     if @shop.is_year_over() { return }
+    @before_last_move = none
     spec was = @shop
     @shop.pass_day()
     proof reached_by_a_day(was, @shop, @earlier_moves + @moves_this_year)
@@ -110,6 +117,7 @@ pub fn Game.decide(edit self, decision: Decision) {
   }
 
   if not is_allowed(@shop, decision) { return }
+  @before_last_move = if can_be_undone(decision) { Frozen.of(copy self) } else { none }
   if decision is :next_year { @earlier_years.push(outcome_of(@new_year, @shop)) }
   carry_out(edit @shop, decision)
   proof reached_by_a_move(old @shop, @shop, @earlier_moves + @moves_this_year, Move {
@@ -122,6 +130,17 @@ pub fn Game.decide(edit self, decision: Decision) {
     @earlier_moves.append(replace(edit @moves_this_year, []))
     @new_year = @shop
   }
+}
+
+// This is none if there's nothing to undo.
+pub fn Game.refund(self) -> Refund? {
+  before = try @before_last_move
+  move = try @moves_this_year.last()
+  Refund { decision: move.decision, amount: price_of(before.shop, move.decision) }
+}
+
+pub fn Game.undo(edit self) {
+  if @before_last_move.take() is some(before) { self = before.into_owned() }
 }
 
 pub fn Game.saved(self) -> Saved {

@@ -95,3 +95,51 @@ test "a box of hinges that's already lost isn't found by buying the scanner" {
   game.pass_days(14)
   expect game.shop.gear == [:dock_scanner] and hinges_in(game) == (12, 0, 12)
 }
+
+test "a purchase that's undone leaves the opening story, and all else, as if it was never made" {
+  var idle = Game(1), game = Game(1)
+  game.decide(:buy(:dock_scanner))
+  expect game.refund() == Refund { decision: :buy(:dock_scanner), amount: 2400 }
+  game.undo()
+  expect game == idle and game.refund() is none
+  game.pass_days(14)
+  expect hinges_in(game) == (12, 0, 12)
+}
+
+test "undoing the reopening of a line keeps its settings, its slips and its lost box" {
+  var game = Game(1)
+  game.decide(:set_level(:hinges, 20))
+  game.pass_days(30)
+  game.decide(:drop_line(:hinges))
+  game.pass_days(3)
+  before = copy game
+  game.decide(:open_line(:hinges))
+  expect game.shop.on_sale.has(:hinges) and hinges_in(game).2 > 0
+  game.undo()
+  expect game == before
+}
+
+test "a look at the shelf is never refunded, and ends the offer before it" {
+  var game = Game(1)
+  game.pass_days(30)
+  if each(false, true) { game.decide(:count(:hinges)) }
+  game.decide(:buy(:silence_alarm))
+  game.decide(each(Decision.count(:hammers), Decision.hunt(:hinges), Decision.drop_line(:hinges)))
+  looked = copy game
+  game.undo()
+  expect looked.refund() is none and game == looked
+}
+
+test "a new year's first purchase is undone into that year, and no further" {
+  var game = Game(1)
+  game.pass_days(363)
+  game.decide(:buy(:till_scanner))
+  game.pass_days(1)
+  expect game.refund() is none
+  game.decide(:next_year)
+  opened = copy game
+  game.decide(:buy(:silence_alarm))
+  expect game.refund()?.amount == 400
+  for _ in 0..2 { game.undo() }
+  expect game == opened
+}

@@ -4,7 +4,7 @@ import random { Rng }
 import ./books { books_of }
 import ./builders { Call, Status }
 import ./decisions { Decision, is_allowed, price_of }
-import ./game { Game, Saved, restore }
+import ./game { Game, Refund, Saved, restore }
 import ./gear { Gear }
 import ./line { Round }
 import ./mistakes { Cause }
@@ -24,12 +24,15 @@ type Lease {
   model: Model = Model(),
   met: Set<(Product, Cause)> = Set(),
   years: List<Outcome> = [],
+  // Each decision that can still be undone, with the model as it was before.
+  forgivable: List<(Refund, Model)> = [],
   // The shop begins with $2,500, and stock that cost $336.
   opening_worth: Int = 2836,
 }
 
 fn Lease.compare(self) {
   expect books_of(@game.shop) == @model.books() and @game.shop.calls == @model.calls()
+  expect @game.refund() == @forgivable.last().map(it => it.0)
   for product in Product.all {
     stock = @game.shop.line(product).stock
     line = @model.line(product)
@@ -42,8 +45,22 @@ fn Lease.compare(self) {
 fn Lease.decide(edit self, decision: Decision) {
   expect (decision, is_allowed(@game.shop, decision), price_of(@game.shop, decision))
     == (decision, @model.allows(decision), @model.price(decision))
+  if @model.allows(decision) {
+    if @model.would_forgive(decision) {
+      @forgivable.push((Refund { decision, amount: @model.price(decision) }, copy @model))
+    } else {
+      @forgivable.clear()
+    }
+  }
+
   @game.decide(decision)
   @model.decide(decision, @game.shop)
+  @compare()
+}
+
+fn Lease.undo(edit self) {
+  @game.undo()
+  if @forgivable.pop() is some((_, model)) { @model = model }
   @compare()
 }
 
@@ -59,6 +76,7 @@ fn Lease.pass_day(edit self) {
 
   if @model.waiting is none { _ = @game.trade_for(1) } else { @game.pass_days(1) }
   @model.pass_day(@game.shop)
+  @forgivable.clear()
   for product in copy @model.on_sale {
     @check_mistakes(product, day)
     @check_closing(product, day)
@@ -181,9 +199,22 @@ fn Lease.meddle(edit self, edit dice: Rng) {
   while dice.below(3) > 0 { @decide(whim_about(edit dice, call)) }
 }
 
-// A calm shopkeeper leaves three mornings in four alone, unless a builder calls.
-fn play_lease(seed: Int, years: Int = 5, is_calm: Bool = false) -> Lease {
-  var lease = Lease { game: Game(seed) }, dice = random.new(seed)
+// Makes a few purchases by mistake, and takes each one back.
+fn Lease.slip(edit self, edit dice: Rng) {
+  meant = copy @forgivable.size
+  while dice.below(3) == 0 {
+    (product, gear) = (pick(edit dice, Product.all), pick(edit dice, Gear.all))
+    @decide(pick(edit dice, [Decision.open_line(product), :buy(gear), :extend]))
+  }
+
+  if @forgivable.is_empty() { @undo() }
+  while @forgivable.size > meant { @undo() }
+}
+
+// A calm shopkeeper leaves three mornings in four alone, unless a builder calls. A clumsy one means
+// the same decisions, and slips after some mornings' own.
+fn play_lease(seed: Int, years: Int = 5, is_calm: Bool = false, is_clumsy: Bool = false) -> Lease {
+  var lease = Lease { game: Game(seed) }, dice = random.new(seed), slips = random.stream(seed, 2)
   lease.compare()
   for _ in 0..years {
     for _ in 0..364 {
@@ -191,6 +222,7 @@ fn play_lease(seed: Int, years: Int = 5, is_calm: Bool = false) -> Lease {
         lease.meddle(edit dice)
       }
 
+      if is_clumsy { lease.slip(edit slips) }
       lease.pass_day()
     }
 
@@ -216,6 +248,13 @@ test "five years of random decisions agree with the model" (seed: Int) {
 test "so do five calmer years, in which the shop can more often afford to grow" (seed: Int) {
   set_time_limit(120s)
   expect play_lease(seed, is_calm: true).game.shop.day == 5 * 364
+}
+
+test "five years of slips that are undone end in the same game and review as none" (seed: Int) {
+  set_time_limit(120s)
+  clumsy = play_lease(seed, is_calm: true, is_clumsy: true).game
+  careful = play_lease(seed, is_calm: true).game
+  expect clumsy == careful and review_of(clumsy) == review_of(careful)
 }
 
 test "such a game can grow to full size, sell everything and meet every mistake" {
