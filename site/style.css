@@ -98,7 +98,9 @@ svg.portrait { flex: none; width: 3rem; height: 3rem; }
 .offer p { flex: 1; margin: 0; color: var(--muted-foreground); font-size: 0.8rem; }
 .offer .badge { align-self: start; }
 .offer.owned { border-color: var(--record); }
-dialog.catalog { width: 68rem; max-width: calc(100vw - 1.5rem); background: var(--paper); }
+
+/* It opens below Undo's place, so that a second tap on Stock can't land there. */
+dialog.catalog { --top: min(7rem, 20dvh); width: 68rem; max-width: calc(100vw - 1.5rem); max-height: calc(100dvh - var(--top) - 1rem); margin-top: var(--top); background: var(--paper); }
 
 @media (max-width: 1000px) {
   .desk { grid-template-columns: minmax(0, 1fr); }

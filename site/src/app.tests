@@ -165,7 +165,7 @@ test "the keys count, skip and trade, but not behind the instructions" {
   expect tab.texts(css("#date")) == ["Jan 8"]
 }
 
-test "the instructions explain builders, and open at their top on a phone" {
+test "the instructions explain builders and Undo, and open at their top on a phone" {
   tab = open_game(game_on(0))
   tab.resize(360, 640)
   tab.click("How to play")
@@ -173,6 +173,7 @@ test "the instructions explain builders, and open at their top on a phone" {
   expect tab.has_text(css("dialog"), "a builder calls every four weeks")
   expect tab.has_text(css("dialog"), "count first if you like. No day passes until you answer.")
   expect tab.has_text(css("dialog"), "he takes none and you pay him his price")
+  expect tab.has_text(css("dialog"), "Undo takes back a purchase")
   expect tab.bounding_box(css("dialog h2")).y > 0.0
 }
 

@@ -41,6 +41,9 @@ pub live lost_decisions = @slot.value.moves.size - @game.saved().moves.size
 // A builder who is waiting for an answer holds the day, and so does the notice of other rules.
 pub live can_trade = not @have_rules_changed and @game.shop.waiting_call() is none
 
+// What Undo would take back, if it's on offer.
+pub live refund = if @have_rules_changed { none } else { @game.refund() }
+
 pub live books = books_of(@game.shop)
 pub live review = review_of(@game)
 pub live picked_line = @books.lines.get(@books.lines.find_where(it => it.product == @picked) else 0)
@@ -126,5 +129,14 @@ pub fn price(decision: Decision) -> Int { price_of(@game.shop, decision) }
 pub fn decide(decision: Decision) {
   if @have_rules_changed { return }
   @game.decide(decision)
+
+  // This leaves time to notice a slip. The catalog has already stopped the clock for a new line.
+  if decision is :buy(_) | :extend { @is_running = false }
+  save()
+}
+
+pub fn undo() {
+  if @refund is none { return }
+  @game.undo()
   save()
 }

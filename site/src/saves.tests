@@ -158,3 +158,11 @@ test "a save with calls left unanswered loads as it was left, and they stay decl
   expect cells[..6] == ["Jan 8", "15 × Hinges", "Declined", "Feb 8", "16 × Screws #8", "Declined"]
   expect cells.count(cell => cell == "Declined") == 2
 }
+
+test "behind the notice nothing can be undone, until the game is carried on" {
+  tab = open_save(save_by(none, 0, [`{"day":0,"decision":{"buy":"silence_alarm"}}`]))
+  expect is_asking(tab) and tab.count(css(".undo")) == 0
+  tab.click("Carry on")
+  tab.click("Undo Silence alarm for $400")
+  expect numbers(tab, "#cash") == [2500]
+}

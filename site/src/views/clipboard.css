@@ -23,7 +23,7 @@
 
 header { display: flex; align-items: center; gap: 0.5rem; }
 header div { flex: 1; }
-h2 { margin: 0; font-size: 1.35rem; scroll-margin-top: 7rem; }
+h2 { margin: 0; font-size: 1.35rem; scroll-margin-top: 8rem; }
 h3 { margin: 0 0 0.2rem; font-size: 0.95rem; }
 .hint { margin: 0; color: var(--muted-foreground); font-size: 0.8rem; }
 .looking { display: flex; flex-wrap: wrap; gap: 0.4rem; }
@@ -40,4 +40,9 @@ h3 { margin: 0 0 0.2rem; font-size: 0.95rem; }
 
 @media (max-width: 1000px) {
   h2 { scroll-margin-bottom: 65vh; }
+}
+
+/* Here the clock's bar has two rows. */
+@media (min-width: 1001px) and (max-width: 1100px) {
+  .clipboard { top: 8rem; }
 }

@@ -1,8 +1,10 @@
-// The date, the cash, and the buttons that make time pass.
+// The date, the cash, Undo, and the buttons that make time pass.
 import icons { Icon }
 import ../play { Speed }
 import ../rules/accounts { dollars }
 import ../rules/calendar { date, days_in_year, years_in_lease }
+import ../rules/decisions { Decision }
+import ../rules/game { Refund }
 
 pub view ClockBar() {
   live accounts = play.books.accounts
@@ -17,9 +19,16 @@ pub view ClockBar() {
         <dt>"Cash"</dt>
         <dd id="cash" class.danger={@accounts.cash() < 0}>{dollars(@accounts.cash())}</dd>
       </div>
-      <div><dt>"Sales this year"</dt><dd id="sales">{dollars(@accounts.sales)}</dd></div>
-      <div><dt>"Counting wages"</dt><dd id="wages">{dollars(@accounts.wages)}</dd></div>
+      <div class="minor">
+        <dt>"Sales this year"</dt><dd id="sales">{dollars(@accounts.sales)}</dd>
+      </div>
+      <div class="minor">
+        <dt>"Counting wages"</dt><dd id="wages">{dollars(@accounts.wages)}</dd>
+      </div>
     </dl>
+    <div class="undo-place" tabindex="-1">
+      if play.refund is some(refund) { <UndoButton refund={refund}/> }
+    </div>
     <div class="row">
       <div class="segmented" role="group" aria-label="Speed">
         for speed in Speed.all {
@@ -29,7 +38,11 @@ pub view ClockBar() {
         }
       </div>
       <button disabled={not play.can_trade} on.click={play.pass_days(7)}>"+1 week"</button>
-      <button class="primary run" disabled={not play.can_trade} on.click={play.set_running(not play.is_running)}>
+      <button
+        class="primary run"
+        disabled={not play.can_trade}
+        on.click={play.set_running(not play.is_running)}
+      >
         if play.is_running {
           <Icon name={icons.pause}/> "Pause"
         } else {
@@ -43,4 +56,22 @@ pub view ClockBar() {
       value={play.books.day % days_in_year}
     ></progress>
   </div>
+}
+
+fn name_of(decision: Decision) -> Str {
+  match decision {
+    :open_line(product) => product.label
+    :buy(gear) => gear.label
+    :extend => "Take over next door"
+    else => panic("only an investment can be undone")
+  }
+}
+
+view UndoButton(refund: Refund) {
+  (name, sum) = (name_of(refund.decision), dollars(refund.amount))
+
+  <button class="undo" aria-label="Undo {name} for {sum}" on.click={play.undo()}>
+    <b><Icon name={icons.undo_2}/>"Undo · {sum}"</b>
+    <span>{name}</span>
+  </button>
 }

@@ -70,6 +70,10 @@ view Help(on.close) {
         <b>"A promise is kept from the shelf. "</b>
         "The computer orders for it, but nothing is set aside. He comes after that day's deliveries, and if the whole lot isn't there, he takes none and you pay him his price."
       </li>
+      <li>
+        <b>"Undo takes back a purchase, "</b>
+        "whether it's a new line, equipment or next door, until you make another decision or a day passes. Counts, hunts and dropped lines are final, since they show you the shelf."
+      </li>
       <li><b>"Each year ends with a replay "</b>"of what was really on the shelves."</li>
     </ul>
     <shortcuts.Sheet commands={keys.commands}/>
