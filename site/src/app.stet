@@ -4,11 +4,15 @@ import widgets/toasts
 import widgets/tooltips
 import ./keys
 import ./play
+import ./rules/game { Game, restore }
 import ./views/masthead { Masthead }
 import ./views/rules_notice { RulesNotice }
 import ./views/shop_floor { ShopFloor }
 import ./views/welcome { Welcome }
 import ./views/year_end { YearEnd }
+
+// Apart from playing a save again, the page passes days only in the way that a waiting call holds.
+claim never uses Game.pass_days except [Game.trade_for, Game.catch_up, restore]
 
 live is_on_shop_floor = play.has_started and play.review is none
 

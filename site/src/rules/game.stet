@@ -4,7 +4,9 @@ import ./calendar { days_in_lease, days_in_year }
 import ./decisions { Decision, can_be_undone, carry_out, costs_its_price, is_allowed, price_of }
 import ./line { Round }
 import ./outcome { Outcome, outcome_of }
-import ./promises { has_no_loose_ends, is_fair_day, is_fair_decision, is_in_order, is_untouched }
+import ./promises {
+  has_no_loose_ends, is_fair_day, is_fair_decision, is_in_order, is_untouched, nobody_has_looked,
+}
 import ./settling { day_leaves_no_loose_ends }
 import ./shop { Shop }
 
@@ -37,6 +39,17 @@ pub type Game {
   claim has_no_loose_ends(@shop)
   // However a game was made, loaded or played, fair days and its own moves can lead to its shop.
   claim is_fairly_reached(@shop, @earlier_moves + @moves_this_year)
+  // An Undo goes back by just one move, and by no day. It refunds just what has left the cash
+  // since, and nobody has seen a shelf for that money.
+  claim if @before_last_move is some(before) {
+    @moves_this_year.last() is some(move)
+      and @moves_this_year == before.moves_this_year + [move]
+      and @shop.day == before.shop.day
+      and @shop.accounts.cash()
+        == before.shop.accounts.cash() - price_of(before.shop, move.decision)
+      and @shop.accounts.cash() < before.shop.accounts.cash()
+      and nobody_has_looked(before.shop, @shop)
+  }
 
 // The shop has come from its opening by fair days, and by just these moves.
 spec fn is_fairly_reached(shop: Shop, moves: [Move]) -> Bool {
@@ -82,11 +95,20 @@ pub fn Game.new(seed: Int) -> Game { Game { shop: Shop(seed), new_year: Shop(see
 pub fn Game.pass_days(edit self, days: Int) {
   spec days_left = max(old @shop.year * days_in_year - old @shop.day, 0)
   claim @shop.day == old @shop.day + min(max(days, 0), days_left)
+  claim if @shop.day == old @shop.day {
+    identical(self, old self)
+  } else {
+    @before_last_move is none
+  }
+
+  claim if @shop.day == old @shop.day + 1 { is_fair_day(old @shop, @shop) }
 
   for passed in 0..days {
     invariant @shop.year == old @shop.year
       and @shop.day == old @shop.day + passed
       and passed <= days_left
+    invariant if passed == 0 { identical(self, old self) } else { @before_last_move is none }
+    invariant if passed == 1 { is_fair_day(old @shop, @shop) }
 
     if @shop.is_year_over() { return }
     @before_last_move = none
@@ -99,6 +121,17 @@ pub fn Game.pass_days(edit self, days: Int) {
 // Passes days as the page does, and returns true if it has stopped for a builder. No day passes
 // while one waits for an answer.
 pub fn Game.trade_for(edit self, days: Int) -> Bool {
+  // A builder who is waiting holds the day, and so does one who calls on the way.
+  claim if (old @shop).calls.last()?.status == :waiting { identical(self, old self) }
+  claim every call in @shop.calls[(old @shop).calls.size..] { call.status == :waiting }
+
+  // Nothing else does, apart from a forfeit and the year's end.
+  claim if result {
+    @shop.calls.last()?.status is some(:waiting | :broken)
+  } else {
+    @shop.is_year_over() or @shop.day == old @shop.day + max(days, 0)
+  }
+
   if @shop.waiting_call() is not none { return true }
   for _ in 0..days {
     @pass_days(1)
@@ -114,6 +147,17 @@ pub fn Game.decide(edit self, decision: Decision) {
     is_fair_decision(old @shop, @shop, decision) and costs_its_price(old @shop, @shop, decision)
   } else {
     identical(self, old self)
+  }
+
+  // An investment can then be undone, back to this very game. Any other decision ends the offer.
+  claim if is_allowed(old @shop, decision) {
+    if decision is :open_line(_) | :buy(_) | :extend {
+      @before_last_move is some(before)
+        and identical(before.value, old self)
+        and @moves_this_year.last()?.decision == decision
+    } else {
+      @before_last_move is none
+    }
   }
 
   if not is_allowed(@shop, decision) { return }
@@ -140,6 +184,15 @@ pub fn Game.refund(self) -> Refund? {
 }
 
 pub fn Game.undo(edit self) {
+  claim identical(self, if old @before_last_move is some(before) { before.value } else { old self })
+  claim if (old self).refund() is some(refund) {
+    refund.amount > 0 and @shop.accounts.cash() == old @shop.accounts.cash() + refund.amount
+  } else {
+    identical(self, old self)
+  }
+
+  claim nobody_has_looked(@shop, old @shop)
+
   if @before_last_move.take() is some(before) { self = before.into_owned() }
 }
 

@@ -285,8 +285,8 @@ pub fn Model.decide(edit self, decision: Decision, after: Shop) {
   }
 }
 
-// Whether this decision, if it's made now, can then be undone: it costs money, and nobody is paid to
-// look at a shelf.
+// Whether this decision, if it's made now, can then be undone: it costs money, and nobody is paid
+// to look at a shelf.
 pub fn Model.would_forgive(self, decision: Decision) -> Bool {
   @price(decision) > 0 and decision is not :count(_) | :hunt(_) | :drop_line(_)
 }

@@ -503,3 +503,11 @@ pub spec fn has_no_loose_ends(shop: Shop) -> Bool {
       }
   }
 }
+
+// No record has been corrected, and there's no new slip, hunt or clearance to learn a shelf from.
+pub spec fn nobody_has_looked(was: Shop, now: Shop) -> Bool {
+  has_every_line(was)
+    and has_every_line(now)
+    and now.accounts.purchases == was.accounts.purchases
+    and every product: Product { moves_nothing(bay(was, product), bay(now, product)) }
+}
