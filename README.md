@@ -100,12 +100,13 @@ Your score is the cash and real stock that you leave with. The game is saved in 
 
 ### Proved
 
-The page changes a game only by passing days and making decisions. site/src/rules/promises.stet says
-what each may do, and that's proved of `Shop.pass_day` and `Game.decide`, for every product. A claim
-on the type `Game` adds that its shop can always be reached from an opening by such days and its own
-moves, whether it was played, loaded from a save or followed from another tab. That claim leaves out
-what the moves cost, and doesn't say that a save brings back the same game. A proof says nothing about
-a call that panics, as one would if a number outgrew 64 bits.
+The page changes a game only by passing days, making decisions and undoing them.
+site/src/rules/promises.stet says what a day and a decision may do, and that's proved of
+`Shop.pass_day` and `Game.decide`, for every product. A claim on the type `Game` adds that its shop
+can always be reached from an opening by such days and its own moves, whether it was played, undone,
+loaded from a save or followed from another tab. That claim leaves out what the moves cost, and doesn't
+say that a save brings back the same game. A proof says nothing about a call that panics, as one would
+if a number outgrew 64 bits.
 
 | Rule | What's proved | Where the proof stops |
 |-|-|-|
@@ -119,7 +120,10 @@ a call that panics, as one would if a number outgrew 64 bits.
 | The money gives nothing away. | Each day's takings are what the till rang up, with a builder's lot at his own price, its invoices are for the boxes that were due, and storage is charged on the records. Apart from rent, wages and a forfeit, a day moves no other money. | The rates of rent and storage. |
 | A decision does what it says, at its price. | One that's allowed changes just the level, round, line, equipment or bays that it names, and no day changes those. It changes a call only by answering it or dropping its line. It takes its price from the cash, and a clearance gives back half of what the shelf cost. One that isn't allowed changes nothing. | What's allowed, and what each price is. |
 | Every promise is settled once, on its day. | He comes on that day and no other, after the counts, deliveries and mishaps and before the customers. If the shelf holds the lot, all of it leaves, is rung up as that line and is paid for. Otherwise none leaves, and the forfeit is paid. The record and shelf that he met are written down truly. No promise is lost to a dropped line, a later call or the year's end. | That the clock stops, what you're told, and how the review prices and lists it. |
-| Builders call by the rules. | There's a call just on each period's one morning, in its second or third week, if there's a desk and something on sale. It's for 10 to 24 of a line on sale, 1 to 7 days later. Only a waiting call can be answered, and trading on or dropping its line declines it. | That the draws are even, and depend only on the seed and the lines. |
+| Builders call by the rules. | There's a call just on each period's one morning, in its second or third week, if there's a desk and something on sale. It's for 10 to 24 of a line on sale, 1 to 7 days later. Only a waiting call can be answered. Dropping its line declines it, and so does a later day in an older save. | That the draws are even, and depend only on the seed and the lines. |
+| No day passes while a builder waits. | Trading changes nothing while a call is waiting, and never runs past one that comes on the way. Apart from playing a save again, the page has no other way to pass a day. | That the buttons are greyed out, and that the clock stays stopped. |
+| Undo is exact. | A new line, equipment or next door can be undone straight afterward, and that brings back the very game that there was before: its shop, its moves and its own Undo. The cash rises by the sum that was offered, which is what was paid. Any other decision, or a passing day, ends the offer. | That a reload or a second tab has the same offer, and that there's none behind the notice. What the button says, and where it is. |
+| Undo buys no free look. | What's undone made no count, hunt or clearance, and moved no record or goods. | That the page shows nothing else of a shelf. |
 
 ### Only tested
 
@@ -128,20 +132,23 @@ starting levels as given.
 
 - **Whole games.** rules/lease.tests plays five years of random decisions beside a plain model. After
   each day and decision it compares the books, and every product's record, shelf, lost boxes and log.
-  The model keeps its own list of silent days for the alarm, and settles its own promises. The test also checks each year's review,
-  with the price of the missed sales.
+  The model keeps its own list of silent days for the alarm, and settles its own promises. The test
+  also checks each year's review, with the price of the missed sales, and that five years of slips
+  that are undone end in the same game as none.
 - **The luck,** which the model takes on trust: the customers, the seasons, the scanners, the
   opening story and the odds of each mistake.
 - **The reruns** of a year.
 - **A game without the desk** plays as it did before there were builders, going by the pinned saves.
 - **Marge's suspicions,** which are compared with a daily tally through drawn games.
 - **Saving,** reloading, playing in two tabs and hiding one, and the notice of other rules. The figures
-  of five saves are pinned. One of them is from the first release, and one has builders.
+  of six saves are pinned. One of them is from the first release, and two have builders.
 - **What the page shows.** Page tests read back its main figures, shelves, charts and lists, and each
   kind of mistake in the replay, and that a control takes the sum that it names.
   views/shop_floor.tests opens pairs of games that have the same books and different shelves, and
   expects the same text, prices, buttons and number of items drawn. It does so after a kept promise
   and a broken one too.
+- **That a purchase stops the clock,** and that a second tap on it, or on the last Undo, buys and undoes
+  nothing. That's tried at three sizes of window.
 
 ### Checked as it runs
 
@@ -168,6 +175,8 @@ kind of decision, the first screen says so and offers a new game.
 - A rerun has the same customers, and the silence alarm still makes its counts there.
 - Only a decision that's carried out ends the offer of Undo, so C on a line that has been counted
   doesn't. Nor do Trade and a quick Pause. Undo neither starts nor stops its own tab's clock.
+- Undo has a place of its own in the clock's bar, which is kept while it's empty. The catalog opens
+  below that place.
 - Marge offers a count on the morning after a forfeit, and on no later one. After Dec 30, that's the
   new year's first.
 - A builder's card gives the catalog's weekly demand and season, as the clipboard does.
@@ -180,13 +189,14 @@ kind of decision, the first screen says so and offers a new game.
 ## The code
 
 site/src/rules has the game, with no vars or views. site/src/play.stet holds the game in progress,
-and until the year is over, gives the views in site/src/views only the books, and whether each
-decision is allowed and what it costs.
+and until the year is over, gives the views in site/src/views only the books, whether each
+decision is allowed and what it costs, and what Undo would give back.
 
 The page uses Stet's look, icons, data table, dialogs, tabs, toasts, tooltips and shortcuts. It leaves
 out menus and the combobox, since its only lists to pick from are five plain choices, and the range
 slider, since each slider has one thumb. Nothing is put in order or zoomed, so it has no use for
-sortable or zoomable. Stet has no part for charts here, so those are drawn by hand.
+sortable or zoomable. Undo isn't a toast's button, since a toast floats over other buttons, and would
+uncover one as it went. Stet has no part for charts here, so those are drawn by hand.
 
 ### When you change the rules
 
