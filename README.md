@@ -100,34 +100,42 @@ Your score is the cash and real stock that you leave with. The game is saved in 
 
 ### Proved
 
-The page changes a game only by passing days, making decisions and undoing them.
-site/src/rules/promises.stet says what a day and a decision may do, and that's proved of
-`Shop.pass_day` and `Game.decide`, for every product. A claim on the type `Game` adds that its shop
-can always be reached from an opening by such days and its own moves, whether it was played, undone,
-loaded from a save or followed from another tab. That claim leaves out what the moves cost, and doesn't
-say that a save brings back the same game. A proof says nothing about a call that panics, as one would
-if a number outgrew 64 bits.
+The rules below are proved of the code that passes a day, makes a decision and undoes one, for every
+product. Most are written out in site/src/rules/promises.stet. Loading a save and following another
+tab go through that same code.
 
-| Rule | What's proved | Where the proof stops |
+These gaps apply to every rule:
+
+- **Your cash is only partly proved.** Each sale, bill and forfeit is proved to be entered in the
+  year's accounts. That sales, rent, storage and forfeits then reach your cash is only tested, and so
+  are the profit and the final score.
+- **The game's figures are taken as given:** prices, wages, rent, storage, delivery times, and the
+  cash, stock and levels that you start with.
+- **What the page shows, and which decision a button makes, are only tested.** So is that a save
+  brings back the same game.
+- **A proof says nothing about a step that stops with an error,** as one would if a number outgrew
+  64 bits.
+
+| Rule | What's proved | What else is only tested |
 |-|-|-|
-| Orders use recorded stock. | Each evening, each line on sale orders the fewest boxes that lift its record, plus what's on order and less what's still promised, above its reorder level. Any other shelf behind the same record gets the same order. | The level that a line starts with. |
-| Customers buy only real stock. | Every customer is served or missed, and each sale comes off the shelf. A shelf never goes below zero, and nobody but a builder is turned away from one that has goods. A customer's miss is logged as unseen just when the record showed stock. | How many customers come. That the review prices the misses rightly. |
-| Every difference adds up. | The record minus the shelf always equals the sum of the mistakes logged since the last count. Each count slip and each day's closing is written with the true record, shelf and log. | Which mistakes happen, and how often. That the replay picks the right closing. |
-| A mix-up has two halves. | Each day, what one look-alike logs as rung up wrongly, the other logs as rung up for it. Nothing is mixed up unless both are on sale. | Which products look alike. |
-| Counting moves no goods. | Every count, whether by hand, on a round or for the alarm, sets the record to the shelf, keeps the mistakes that it settled and is charged its wage. No line's goods change. | Which days a round falls on, and that the alarm waits for six silent ones. |
-| Nothing moves without a cause. | Goods move only by a delivery, a sale, a logged mistake, a hunt or the clearance of a dropped line. A record moves only by a delivery, the till, a count, a hunt or a clearance. A hunt is paid for, and shelves just what was misplaced. A new year moves nothing. | How much stock the shop opens with. |
-| You see only the books. | Two shops with the same records, orders, till totals, accounts, settings, paid looks and builders' calls (with their answers, and whether each was kept) give the same books, allow the same decisions at the same prices, and are due the same counts, whatever their shelves and logs hold. A day counts just the lines that are due. There's no review until the year is over. | That the page shows only these. |
-| The money gives nothing away. | Each day's takings are what the till rang up, with a builder's lot at his own price, its invoices are for the boxes that were due, and storage is charged on the records. Apart from rent, wages and a forfeit, a day moves no other money. | The rates of rent and storage. |
-| A decision does what it says, at its price. | One that's allowed changes just the level, round, line, equipment or bays that it names, and no day changes those. It changes a call only by answering it or dropping its line. It takes its price from the cash, and a clearance gives back half of what the shelf cost. One that isn't allowed changes nothing. | What's allowed, and what each price is. |
-| Every promise is settled once, on its day. | He comes on that day and no other, after the counts, deliveries and mishaps and before the customers. If the shelf holds the lot, all of it leaves, is rung up as that line and is paid for. Otherwise none leaves, and the forfeit is paid. The record and shelf that he met are written down truly. No promise is lost to a dropped line, a later call or the year's end. | That the clock stops, what you're told, and how the review prices and lists it. |
-| Builders call by the rules. | There's a call just on each period's one morning, in its second or third week, if there's a desk and something on sale. It's for 10 to 24 of a line on sale, 1 to 7 days later. Only a waiting call can be answered. Dropping its line declines it, and so does a later day in an older save. | That the draws are even, and depend only on the seed and the lines. |
-| No day passes while a builder waits. | Trading changes nothing while a call is waiting, and never runs past one that comes on the way. Apart from playing a save again, the page has no other way to pass a day. | That the buttons are greyed out, and that the clock stays stopped. |
-| Undo is exact. | A new line, equipment or next door can be undone straight afterward, and that brings back the very game that there was before: its shop, its moves and its own Undo. The cash rises by the sum that was offered, which is what was paid. Any other decision, or a passing day, ends the offer. | That a reload or a second tab has the same offer, and that there's none behind the notice. What the button says, and where it is. |
-| Undo buys no free look. | What's undone made no count, hunt or clearance, and moved no record or goods. | That the page shows nothing else of a shelf. |
+| Orders use recorded stock. | Each evening, each line on sale orders the fewest boxes that lift it above its reorder level. That goes by its record, plus what's on order, less what's promised to a builder. The shelf makes no difference. | |
+| Customers buy only real stock. | Every customer is served or missed, and each sale comes off the shelf. A shelf never goes below zero, and nobody but a builder is turned away from one that has goods. A miss is logged as unseen if the record showed stock, and otherwise as sold out. | How many customers come, and how the review prices the misses. |
+| Every difference adds up. | The record minus the shelf always equals the sum of the mistakes logged since the last count. Each count, and the end of each day, is written down with the true record, shelf and mistakes. | Which mistakes happen, and how often. That the replay picks the right day. |
+| A mix-up has two halves. | When a sale is rung up as its look-alike, both lines log it that day. Nothing is mixed up unless both are on sale. | Which products look alike. |
+| Counting moves no goods. | Every count, whether by hand, on a round or for the alarm, sets the record to the shelf, lists the mistakes that it settled and costs its wage. No goods change. | Which days a round falls on, and that the alarm waits for six silent ones. |
+| Nothing moves without a cause. | Goods move only by a delivery, a sale, a logged mistake, a hunt or dropping a line. A record moves only by a delivery, the till, a count, a hunt or dropping a line. A hunt is paid for, and shelves just what was misplaced. A new year moves nothing. | |
+| You see only the books. | The books, what you may do, what it costs and when a line is counted depend only on what you already know. That's the records, orders, till totals, accounts, settings, paid looks, and builders' calls and how they ended. There's no review until the year is over. | That the page shows nothing else of a shelf. |
+| The money gives nothing away. | A day's takings are what the till rang up, with a builder's lot at his own price. You pay for the boxes that were due, and for storage of what's on the records. Apart from rent, wages and a forfeit, a day enters nothing else in the accounts. | |
+| A decision does what it says, at its price. | One that's allowed takes its price from the cash, and changes no level, round, line, equipment or bays but those that it names. No day changes those. Dropping a line gives back half of what its shelf cost. A decision that isn't allowed changes nothing. | Which decisions are allowed, and which price each has. |
+| Every promise is settled once, on its day. | The builder comes on that day and no other, after the counts, deliveries and mishaps and before the customers. If the shelf holds the lot, all of it leaves, and is rung up as that line at his price. Otherwise none leaves, and the forfeit is charged. The record and shelf that he met are written down truly. No promise is lost to a dropped line, a later call or the year's end. | That a forfeit stops the clock, and how the review prices and lists a promise. |
+| Builders call by the rules. | With a desk and something on sale, there's one call in each four weeks, in the second or third. It's for 10 to 24 of a line on sale, 1 to 7 days later. Only a waiting call can be answered, and an answer is final. Dropping its line declines it, and so does a save that went on without answering. | That the draws are even, and depend only on the seed and the lines. |
+| No day passes while a builder waits. | Trading changes nothing while a call is waiting, and stops at one that comes on the way. Loading a save or following another tab plays whatever days were saved. | That the clock stays stopped after you answer. |
+| Undo is exact. | A new line, equipment or next door can be undone straight afterward. That brings back the very game that there was before, with any Undo that it had, and refunds just what was paid. Any other decision, or a passing day, ends the offer. | That a reload or a second tab has the same offer, and that there's none behind the notice of other rules. |
+| Undo buys no free look. | Nothing that can be undone has counted, hunted or dropped a line, or moved a record or any goods. | |
 
 ### Only tested
 
-The last column above is tested, and so are these. The tests take most of the catalog's figures and
+These are tested, as well as what's named above. The tests too take most of the catalog's figures and
 starting levels as given.
 
 - **Whole games.** rules/lease.tests plays five years of random decisions beside a plain model. After
