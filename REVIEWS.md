@@ -34,9 +34,9 @@ All of this was on the built page, in Chromium. The phones were emulated.
    taken back. README.md gives the reason, that a refund would make looking free. It lists this under
    "set by the owner", but it was the programmer's choice.
 2. **A decision made in one tab can be lost without a word while another is trading.** With one window
-   on Fast, I bought the alarm in a second, 60 times over. Once, the alarm wasn't in the saved game and
-   the first window traded on. No money was taken. README.md names this gap, and a single ordinary
-   click is enough to meet it.
+   on Fast, I bought the alarm in a second, 150 times over. Four times, the purchase was saved and then
+   vanished from both, and the first window traded on. No money was taken. README.md names this gap,
+   and a single ordinary click is enough to meet it.
 3. **A slow second tap on Stock can buy something else.** A second tap is ignored for only half a
    second. On a touch screen of 740 × 360, with six bays and $28,316, I tapped Stock on the pocket
    drills, and the same spot about 0.7s later. That took over next door for $8,000, which Undo then
