@@ -1,6 +1,6 @@
 // Helpers for page tests, which pass a known game to the page through its storage.
 import json
-import test_tabs { BrowserTab, css, open_tab }
+import test_tabs { BrowserTab, css, open_blank_tab, open_tab }
 import ./rules/builders { Call, call_on, morning_in }
 import ./rules/game { Game }
 
@@ -82,4 +82,18 @@ pub fn year_with_builders() -> Game {
   }
 
   game
+}
+
+// Opens a game on a touch screen of 390 by 800.
+pub fn open_on_phone(game: Game) -> BrowserTab {
+  tab = open_blank_tab()
+  tab.add_touch_screen()
+  tab.resize(390, 800)
+  tab.store(:local, "twelve.game", json.encode(game.saved()))
+  tab.visit("/")
+  tab
+}
+
+pub fn has_saved(tab: BrowserTab, game: Game) -> Bool {
+  tab.stored(:local, "twelve.game") == json.encode(game.saved())
 }

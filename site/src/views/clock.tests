@@ -1,7 +1,6 @@
 // Undo, which sits in the clock's bar.
-import json
 import test_tabs { BoundingBox, BrowserTab, css, open_tab, wait }
-import ../helpers { desk_on, game_on, numbers, open_game }
+import ../helpers { desk_on, game_on, has_saved, numbers, open_game }
 import ../rules/game { Game }
 
 with test_tabs
@@ -10,10 +9,6 @@ const undo = ".undo"
 
 // The cash, and then what Undo says, if it's there.
 fn offer(tab: BrowserTab) -> List<Text> { tab.texts(css("#cash, .undo > *")) }
-
-fn has_saved(tab: BrowserTab, game: Game) -> Bool {
-  tab.stored(:local, "twelve.game") == json.encode(game.saved())
-}
 
 test "a year after the delivery scanner is undone, the review is that of no decisions" {
   set_time_limit(120s)
