@@ -1,6 +1,6 @@
 // Scrolling only moves the page, and a slider still follows a finger that's meant for it.
 import test_tabs { BrowserTab, css, wait }
-import ./helpers { game_on, has_saved, numbers, open_on_phone }
+import ./helpers { desk_on, game_on, has_saved, numbers, open_game, open_on_phone }
 
 with test_tabs
 
@@ -42,4 +42,56 @@ test "a finger sets the level by a tap or a drag, and a reload keeps it" {
   tab.finger_up()
   tab.reload()
   expect tab.value(slider) == "24"
+}
+
+const controls = "button, input, select"
+
+// Turns the wheel until this one of the controls is near the window's middle, and gives its own
+// middle as a point of the page.
+fn bring_into_sight(tab: BrowserTab, index: Int) -> (F64, F64) {
+  box = tab.bounding_boxes(css(controls))[index]
+  tab.point_at(css("body"), 2.0, 400.0 - page_top(tab))
+  tab.scroll_by(css("body"), 0.0, box.y - 400.0)
+  moved = tab.bounding_boxes(css(controls))[index]
+  (moved.x + moved.width / 2.0, moved.y + moved.height / 2.0 - page_top(tab))
+}
+
+test "a swipe changes nothing that's shown or saved, whichever control it begins on" {
+  set_time_limit(120s)
+  (game, button) =
+    each((desk_on(0), "Shelves"), (desk_on(7), "Stock book"), (game_on(364), "Pause the replay"))
+  tab = open_on_phone(game)
+  tab.tap(button)
+  before = tab.screen()
+  for index in 0..tab.bounding_boxes(css(controls)).size {
+    (x, y) = bring_into_sight(tab, index)
+    top = page_top(tab)
+
+    // It goes whichever way the page can, and a thumb seldom goes straight.
+    down = if top < -100.0 { 90.0 } else { -min(90.0, y - 1.0) }
+    tab.finger_down(css("body"), x, y)
+    tab.finger_move(css("body"), x + down / 4.0, y + down)
+    tab.finger_up()
+    expect page_top(tab) != top
+    expect tab.screen() == before and has_saved(tab, game)
+  }
+}
+
+test "nor does the wheel, over a setting that has the focus" {
+  tab = open_game(game_on(0))
+  tab.resize(390, 800)
+  tab.click("Stock book")
+  before = tab.screen()
+  for setting in [
+    slider,
+    "Counting round",
+    "Count every line",
+    "Level for Hinges",
+    "Round for Hinges",
+  ] {
+    tab.focus(setting)
+    for turn in [100.0, -40.0, -40.0] { tab.scroll_by(setting, 0.0, turn) }
+    tab.press("tab")
+    expect tab.screen() == before and has_saved(tab, game_on(0))
+  }
 }
