@@ -98,6 +98,11 @@ Your score is the cash and real stock that you leave with. The game is saved in 
 - **Undo stays in sight** however the page is scrolled, and its coming and going puts no other button
   under a finger.
 
+### Slips of the hand, also set by the owner
+
+- **A swipe that scrolls the page changes nothing else,** wherever it begins. A slider is set by a tap,
+  a drag along it, the mouse or the arrow keys.
+
 ### Proved
 
 The rules below are proved of the code that passes a day, makes a decision and undoes one, for every
@@ -157,6 +162,9 @@ starting levels as given.
   and a broken one too.
 - **That a purchase stops the clock,** and that a second tap on it, or on the last Undo, buys and undoes
   nothing. That's tried at three sizes of window.
+- **That scrolling changes nothing.** scrolling.tests swipes from every control of the shop floor and
+  the review, with an emulated finger, and turns the wheel over each kind of setting. No test can
+  leave the page gliding, so a touch that stops it has only been tried by hand, also emulated.
 
 ### Checked as it runs
 
@@ -190,6 +198,7 @@ kind of decision, the first screen says so and offers a new game.
 - A builder's card gives the catalog's weekly demand and season, as the clipboard does.
 - The review speaks of builders and forfeits only if the shop has the desk. Its list gives the record
   and shelf as he found them, and the replay shows them at that day's close.
+- A tap sets a slider as the finger lifts. A touch that stops a gliding page isn't a tap.
 - A bay draws at most 36 items, and its figure gives the whole number.
 - If two tabs are open, the one that last made a move, or started or stopped the clock, has the game,
   and the other pauses. If both save within a few milliseconds, one's move may be lost.

@@ -44,6 +44,38 @@ test "a finger sets the level by a tap or a drag, and a reload keeps it" {
   expect tab.value(slider) == "24"
 }
 
+test "after a swipe or an interrupted touch, the keys, the mouse and a finger still set the level" {
+  tab = open_on_phone(game_on(0))
+  tab.hover(slider)
+  is_swipe = each(true, false)
+  slide(tab, slider, 0.0, if is_swipe { -90.0 } else { 0.0 })
+  if is_swipe { tab.finger_up() } else { tab.cancel_touch() }
+  expect tab.value(slider) == "8" and has_saved(tab, game_on(0))
+  tab.press_in(slider, "right")
+  expect numbers(tab, "#clipboard label b") == [9]
+  tab.tap(slider)
+  expect numbers(tab, "#clipboard label b") == [12]
+  tab.point_at(slider, 1.0, 8.0)
+  tab.pointer_down()
+  expect numbers(tab, "#clipboard label b") == [0]
+  tab.point_at(slider, tab.bounding_box(slider).width, 8.0)
+  tab.pointer_up()
+  expect numbers(tab, "#clipboard label b") == [24]
+}
+
+test "the replay plays on through a swipe, and stops where a finger taps or drags its slider" {
+  (tab, day) = (open_on_phone(game_on(364)), "Day of the replay")
+  slide(tab, day, 0.0, -90.0)
+  tab.finger_up()
+  wait(1s)
+  expect tab.is_visible("Pause the replay") and tab.has_text(css("#replay-date"), "Jan")
+  tab.tap(day)
+  wait(1s)
+  expect tab.texts(css("#replay-date")) == ["Jul 2"] and tab.is_visible("Play the replay")
+  slide(tab, day, 100.0, 0.0)
+  expect tab.texts(css("#replay-date")) == ["Dec 30"]
+}
+
 const controls = "button, input, select"
 
 // Turns the wheel until this one of the controls is near the window's middle, and gives its own
@@ -68,7 +100,7 @@ test "a swipe changes nothing that's shown or saved, whichever control it begins
     top = page_top(tab)
 
     // It goes whichever way the page can, and a thumb seldom goes straight.
-    down = if top < -100.0 { 90.0 } else { -min(90.0, y - 1.0) }
+    down = if top < -100.0 { min(90.0, 799.0 - (y + top)) } else { -min(90.0, y - 1.0) }
     tab.finger_down(css("body"), x, y)
     tab.finger_move(css("body"), x + down / 4.0, y + down)
     tab.finger_up()

@@ -11,6 +11,7 @@ import ./chart { Chart, Point, steps }
 import ./goods { Portrait }
 import ./reconciliation { Reconciliation }
 import ./shelf { Shelf }
+import ./slider { Slider }
 
 action offer_to_drop(product: Product) {
   skip if running
@@ -112,13 +113,12 @@ view Settings(line: LineBook) {
 
   <label>
     <span>"Reorder when the record falls to " <b>"{line.level}"</b></span>
-    <input
-      type="range"
+    <Slider
       aria-label="Reorder level"
       min="0"
       max={max_level}
-      value={line.level}
-      on.input={if Level.of(value) is some(level) { play.decide(:set_level(@product, level)) }}
+      position={line.level}
+      on.set={if Level.of(value) is some(level) { play.decide(:set_level(@product, level)) }}
     />
     <small>
       "A dozen takes {@product.lead} days to come. About {@product.weekly} are wanted a week, {@product.season.label}."

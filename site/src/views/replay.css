@@ -1,7 +1,7 @@
 .transport { position: sticky; top: 0; z-index: 5; display: grid; grid-template-columns: auto 5rem minmax(0, 1fr) 13rem; align-items: center; gap: 0.8rem; padding: 0.4rem 0; background: var(--paper); }
 b { font: 700 1.25rem var(--font-heading); font-variant-numeric: lining-nums tabular-nums; white-space: nowrap; }
 small { text-align: center; }
-input { width: 100%; max-width: none; }
+.transport :global(input) { width: 100%; max-width: none; }
 p { margin: 0; color: var(--brick); text-align: right; }
 button { background: var(--pine); color: var(--sheet); }
 

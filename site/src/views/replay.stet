@@ -5,6 +5,7 @@ import ../rules/builders { Call }
 import ../rules/calendar { date, days_in_year }
 import ../rules/review { Review }
 import ./line_story { LineStory }
+import ./slider { Slider }
 import ./walls { Walls }
 import ./year_calls { YearCalls }
 
@@ -33,9 +34,13 @@ pub view Replay(review: Review) {
     @is_playing = not @is_playing
   }
 
-  fn go_to(promise: Call) {
+  fn pause_on(chosen: Int) {
     @is_playing = false
-    @day_of_year = promise.due % days_in_year
+    @day_of_year = chosen
+  }
+
+  fn go_to(promise: Call) {
+    pause_on(promise.due % days_in_year)
     @picked = promise.product
     Window.scroll_into_view("real-{promise.product.name}")
   }
@@ -50,14 +55,13 @@ pub view Replay(review: Review) {
         if @is_playing { <Icon name={icons.pause}/> } else { <Icon name={icons.play}/> }
       </button>
       <b id="replay-date">{date(@day)}</b>
-      <input
-        type="range"
+      <Slider
         aria-label="Day of the replay"
         aria-valuetext={date(@day)}
         min="0"
         max={last_day}
-        value={edit @day_of_year}
-        on.input={@is_playing = false}
+        position={@day_of_year}
+        on.set={pause_on(value)}
       />
       <p>
         <b id="missed-so-far">{dollars(review.lines.sum(line => line.unseen_by(@day)))}</b>
