@@ -1,5 +1,5 @@
-import test_tabs { BrowserTab, css, open_tab, wait }
-import ../helpers { desk_on, game_on, numbers, open_game }
+import test_tabs { BrowserTab, becomes_true, css, open_tab, wait }
+import ../helpers { desk_on, game_on, numbers, open_game, open_on_phone }
 import ../rules/line { Level }
 
 with test_tabs
@@ -210,4 +210,48 @@ test "on a phone, a call brings the whole card into sight, with buttons that fit
   }
 
   expect not tab.overflows_horizontally(css("html"))
+}
+
+type Pointer = finger | mouse
+
+// This doesn't wait for the target to be enabled, as `tap` and `click` do.
+fn press_down(tab: BrowserTab, pointer: Pointer, target: Str) {
+  (box, card) = (tab.bounding_box(target), tab.bounding_box(css(".call")))
+  (x, y) = (box.x - card.x + box.width / 2.0, box.y - card.y + box.height / 2.0)
+  match pointer {
+    :finger => tab.finger_down(css(".call"), x, y)
+    :mouse => {
+      tab.point_at(css(".call"), x, y)
+      tab.pointer_down()
+    }
+  }
+}
+
+fn let_go(tab: BrowserTab, pointer: Pointer) {
+  match pointer {
+    :finger => tab.finger_up()
+    :mouse => tab.pointer_up()
+  }
+}
+
+const answers: List<Text> = ["Promise", "Decline", "Count first · $20"]
+
+test "presses in a call's first second do nothing, and a later one answers him" {
+  set_time_limit(120s)
+  pointer = each(Pointer.all)
+  tab = open_on_phone(game_on(0))
+  tab.click("Buy Builders' desk for $2,000")
+  tab.click(each("Trade", "+1 week"))
+  expect becomes_true(3s, () => tab.is_visible("Promise"))
+  for i, pause in [100ms, 400ms, 400ms] {
+    wait(pause)
+    press_down(tab, pointer, answers[i])
+    let_go(tab, pointer)
+    expect card(tab) == first_card and numbers(tab, "#cash, #wages") == [620, 0]
+  }
+
+  wait(600ms)
+  press_down(tab, pointer, "Promise")
+  let_go(tab, pointer)
+  expect news(tab) == "You've promised 15 × Hinges for Jan 12, at $315."
 }
