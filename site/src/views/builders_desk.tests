@@ -255,3 +255,27 @@ test "presses in a call's first second do nothing, and a later one answers him" 
   let_go(tab, pointer)
   expect news(tab) == "You've promised 15 × Hinges for Jan 12, at $315."
 }
+
+test "at every call, a press counts just if it began after the first second, whenever it ends" {
+  set_time_limit(120s)
+  pointer = each(Pointer.all)
+  (begins, lasts) = each((0ms, 50ms), (0ms, 1500ms), (950ms, 100ms), (1050ms, 0ms))
+  is_early = begins < 1s
+  (tab, other) = (open_on_phone(desk_on(0)), open_tab("/"))
+  for i, caller in [tab, other, tab] {
+    while not tab.is_visible("Promise") { caller.press("w") }
+    saved = tab.stored(:local, "twelve.game")
+    button = css(".call button:nth-child({i + 1})")
+    wait(begins)
+    expect tab.count(css(".call button:disabled")) == if is_early { 3 } else { 0 }
+    press_down(tab, pointer, button)
+    wait(lasts)
+    let_go(tab, pointer)
+    wait(1s)
+    expect (tab.stored(:local, "twelve.game") == saved) == is_early
+
+    // The keyboard works too, whatever came of that press.
+    if tab.is_visible("Decline") { tab.press_in("Decline", "enter") }
+    expect card(tab) == []
+  }
+}
