@@ -102,6 +102,9 @@ Your score is the cash and real stock that you leave with. The game is saved in 
 
 - **A swipe that scrolls the page changes nothing else,** wherever it begins. A slider is set by a tap,
   a drag along it, the mouse or the arrow keys.
+- **For one second after a call comes, the card's three buttons are greyed out,** in every open tab. A
+  press that begins then does nothing, however long it's held. That's the limit: the page can't know
+  what you meant, so a stray press after that second still answers him.
 
 ### Proved
 
@@ -165,6 +168,7 @@ starting levels as given.
 - **That scrolling changes nothing.** scrolling.tests swipes from every control of the shop floor and
   the review, with an emulated finger, and turns the wheel over each kind of setting. No test can
   leave the page gliding, so a touch that stops it has only been tried by hand, also emulated.
+- **A call's first second,** with a finger and a mouse, on each of the card's buttons.
 
 ### Checked as it runs
 
@@ -195,6 +199,7 @@ kind of decision, the first screen says so and offers a new game.
   below that place.
 - Marge offers a count on the morning after a forfeit, and on no later one. After Dec 30, that's the
   new year's first.
+- A call that's already waiting when the page loads can be answered at once.
 - A builder's card gives the catalog's weekly demand and season, as the clipboard does.
 - The review speaks of builders and forfeits only if the shop has the desk. Its list gives the record
   and shelf as he found them, and the replay shows them at that day's close.

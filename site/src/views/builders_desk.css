@@ -27,7 +27,7 @@ h2 { display: flex; align-items: center; gap: 0.4rem; font-size: 1.5rem; }
 footer { display: grid; grid-column: 1 / -1; grid-template-columns: 1fr 1fr 2fr; gap: 0.5rem; }
 button { height: 2.75rem; font-size: 1rem; }
 .look { border-color: var(--pine); background: var(--pine); color: var(--sheet); }
-.look:disabled { border-color: var(--rule); background: #fdf5cf; color: var(--ink); opacity: 1; }
+.ready .look:disabled { border-color: var(--rule); background: #fdf5cf; color: var(--ink); opacity: 1; }
 
 @container (max-width: 36rem) {
   /* There's room for the longest news, so that the bays don't move under a finger. */

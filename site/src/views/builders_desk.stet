@@ -40,7 +40,7 @@ pub view BuildersDesk() {
     if @last_call is some(call) and call.status == :waiting {
       line = play.books.lines.first_where(it => it.product == call.product)
         else panic("dropping a line declines its call")
-      <Card call={call} line={line}/>
+      <Card key={call.day} call={call} line={line}/>
     }
   </section>
 }
@@ -48,12 +48,18 @@ pub view BuildersDesk() {
 view Card(call: Call, line: LineBook) {
   live product = call.product
 
+  // A press that began on a greyed-out button is still a click, if it's held until that's enabled.
+  var began_in_time = false
+
+  // A key's click has no count, and no pointer began it.
+  fn is_meant(click: PointerEvent) -> Bool { @began_in_time or click.click_count == 0 }
+
   fn count() {
     play.pick(@product)
     play.decide(:count(@product))
   }
 
-  <div class="call">
+  <div class="call" on.pointerdown={@began_in_time = not play.is_call_new}>
     <div class="order">
       <h2><Portrait product={@product}/>{goods_in(call)}</h2>
       <dl class="terms">
@@ -66,10 +72,22 @@ view Card(call: Call, line: LineBook) {
       </p>
     </div>
     <Prospects call={call} line={line}/>
-    <footer>
-      <button class="primary" on.click={play.decide(:promise)}>"Promise"</button>
-      <button on.click={play.decide(:decline)}>"Decline"</button>
-      <button class="look" disabled={not play.can(:count(@product))} on.click={count()}>
+    <footer class.ready={not play.is_call_new}>
+      <button
+        class="primary"
+        disabled={play.is_call_new}
+        on.click={if is_meant(event) { play.decide(:promise) }}
+      >
+        "Promise"
+      </button>
+      <button disabled={play.is_call_new} on.click={if is_meant(event) { play.decide(:decline) }}>
+        "Decline"
+      </button>
+      <button
+        class="look"
+        disabled={play.is_call_new or not play.can(:count(@product))}
+        on.click={if is_meant(event) { count() }}
+      >
         <Icon name={icons.eye}/>
         // Once it's counted, the record is the shelf, even after a hunt.
         if line.last_count?.day == call.day {
