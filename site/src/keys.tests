@@ -1,4 +1,4 @@
-import test_tabs { css }
+import test_tabs { BrowserTab, css }
 import ./helpers { desk_on, game_on, has_saved, open_game }
 
 with test_tabs
@@ -22,4 +22,42 @@ test "W in a closed list does nothing while a builder waits" {
   tab.press_in("Count every line", "w")
   expect tab.texts(css("#date")) == ["Jan 8"] and tab.is_visible("A builder is on the phone.")
   expect tab.value("Count every line") == "no_round" and has_saved(tab, desk_on(7))
+}
+
+const lists: List<Text> = ["Count every line", "Counting round", "Round for Hammers"]
+
+fn open_stock_book() -> BrowserTab {
+  tab = open_game(game_on(0))
+  tab.click("Stock book")
+  tab
+}
+
+test "each listed key does the same in any list or slider as it does elsewhere, even with Shift" {
+  set_time_limit(120s)
+  key = each("", "shift+") + each(commands.map(command => command.keys))
+  tab = open_stock_book()
+  tab.press(key)
+  (screen, saved) = (tab.screen(), tab.stored(:local, "twelve.game"))
+  tab.close()
+  for setting in lists + ["Reorder level"] {
+    again = open_stock_book()
+    again.press_in(setting, key)
+    expect again.screen() == screen and again.stored(:local, "twelve.game") == saved
+    again.close()
+  }
+}
+
+test "no listed key changes a level in the stock book" {
+  tab = open_stock_book()
+  for command in commands { tab.press_in("Level for Hammers", command.keys) }
+  tab.press("tab")
+  expect has_saved(tab, game_on(0))
+}
+
+test "the arrow keys still choose a round" {
+  (tab, list) = (open_stock_book(), each(lists))
+  for key in ["down", "down", "up"] { tab.press_in(list, key) }
+  tab.reload()
+  tab.click("Stock book")
+  expect tab.value(list) == "quarterly"
 }
