@@ -105,6 +105,10 @@ Your score is the cash and real stock that you leave with. The game is saved in 
 - **For one second after a call comes, the card's three buttons are greyed out,** in every open tab. A
   press that begins then does nothing, however long it's held. That's the limit: the page can't know
   what you meant, so a stray press after that second still answers him.
+- **The keys that How to play lists never change a reorder level or a counting round.** While a closed
+  list has the focus, W, P and C do just what they do elsewhere on the shop floor, and the arrow keys
+  choose a round. An open list is the browser's own, and the page hears none of its keys, so there W
+  still picks "Weekly".
 
 ### Proved
 
@@ -169,6 +173,7 @@ starting levels as given.
   the review, with an emulated finger, and turns the wheel over each kind of setting. No test can
   leave the page gliding, so a touch that stops it has only been tried by hand, also emulated.
 - **A call's first second,** with a finger and a mouse, on each of the card's buttons.
+- **The keys,** with the focus in each kind of list, the slider and a typed level.
 
 ### Checked as it runs
 

@@ -1,5 +1,4 @@
 import widgets/dialog
-import widgets/shortcuts
 import widgets/toasts
 import widgets/tooltips
 import ./keys
@@ -24,16 +23,7 @@ task start_each_screen_at_its_top {
 }
 
 view Page() {
-  var listener = shortcuts.Listener()
-
-  <div
-    class="light page"
-    on.keydown={
-      if @is_on_shop_floor and @listener.press(event, keys.commands) is some(shortcut) {
-        keys.run(shortcut)
-      }
-    }
-  >
+  <div class="light page" on.keydown={if @is_on_shop_floor { keys.press(event) }}>
     if play.has_started {
       <Masthead/>
       if play.review is some(review) {

@@ -1,4 +1,5 @@
 // The keyboard's shortcuts on the shop floor.
+import page
 import widgets/shortcuts { Command }
 import ./play
 
@@ -10,7 +11,20 @@ pub const commands: List<Command<Shortcut>> = [
   Command { id: Shortcut.count, label: "Count the line on the clipboard", keys: "c" },
 ]
 
-pub fn run(shortcut: Shortcut) {
+var listener = shortcuts.Listener()
+
+pub fn press(key: KeyEvent) {
+  // A list counts as a text field, since a letter picks the choice that begins with it. It mustn't
+  // get one of these letters, even as a capital.
+  is_in_list = page.exists("select:focus")
+  is_listed = commands.any(command => command.keys == key.key.lower_ascii())
+  if is_in_list and is_listed and not (key.ctrl or key.meta or key.alt) { key.prevent_default() }
+
+  heard = KeyEvent { ..key, in_text_field: key.in_text_field and not is_in_list }
+  if @listener.press(heard, commands) is some(shortcut) { run(shortcut) }
+}
+
+fn run(shortcut: Shortcut) {
   match shortcut {
     :trade_or_pause => play.set_running(not play.is_running)
     :skip_week => play.pass_days(7)
