@@ -1,5 +1,6 @@
 import test_tabs { css, wait }
 import ../helpers { desk_on, game_on, open_game, promising }
+import ../rules/game { Game }
 
 with test_tabs
 
@@ -60,4 +61,33 @@ test "a forfeit on the year's last day is told at once, and she offers its count
   expect tab.is_visible("Go and look · $20")
   tab.click("+1 week")
   expect tab.texts(css("#date")) == ["Jan 8"]
+}
+
+// A shop that stocks these lines on Jan 1, and counts every line every four weeks.
+fn counting_until(day: Int, seed: Int, new_lines: [Product] = []) -> Game {
+  var game = Game(seed)
+  for product in new_lines { game.decide(:open_line(product)) }
+  for product in copy game.shop.on_sale { game.decide(:set_round(product, :four_weekly)) }
+  game.pass_days(day)
+  game
+}
+
+test "she doesn't blame the till for a line that has no look-alike on sale" {
+  (game, date, line) = each(
+    (counting_until(31, 40), "Feb 1", "Hinges"),
+    (counting_until(84, 125, [:white_paint]), "Mar 26", "White paint"),
+  )
+  expect open_game(game).texts(css("#date, #remark"))
+    == [date, "It says we have less than no {line}. A count would tell us why."]
+}
+
+test "she wonders about the till until the look-alike is dropped" {
+  tab = open_game(counting_until(31, 3))
+  expect tab.texts(css("#date, #remark")) == [
+    "Feb 1",
+    "It says we have less than no Screws #10. Someone may be ringing up the wrong thing.",
+  ]
+  for button in [css(".bay-short_screws"), "Drop this line", "Drop it"] { tab.click(button) }
+  expect tab.texts(css("#remark"))
+    == ["It says we have less than no Screws #10. A count would tell us why."]
 }
