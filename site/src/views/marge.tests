@@ -1,6 +1,8 @@
 import test_tabs { css, wait }
 import ../helpers { desk_on, game_on, open_game, promising }
+import ../rules/books { books_of }
 import ../rules/game { Game }
+import ../rules/shop { Shop }
 
 with test_tabs
 
@@ -90,4 +92,26 @@ test "she wonders about the till until the look-alike is dropped" {
   for button in [css(".bay-short_screws"), "Drop this line", "Drop it"] { tab.click(button) }
   expect tab.texts(css("#remark"))
     == ["It says we have less than no Screws #10. A count would tell us why."]
+}
+
+const look_alikes: List<(Product, Product)> = [
+  (:short_screws, :long_screws), (:white_paint, :ivory_paint),
+]
+
+test "of any line in any shop, she wonders about the till just if it could mix that line up" (
+  others: List<Product>,
+) {
+  product = each(Product.all)
+  on_sale = Product.all.filter(it => it == product or others.has(it))
+  can_be_mixed_up = look_alikes.any(
+    ((a, b)) => (product == a or product == b) and on_sale.has(a) and on_sale.has(b)
+  )
+  guess = if can_be_mixed_up {
+    "Someone may be ringing up the wrong thing."
+  } else {
+    "A count would tell us why."
+  }
+
+  expect remark(:below_zero(product), books_of(Shop { ..Shop(1), on_sale }))
+    == "It says we have less than no {product.label}. {guess}"
 }
