@@ -37,6 +37,8 @@ Your score is the cash and real stock that you leave with. The game is saved in 
   bought. Whether it counts depends only on what's in the books.
 - **A line's quiet days** are the days that it has traded since its last sale, or since it was last
   stocked if that's later. Marge goes by the same figure.
+- **Marge is never sure why a record is below zero.** She says that someone may be ringing up the wrong
+  thing if that line's look-alike is on sale now, and otherwise that a count would tell us why.
 - **The delivery scanner ends the opening story,** as counting the hinges does, and no other
   equipment ends it. From then on hinges have their ordinary odds. A box that's already lost stays
   lost.
@@ -159,7 +161,8 @@ starting levels as given.
   opening story and the odds of each mistake.
 - **The reruns** of a year.
 - **A game without the desk** plays as it did before there were builders, going by the pinned saves.
-- **Marge's suspicions,** which are compared with a daily tally through drawn games.
+- **Marge's suspicions,** which are compared with a daily tally through drawn games, and her guess
+  at a record below zero, for every line in drawn shops.
 - **Saving,** reloading, playing in two tabs and hiding one, and the notice of other rules. The figures
   of six saves are pinned. One of them is from the first release, and two have builders.
 - **What the page shows.** Page tests read back its main figures, shelves, charts and lists, and each

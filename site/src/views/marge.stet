@@ -3,7 +3,7 @@ import ../play
 import ../rules/accounts { dollars }
 import ../rules/advice { Advice, advice_on }
 import ../rules/books { Books }
-import ../rules/products { Product }
+import ../rules/products { Product, twin_of }
 
 const small_talk = [
   "The computer has never once walked down aisle two.",
@@ -33,8 +33,15 @@ fn remark(advice: Advice, books: Books) -> Text {
       "{product.label}: not one sold in {days} days. The computer says {figure}, {worry}. Shall I go and look?"
     }
     :needs_a_round(product, recorded, found) => "{product.label}: the computer said {recorded}, and I found {found}. It'll drift again. Set a counting round, and I'll look without being asked."
-    :below_zero(product) =>
-      "It says we have less than no {product.label}. Someone's ringing up the wrong thing."
+    :below_zero(product) => {
+      guess = if books.lines.any(line => twin_of(product) == line.product) {
+        "Someone may be ringing up the wrong thing."
+      } else {
+        "A count would tell us why."
+      }
+
+      "It says we have less than no {product.label}. {guess}"
+    }
     :overdrawn => "We're overdrawn. The bank will cover orders and wages, but nothing new."
     :free_bay => "We pay rent on an empty bay, same as a full one."
     :nothing => small_talk[books.day / 42 % small_talk.size]
