@@ -1,6 +1,8 @@
 // A question that's open in one tab, while another plays on.
-import test_tabs { BrowserTab, css, open_tab }
-import ./helpers { desk_on, numbers, open_game }
+import json
+import test_tabs { BrowserTab, css, open_tab, wait }
+import ./helpers { desk_on, game_on, numbers, open_game }
+import ./rules/game { Saved }
 
 with test_tabs
 
@@ -32,4 +34,58 @@ test "it closes when another tab starts a new game, which keeps its hinges" {
   for tab in [first, second] {
     expect numbers(tab, "#cash, .bay .figure") == [2500, 12, 24, 24, 12]
   }
+}
+
+// The buttons that ask a question, and the answers that go ahead.
+const questions: List<(Text, Text)> = [("Drop this line", "Drop it"), ("New game", "Start over")]
+
+// A shop with a builder on the phone and a purchase to undo, so that most things can be done.
+fn two_tabs() -> (BrowserTab, BrowserTab) {
+  var game = desk_on(7)
+  game.decide(:buy(:silence_alarm))
+  (open_game(game), open_tab("/"))
+}
+
+test "whatever another tab changes, any question closes without a trace, and can be asked again" {
+  set_time_limit(120s)
+  (question, _) = each(questions)
+  steps = each<List<Text>>(
+    ["Count · $20"],
+    ["Hunt lost boxes · $50"],
+    ["Decline"],
+    ["Undo Silence alarm for $400"],
+    ["Undo Silence alarm for $400", "Buy Silence alarm for $400"],
+    ["Drop this line", "Drop it"],
+    ["New game", "Start over"],
+  )
+  (first, second) = two_tabs()
+  first.click(question)
+  expect is_asking(first)
+  for button in steps { second.click(button) }
+  expect not is_asking(first) and first.screen() == second.screen()
+  first.click(question)
+  expect is_asking(first)
+}
+
+test "so it does for a save that came while the tab was frozen, or one from other rules" {
+  (question, _) = each(questions)
+  tab = open_game(game_on(3))
+  tab.click(question)
+  tab.hide()
+  saved = game_on(3).saved()
+  text = json.encode(each(Saved { ..saved, day: 4 }, Saved { ..saved, rules: 1000 }))
+  tab.store(:local, "twelve.game", text, is_heard: false)
+  tab.show()
+  expect not is_asking(tab) and tab.stored(:local, "twelve.game") == text
+}
+
+test "a question stays open while another tab only looks around, and its answer is carried out" {
+  (question, answer) = each(questions)
+  (first, second) = two_tabs()
+  first.click(question)
+  for button in [css(".bay-hammers"), "Fast", "How to play"] { second.click(button) }
+  second.reload()
+  wait(5s)
+  first.click(answer)
+  expect numbers(second, "#cash") == if answer == "Drop it" { [215] } else { [2500] }
 }
