@@ -111,6 +111,8 @@ Your score is the cash and real stock that you leave with. The game is saved in 
   list has the focus, W, P and C do just what they do elsewhere on the shop floor, and the arrow keys
   choose a round. An open list is the browser's own, and the page hears none of its keys, so there W
   still picks "Weekly".
+- **"Drop it" does only what its question said, to the shop that it asked about.** Once another tab
+  changes the game in any way, the question closes, as if you'd chosen "Keep it".
 
 ### Proved
 
@@ -177,6 +179,7 @@ starting levels as given.
   leave the page gliding, so a touch that stops it has only been tried by hand, also emulated.
 - **A call's first second,** with a finger and a mouse, on each of the card's buttons.
 - **The keys,** with the focus in each kind of list, the slider and a typed level.
+- **That a question closes** when another tab changes the game.
 
 ### Checked as it runs
 
@@ -212,6 +215,7 @@ kind of decision, the first screen says so and offers a new game.
 - The review speaks of builders and forfeits only if the shop has the desk. Its list gives the record
   and shelf as he found them, and the replay shows them at that day's close.
 - A tap sets a slider as the finger lifts. A touch that stops a gliding page isn't a tap.
+- "Start a new game?" closes when another tab changes the game, as "Stop selling…?" does.
 - A bay draws at most 36 items, and its figure gives the whole number.
 - If two tabs are open, the one that last made a move, or started or stopped the clock, has the game,
   and the other pauses. If both save within a few milliseconds, one's move may be lost.

@@ -13,6 +13,9 @@ import ./views/year_end { YearEnd }
 // Apart from playing a save again, the page passes days only in the way that a waiting call holds.
 claim never uses Game.pass_days except [Game.trade_for, Game.catch_up, restore]
 
+// Every yes-or-no question is asked in the way that closes it when another tab changes the game.
+claim never uses dialog.confirm except [play.confirm]
+
 live is_on_shop_floor = play.has_started and play.review is none
 
 task start_each_screen_at_its_top {

@@ -1,6 +1,7 @@
 // The game in progress. It's private to this file, so the shop's screen can only draw the books.
 import storage
 import tab
+import widgets/dialog
 import widgets/toasts
 import ./builders_words { news_of }
 import ./rules/advice { needs_first_count }
@@ -130,6 +131,20 @@ pub fn set_running(is_on: Bool) {
   if not @can_trade { return }
   @is_running = is_on
   @clock_presses.change(count => count += 1)
+}
+
+// Stops the clock and asks a question about the game as it stands. If another tab changes that, the
+// terms may no longer hold, so the question closes as if it had been declined.
+pub fn confirm(title: Str, detail: Str, accept: Str, decline: Str? = none, is_destructive: Bool = false) -> Bool {
+  set_running(false)
+  asked_about = copy @slot.found
+  await race(
+    () => await dialog.confirm(title, detail: detail, accept: accept, decline: decline, is_destructive: is_destructive),
+    () => {
+      await until @slot.found != asked_about
+      false
+    },
+  )
 }
 
 pub fn set_speed(chosen: Speed) { @speed = chosen }

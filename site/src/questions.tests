@@ -67,14 +67,14 @@ test "whatever another tab changes, any question closes without a trace, and can
   expect is_asking(first)
 }
 
-test "so it does for a save that came while the tab was frozen, or one from other rules" {
+test "so it does for a save that came while the tab was hidden, or one from other rules" {
   (question, _) = each(questions)
   tab = open_game(game_on(3))
   tab.click(question)
   tab.hide()
   saved = game_on(3).saved()
   text = json.encode(each(Saved { ..saved, day: 4 }, Saved { ..saved, rules: 1000 }))
-  tab.store(:local, "twelve.game", text, is_heard: false)
+  tab.store(:local, "twelve.game", text)
   tab.show()
   expect not is_asking(tab) and tab.stored(:local, "twelve.game") == text
 }

@@ -163,8 +163,9 @@ test "a promise shows on its own bay and clipboard, and holds the line until he 
 test "a line that's promised in one tab isn't dropped by a question that was open in another" {
   (first, second) = (open_game(desk_on(7)), open_tab("/"))
   first.click("Drop this line")
+  expect first.is_visible("Drop it")
   second.click("Promise")
-  first.click("Drop it")
+  expect not first.is_visible("Drop it") and first.is_disabled("Drop this line")
   for tab in [first, second] { expect tab.texts(css(".promised")) == ["15 promised Jan 12"] }
 }
 

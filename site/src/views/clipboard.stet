@@ -1,6 +1,5 @@
 // One line's page on the clipboard: its record, its settings and its last count.
 import icons { Icon }
-import widgets/dialog
 import ../play
 import ../rules/accounts { dollars }
 import ../rules/books { LineBook }
@@ -16,14 +15,13 @@ import ./slider { Slider }
 action offer_to_drop(product: Product) {
   skip if running
 
-  play.set_running(false)
   is_wanted =
     play.books.last_call is some(call) and call.status == :waiting and call.product == product
   warning = if is_wanted { " This declines the builder's call." } else { "" }
   wage = play.price(:drop_line(product))
   cost = if wage > 0 { "You pay {dollars(wage)} for a last count. " } else { "" }
   terms = "{cost}The wholesaler buys back what's on the shelf at half its cost. The fittings aren't refunded.{warning}"
-  if await dialog.confirm(
+  if await play.confirm(
     "Stop selling {product.label}?",
     detail: terms,
     accept: "Drop it",

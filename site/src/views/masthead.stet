@@ -11,8 +11,7 @@ import ../rules/shop { storage_percent, weekly_rent_per_bay }
 action offer_new_game() {
   skip if running
 
-  play.set_running(false)
-  if await dialog.confirm(
+  if await play.confirm(
     "Start a new game?",
     detail: "This shop will be lost.",
     accept: "Start over",
