@@ -90,10 +90,8 @@ Your score is the cash and real stock that you leave with. The game is saved in 
 - **It's offered for** stocking a bay, buying equipment and taking over next door, by a button that
   names the decision and the sum. A decision that cost nothing has none, and nor has anything that a
   passing day charges.
-- **A paid look can't be undone.** The owner asked for Undo on every decision that costs money, but
-  also that you see only the books unless you pay someone to look. A count, a hunt and the last count
-  of a dropped line each show the real shelf, so a refund would make looking free. There, the older
-  rule is kept.
+- **A count, a hunt and a dropped line are final.** Each shows the real shelf, so a refund would make
+  looking free.
 - **The offer lasts** until another decision is made or a day passes. It survives a reload, and shows
   in every tab. Behind the notice of other rules, nothing can be undone.
 - **Buying equipment or taking over next door stops the clock.**
