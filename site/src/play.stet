@@ -135,11 +135,23 @@ pub fn set_running(is_on: Bool) {
 
 // Stops the clock and asks a question about the game as it stands. If another tab changes that, the
 // terms may no longer hold, so the question closes as if it had been declined.
-pub fn confirm(title: Str, detail: Str, accept: Str, decline: Str? = none, is_destructive: Bool = false) -> Bool {
+pub fn confirm(
+  title: Str,
+  detail: Str,
+  accept: Str,
+  decline: Str? = none,
+  is_destructive: Bool = false,
+) -> Bool {
   set_running(false)
   asked_about = copy @slot.found
   await race(
-    () => await dialog.confirm(title, detail: detail, accept: accept, decline: decline, is_destructive: is_destructive),
+    () => await dialog.confirm(
+      title,
+      detail: detail,
+      accept: accept,
+      decline: decline,
+      is_destructive: is_destructive,
+    ),
     () => {
       await until @slot.found != asked_about
       false
