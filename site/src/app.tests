@@ -1,5 +1,5 @@
 import test_tabs { css, open_tab, wait }
-import ./helpers { desk_on, game_on, open_game, year_with_builders }
+import ./helpers { desk_on, game_on, open_game, open_save, year_with_builders }
 
 with test_tabs
 
@@ -137,9 +137,7 @@ test "days pass only in a tab that has been in sight since it asked for them" {
 }
 
 test "a damaged save starts a new game" {
-  tab = open_tab("/")
-  tab.store(:local, "twelve.game", each("nonsense", `{"seed":1,"day":99999999,"moves":[]}`))
-  tab.reload()
+  tab = open_save(each("nonsense", `{"seed":1,"day":99999999,"moves":[]}`))
   tab.click("Take the keys")
   expect tab.texts(css("#date, #cash")) == ["Jan 1", "$2,500"]
 }

@@ -10,9 +10,16 @@ pub fn game_on(day: Int) -> Game {
   game
 }
 
+const save_key = "twelve.game"
+
+pub fn stored_save(tab: BrowserTab) -> Text? { tab.stored(:local, save_key) }
+
+// An open page hears this as it would another tab's save.
+pub fn store_save(tab: BrowserTab, text: Str) { tab.store(:local, save_key, text) }
+
 pub fn open_save(text: Str) -> BrowserTab {
   tab = open_tab("/")
-  tab.store(:local, "twelve.game", text)
+  store_save(tab, text)
   tab.reload()
   tab
 }
@@ -89,11 +96,11 @@ pub fn open_on_phone(game: Game) -> BrowserTab {
   tab = open_blank_tab()
   tab.add_touch_screen()
   tab.resize(390, 800)
-  tab.store(:local, "twelve.game", json.encode(game.saved()))
+  store_save(tab, json.encode(game.saved()))
   tab.visit("/")
   tab
 }
 
 pub fn has_saved(tab: BrowserTab, game: Game) -> Bool {
-  tab.stored(:local, "twelve.game") == json.encode(game.saved())
+  stored_save(tab) == json.encode(game.saved())
 }

@@ -1,5 +1,5 @@
 import test_tabs { BrowserTab, css }
-import ./helpers { desk_on, game_on, has_saved, open_game }
+import ./helpers { desk_on, game_on, has_saved, open_game, stored_save }
 
 with test_tabs
 
@@ -37,12 +37,12 @@ test "each listed key does the same in any list or slider as it does elsewhere, 
   key = each("", "shift+") + each(commands.map(command => command.keys))
   tab = open_stock_book()
   tab.press(key)
-  (screen, saved) = (tab.screen(), tab.stored(:local, "twelve.game"))
+  (screen, saved) = (tab.screen(), stored_save(tab))
   tab.close()
   for setting in lists + ["Reorder level"] {
     again = open_stock_book()
     again.press_in(setting, key)
-    expect again.screen() == screen and again.stored(:local, "twelve.game") == saved
+    expect again.screen() == screen and stored_save(again) == saved
     again.close()
   }
 }

@@ -1,24 +1,24 @@
 // A question that's open in one tab, while another plays on.
 import json
 import test_tabs { BrowserTab, css, open_tab, wait }
-import ./helpers { desk_on, game_on, numbers, open_game }
+import ./helpers { desk_on, game_on, numbers, open_game, store_save, stored_save }
 import ./rules/game { Saved }
 
 with test_tabs
 
-fn is_asking(tab: BrowserTab) -> Bool { tab.count(css("dialog.confirm")) > 0 }
+fn shows_question(tab: BrowserTab) -> Bool { tab.count(css("dialog.confirm")) > 0 }
 
 fn asking_to_drop_counted_hinges() -> (BrowserTab, BrowserTab) {
   (first, second) = (open_game(desk_on(6)), open_tab("/"))
   for button in ["Count · $20", "Drop this line"] { first.click(button) }
-  expect is_asking(first) and not first.has_text(css("dialog"), "$20")
+  expect shows_question(first) and not first.has_text(css("dialog"), "$20")
   (first, second)
 }
 
 test "Stop selling closes when another tab trades on, and then gives the new terms" {
   (first, second) = asking_to_drop_counted_hinges()
   second.click("+1 week")
-  expect not is_asking(first) and first.texts(css("#date, #cash")) == ["Jan 8", "$600"]
+  expect not shows_question(first) and first.texts(css("#date, #cash")) == ["Jan 8", "$600"]
   expect first.is_visible(css(".bay-hinges")) and first.is_visible("A builder is on the phone.")
   first.click("Drop this line")
   expect first.has_text(css("dialog"), "You pay $20 for a last count.")
@@ -30,7 +30,7 @@ test "Stop selling closes when another tab trades on, and then gives the new ter
 test "it closes when another tab starts a new game, which keeps its hinges" {
   (first, second) = asking_to_drop_counted_hinges()
   for button in ["New game", "Start over"] { second.click(button) }
-  expect not is_asking(first)
+  expect not shows_question(first)
   for tab in [first, second] {
     expect numbers(tab, "#cash, .bay .figure") == [2500, 12, 24, 24, 12]
   }
@@ -60,11 +60,11 @@ test "whatever another tab changes, any question closes without a trace, and can
   )
   (first, second) = two_tabs()
   first.click(question)
-  expect is_asking(first)
+  expect shows_question(first)
   for button in steps { second.click(button) }
-  expect not is_asking(first) and first.screen() == second.screen()
+  expect not shows_question(first) and first.screen() == second.screen()
   first.click(question)
-  expect is_asking(first)
+  expect shows_question(first)
 }
 
 test "so it does for a save that came while the tab was hidden, or one from other rules" {
@@ -74,9 +74,9 @@ test "so it does for a save that came while the tab was hidden, or one from othe
   tab.hide()
   saved = game_on(3).saved()
   text = json.encode(each(Saved { ..saved, day: 4 }, Saved { ..saved, rules: 1000 }))
-  tab.store(:local, "twelve.game", text)
+  store_save(tab, text)
   tab.show()
-  expect not is_asking(tab) and tab.stored(:local, "twelve.game") == text
+  expect not shows_question(tab) and stored_save(tab) == text
 }
 
 test "a question stays open while another tab only looks around, and its answer is carried out" {

@@ -1,7 +1,7 @@
 // What the page does with a save that it can't promise to bring back as it was.
 import json
 import test_tabs { BrowserTab, css, open_tab, wait }
-import ./helpers { game_on, numbers, open_game, open_save, unmarked_save }
+import ./helpers { game_on, numbers, open_game, open_save, store_save, stored_save, unmarked_save }
 import ./rules/pinned { first_release_save }
 
 with test_tabs
@@ -25,12 +25,12 @@ test "an old save loads with a notice, even if its figures are the same, and can
 
 test "the first release's save asks at each load until it's carried on, and loses no decision" {
   tab = open_save(first_release_save())
-  expect is_asking(tab) and not tab.has_text(css("dialog"), "could no longer be made")
+  expect shows_notice(tab) and not tab.has_text(css("dialog"), "could no longer be made")
   tab.reload()
   tab.click("Carry on")
   expect numbers(tab, "#cash, .bay .figure") == [6904, 11, 8, 2, 11]
   tab.reload()
-  expect numbers(tab, "#cash, .bay .figure") == [6904, 11, 8, 2, 11] and not is_asking(tab)
+  expect numbers(tab, "#cash, .bay .figure") == [6904, 11, 8, 2, 11] and not shows_notice(tab)
 }
 
 test "a line that an old save can no longer afford is lost, and so is its level" {
@@ -53,7 +53,7 @@ fn save_by(rules: Int?, day: Int, moves: [Str] = []) -> Text {
   text.replace(`"seed"`, "\"rules\":{mark},\"seed\"")
 }
 
-fn is_asking(tab: BrowserTab) -> Bool { tab.is_visible("The rules have changed") }
+fn shows_notice(tab: BrowserTab) -> Bool { tab.is_visible("The rules have changed") }
 
 test "a save from any other rules waits, untouched, for one choice in one tab" {
   set_time_limit(120s)
@@ -63,27 +63,27 @@ test "a save from any other rules waits, untouched, for one choice in one tab" {
   // The first tab is trading when the save arrives, and the second is opened on it.
   first = open_game(game_on(0))
   first.click("Trade")
-  first.store(:local, "twelve.game", text)
+  store_save(first, text)
   second = open_tab("/")
   for tab in [first, second] {
     date = tab.texts(css("#date"))
     for key in ["p", "w", "c", "escape", "escape"] { tab.press(key) }
     wait(1s)
-    expect is_asking(tab) and tab.texts(css("#date")) == date
-    expect tab.stored(:local, "twelve.game") == text
+    expect shows_notice(tab) and tab.texts(css("#date")) == date
+    expect stored_save(tab) == text
   }
 
   second.reload()
-  expect is_asking(second)
+  expect shows_notice(second)
   choice = each("Carry on", "Start a new game")
   each(first, second).click(choice)
   wait(1s)
-  chosen = first.stored(:local, "twelve.game") else panic("the choice is saved")
+  chosen = stored_save(first) else panic("the choice is saved")
   expect (chosen == json.encode(game_on(day).saved())) == (choice == "Carry on")
   for tab in [first, second] {
-    expect not is_asking(tab) and not tab.is_visible("Pause")
+    expect not shows_notice(tab) and not tab.is_visible("Pause")
     tab.reload()
-    expect not is_asking(tab) and tab.stored(:local, "twelve.game") == chosen
+    expect not shows_notice(tab) and stored_save(tab) == chosen
   }
 }
 
@@ -91,9 +91,9 @@ test "a level that was being typed when such a save arrived doesn't overwrite it
   tab = open_game(game_on(30))
   tab.click("Stock book")
   tab.type("Level for Hammers", "2")
-  tab.store(:local, "twelve.game", save_by(none, 30))
+  store_save(tab, save_by(none, 30))
   tab.press("tab")
-  expect is_asking(tab) and tab.stored(:local, "twelve.game") == save_by(none, 30)
+  expect shows_notice(tab) and stored_save(tab) == save_by(none, 30)
 }
 
 test "the notice says how many decisions could no longer be made, if any" {
@@ -104,7 +104,7 @@ test "the notice says how many decisions could no longer be made, if any" {
     (3, ["3 decisions could no longer be made."]),
   )
   tab = open_save(save_by(none, 9, List.filled(lost, refused) + [made]))
-  expect is_asking(tab) and tab.texts(css("dialog .alert")) == words
+  expect shows_notice(tab) and tab.texts(css("dialog .alert")) == words
 }
 
 test "the notice can be answered when nothing can be saved" {
@@ -125,7 +125,7 @@ test "whatever is stored, the game comes back as it was or the page says that it
   )
   tab = open_save(text)
   expect tab.texts(css("dialog h2, .welcome .alert")) == words
-  expect tab.stored(:local, "twelve.game") == text
+  expect stored_save(tab) == text
   if words.is_empty() { expect tab.texts(css("#date")) == ["Feb 10"] }
 }
 
@@ -161,7 +161,7 @@ test "a save with calls left unanswered loads as it was left, and they stay decl
 
 test "behind the notice nothing can be undone, until the game is carried on" {
   tab = open_save(save_by(none, 0, [`{"day":0,"decision":{"buy":"silence_alarm"}}`]))
-  expect is_asking(tab) and tab.count(css(".undo")) == 0
+  expect shows_notice(tab) and tab.count(css(".undo")) == 0
   tab.click("Carry on")
   tab.click("Undo Silence alarm for $400")
   expect numbers(tab, "#cash") == [2500]

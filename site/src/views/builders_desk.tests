@@ -1,5 +1,5 @@
 import test_tabs { BrowserTab, becomes_true, css, open_tab, wait }
-import ../helpers { desk_on, game_on, numbers, open_game, open_on_phone }
+import ../helpers { desk_on, game_on, numbers, open_game, open_on_phone, stored_save }
 import ../rules/line { Level }
 
 with test_tabs
@@ -82,7 +82,7 @@ test "ten presses of +1 week end at the first call, which holds the day in every
   first = open_game(game_on(0))
   first.click("Buy Builders' desk for $2,000")
   first.click("+1 week")
-  saved = first.stored(:local, "twelve.game")
+  saved = stored_save(first)
   for _ in 0..9 {
     first.pointer_down()
     first.pointer_up()
@@ -94,7 +94,7 @@ test "ten presses of +1 week end at the first call, which holds the day in every
     for key in ["w", "p"] { tab.press(key) }
     wait(1s)
     expect tab.texts(css("#date")) == ["Jan 8"] and card(tab) == first_card and is_held(tab)
-    expect tab.stored(:local, "twelve.game") == saved
+    expect stored_save(tab) == saved
     expect tab.has_text(css(".call"), "even one short. No day passes until you answer.")
   }
 
@@ -265,7 +265,7 @@ test "at every call, a press counts just if it began after the first second, whe
   (tab, other) = (open_on_phone(desk_on(0)), open_tab("/"))
   for i, caller in [tab, other, tab] {
     while not tab.is_visible("Promise") { caller.press("w") }
-    saved = tab.stored(:local, "twelve.game")
+    saved = stored_save(tab)
     button = css(".call button:nth-child({i + 1})")
     wait(begins)
     expect tab.count(css(".call button:disabled")) == if is_early { 3 } else { 0 }
@@ -273,7 +273,7 @@ test "at every call, a press counts just if it began after the first second, whe
     wait(lasts)
     let_go(tab, pointer)
     wait(1s)
-    expect (tab.stored(:local, "twelve.game") == saved) == is_early
+    expect (stored_save(tab) == saved) == is_early
 
     // The keyboard works too, whatever came of that press.
     if tab.is_visible("Decline") { tab.press_in("Decline", "enter") }

@@ -1,6 +1,5 @@
-import json
 import test_tabs { css, wait }
-import ../helpers { game_on, numbers, open_game }
+import ../helpers { game_on, has_saved, numbers, open_game }
 import ../rules/game { Game }
 
 with test_tabs
@@ -110,6 +109,6 @@ test "whatever takes money first says how much" {
   if opener is some(name) { tab.click(name) }
   price = first_sum(tab.texts(css(label))[0])
   tab.click(css(button))
-  expect tab.stored(:local, "twelve.game") != json.encode(game.saved())
+  expect not has_saved(tab, game)
   expect numbers(tab, "#cash") == [game.shop.accounts.cash() - price]
 }
