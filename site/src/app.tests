@@ -1,5 +1,6 @@
 import test_tabs { css, open_tab, wait }
-import ./helpers { desk_on, game_on, open_game, open_save, year_with_builders }
+import ./helpers { open_game, open_save }
+import ./rules/sample_games { game_on, game_with, year_with_builders }
 
 with test_tabs
 
@@ -190,7 +191,9 @@ test "random clicks never break the page" {
 
 test "nor do they with a builder on the phone, or in the review" {
   set_time_limit(120s)
-  open_game(if each(true, false) { desk_on(7) } else { year_with_builders() }).run_random_steps(60)
+  open_game(
+    if each(true, false) { game_with(:builders_desk, day: 7) } else { year_with_builders() }
+  ).run_random_steps(60)
 }
 
 test "the shop and the replay fit a phone" {

@@ -1,14 +1,7 @@
 // Helpers for page tests, which pass a known game to the page through its storage.
 import json
 import test_tabs { BrowserTab, css, open_blank_tab, open_tab }
-import ./rules/builders { Call, call_on, morning_in }
 import ./rules/game { Game }
-
-pub fn game_on(day: Int) -> Game {
-  var game = Game(1)
-  game.pass_days(day)
-  game
-}
 
 const save_key = "twelve.game"
 
@@ -50,45 +43,6 @@ pub fn missed_in(game: Game) -> Int {
   game.shop.on_sale.sum(
     product => product.price * game.shop.diary(product).closings.sum(it => it.trade.missed_unseen)
   )
-}
-
-// This shop bought the desk at once. On day 7, a builder calls for 15 hinges on day 11.
-pub fn desk_on(day: Int) -> Game {
-  var game = game_on(0)
-  game.decide(:buy(:builders_desk))
-  game.pass_days(day)
-  game
-}
-
-// Finds a shop that gets such a call in this period, and promises it.
-pub fn promising(period: Int, is_wanted: fn(Call) -> Bool) -> Game {
-  for seed in 0..10_000 {
-    var game = Game(seed)
-    day = morning_in(seed, period)
-    if not is_wanted(call_on(seed, day, game.shop.on_sale) else panic("it's his morning")) {
-      continue
-    }
-
-    game.decide(:buy(:builders_desk))
-    game.pass_days(day)
-    game.decide(:promise)
-    return game
-  }
-
-  panic("no builder made such a call")
-}
-
-// The first year of a shop that buys the desk at once, counts every four weeks, and promises every
-// lot but the year's second.
-pub fn year_with_builders() -> Game {
-  var game = desk_on(0)
-  for product in copy game.shop.on_sale { game.decide(:set_round(product, :four_weekly)) }
-  for _ in 0..364 {
-    if game.shop.calls.size != 2 { game.decide(:promise) }
-    game.pass_days(1)
-  }
-
-  game
 }
 
 // Opens a game on a touch screen of 390 by 800.

@@ -1,5 +1,6 @@
 import test_tabs { BrowserTab, css }
-import ./helpers { desk_on, game_on, has_saved, open_game, stored_save }
+import ./helpers { has_saved, open_game, stored_save }
+import ./rules/sample_games { count_every_line, game_on, game_with }
 
 with test_tabs
 
@@ -12,16 +13,17 @@ test "W in a closed list passes a week, and leaves the rounds alone" {
   tab.press_in(list, "w")
   expect tab.texts(css("#date, #cash")) == ["Jan 8", "$2,620"]
   expect tab.value("Count every line") == "four_weekly" and tab.value(list) == "four_weekly"
-  for product in copy game.shop.on_sale { game.decide(:set_round(product, :four_weekly)) }
+  count_every_line(edit game, :four_weekly)
   game.pass_days(7)
   expect has_saved(tab, game)
 }
 
 test "W in a closed list does nothing while a builder waits" {
-  tab = open_game(desk_on(7))
+  tab = open_game(game_with(:builders_desk, day: 7))
   tab.press_in("Count every line", "w")
   expect tab.texts(css("#date")) == ["Jan 8"] and tab.is_visible("A builder is on the phone.")
-  expect tab.value("Count every line") == "no_round" and has_saved(tab, desk_on(7))
+  expect tab.value("Count every line") == "no_round"
+    and has_saved(tab, game_with(:builders_desk, day: 7))
 }
 
 const lists: List<Text> = ["Count every line", "Counting round", "Round for Hammers"]

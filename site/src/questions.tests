@@ -1,15 +1,16 @@
 // A question that's open in one tab, while another plays on.
 import json
 import test_tabs { BrowserTab, css, open_tab, wait }
-import ./helpers { desk_on, game_on, numbers, open_game, store_save, stored_save }
+import ./helpers { numbers, open_game, store_save, stored_save }
 import ./rules/game { Saved }
+import ./rules/sample_games { game_on, game_with }
 
 with test_tabs
 
 fn shows_question(tab: BrowserTab) -> Bool { tab.count(css("dialog.confirm")) > 0 }
 
 fn asking_to_drop_counted_hinges() -> (BrowserTab, BrowserTab) {
-  (first, second) = (open_game(desk_on(6)), open_tab("/"))
+  (first, second) = (open_game(game_with(:builders_desk, day: 6)), open_tab("/"))
   for button in ["Count · $20", "Drop this line"] { first.click(button) }
   expect shows_question(first) and not first.has_text(css("dialog"), "$20")
   (first, second)
@@ -41,7 +42,7 @@ const questions: List<(Text, Text)> = [("Drop this line", "Drop it"), ("New game
 
 // A shop with a builder on the phone and a purchase to undo, so that most things can be done.
 fn two_tabs() -> (BrowserTab, BrowserTab) {
-  var game = desk_on(7)
+  var game = game_with(:builders_desk, day: 7)
   game.decide(:buy(:silence_alarm))
   (open_game(game), open_tab("/"))
 }

@@ -1,8 +1,9 @@
 // What the page does with a save that it can't promise to bring back as it was.
 import json
 import test_tabs { BrowserTab, css, open_tab, wait }
-import ./helpers { game_on, numbers, open_game, open_save, store_save, stored_save, unmarked_save }
+import ./helpers { numbers, open_game, open_save, store_save, stored_save, unmarked_save }
 import ./rules/pinned { first_release_save }
+import ./rules/sample_games { game_on }
 
 with test_tabs
 

@@ -1,6 +1,7 @@
 // Scrolling only moves the page, and a slider still follows a finger that's meant for it.
 import test_tabs { BrowserTab, css, wait }
-import ./helpers { desk_on, game_on, has_saved, numbers, open_game, open_on_phone }
+import ./helpers { has_saved, numbers, open_game, open_on_phone }
+import ./rules/sample_games { game_on, game_with }
 
 with test_tabs
 
@@ -90,8 +91,11 @@ fn bring_into_sight(tab: BrowserTab, index: Int) -> (F64, F64) {
 
 test "a swipe changes nothing that's shown or saved, whichever control it begins on" {
   set_time_limit(120s)
-  (game, button) =
-    each((desk_on(0), "Shelves"), (desk_on(7), "Stock book"), (game_on(364), "Pause the replay"))
+  (game, button) = each(
+    (game_with(:builders_desk), "Shelves"),
+    (game_with(:builders_desk, day: 7), "Stock book"),
+    (game_on(364), "Pause the replay"),
+  )
   tab = open_on_phone(game)
   tab.tap(button)
   before = tab.screen()

@@ -1,6 +1,7 @@
 import ./books { books_of }
 import ./game { Game }
 import ./mistakes { Mistake }
+import ./sample_games { count_every_line }
 import ./shop { Shop }
 
 fn advice_after_a_quiet_month(product: Product, day: Int) -> Advice {
@@ -45,9 +46,7 @@ fn grow(edit game: Game) {
     game.decide(:open_line(product))
   }
 
-  for line in books_of(game.shop).lines {
-    if line.round == :no_round { game.decide(:set_round(line.product, :four_weekly)) }
-  }
+  count_every_line(edit game, :four_weekly)
 }
 
 test "she suspects a line just when six customers should have bought what its record showed" (

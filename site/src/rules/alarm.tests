@@ -3,16 +3,11 @@ import ./books { books_of }
 import ./decisions { carry_out }
 import ./game { Game }
 import ./mistakes { Mistake }
+import ./sample_games { game_with }
 import ./shop { Shop }
 
-fn with_alarm(seed: Int) -> Game {
-  var game = Game(seed)
-  game.decide(:buy(:silence_alarm))
-  game
-}
-
 test "the wait for a new line's first delivery doesn't set off the alarm" {
-  var game = with_alarm(3)
+  var game = game_with(:silence_alarm, seed: 3)
   game.decide(:open_line(:hoses))
   game.pass_days(22)
   hoses = books_of(game.shop).lines[4]
@@ -22,7 +17,7 @@ test "the wait for a new line's first delivery doesn't set off the alarm" {
 }
 
 test "a new line is first counted six silent days after its last sale" {
-  var game = with_alarm(2)
+  var game = game_with(:silence_alarm, seed: 2)
   game.decide(:open_line(:hoses))
   game.pass_days(19)
   hoses = books_of(game.shop).lines[4]
@@ -32,7 +27,7 @@ test "a new line is first counted six silent days after its last sale" {
 }
 
 test "a line that has never sold gets no extra day" {
-  var game = with_alarm(100)
+  var game = game_with(:silence_alarm, seed: 100)
   game.pass_days(6)
   hammers = books_of(game.shop).lines[3]
   expect hammers.entries.all(it => it.rung_up == 0) and hammers.count_days == []

@@ -6,19 +6,14 @@ import ./game { Game }
 import ./line { Line }
 import ./mistakes { Cause, Mistake, gap }
 import ./outcome { Outcome, outcome_of }
+import ./sample_games { count_every_line, game_with }
 import ./shop { Closing, Shop }
 import ./stock { Stock }
 import ./trade { Today, open_doors }
 
-fn with_desk(seed: Int) -> Game {
-  var game = Game(seed)
-  game.decide(:buy(:builders_desk))
-  game
-}
-
 test "a desk brings thirteen calls a year, and changes nothing else but the cash" (seed: Int) {
   set_time_limit(120s)
-  var game = with_desk(seed), plain = Game(seed)
+  var game = game_with(:builders_desk, seed: seed), plain = Game(seed)
   for _ in 0..364 {
     game.pass_days(1)
     plain.pass_days(1)
@@ -35,10 +30,10 @@ test "a desk brings thirteen calls a year, and changes nothing else but the cash
 
 test "neither counting nor the order of the bays changes a call" (seed: Int) {
   set_time_limit(120s)
-  var idle = with_desk(seed), busy = with_desk(seed)
+  var idle = game_with(:builders_desk, seed: seed), busy = game_with(:builders_desk, seed: seed)
   busy.decide(:drop_line(:hinges))
   busy.decide(:open_line(:hinges))
-  for product in idle.shop.on_sale { busy.decide(:set_round(product, :weekly)) }
+  count_every_line(edit busy, :weekly)
   idle.pass_days(364)
   busy.pass_days(364)
   expect busy.shop.on_sale.last() == :hinges and busy.shop.calls == idle.shop.calls
@@ -282,7 +277,7 @@ test "a forfeit comes off the profit, and is missed unseen just if the record co
 
 test "a rerun has the same call and answer, and forfeits where a hunt had saved the promise" {
   for seed in 0..200 {
-    var game = with_desk(seed)
+    var game = game_with(:builders_desk, seed: seed)
     game.pass_days(morning_in(seed, 1))
     call = game.shop.waiting_call() else panic("it's his morning")
     if call.product != :hinges or call.units > 12 { continue }

@@ -1,4 +1,5 @@
 import ./pinned { first_release_save }
+import ./sample_games { game_counting }
 
 test "a saved game comes back exactly as it was" (seed: u32, steps: List<(Decision, u8)>) {
   set_time_limit(120s)
@@ -38,9 +39,7 @@ test "a save whose moves are out of order, far off or not allowed loads as a gam
 }
 
 test "a rerun with the shopkeeper's own round is the year that really happened" {
-  var game = Game(5)
-  for product in copy game.shop.on_sale { game.decide(:set_round(product, :quarterly)) }
-  game.pass_days(50)
+  var game = game_counting(:quarterly, day: 50, seed: 5)
   game.decide(:open_line(:tapes))
   game.decide(:set_round(:tapes, :quarterly))
   game.decide(:set_level(:hinges, 20))

@@ -12,6 +12,7 @@ import ./model { Model, builders_price, logged_on, units }
 import ./outcome { Outcome }
 import ./products { Product }
 import ./review { review_of }
+import ./sample_games { count_every_line }
 
 const look_alikes: List<(Product, Product)> = [
   (:short_screws, :long_screws), (:long_screws, :short_screws),
@@ -302,10 +303,7 @@ test "in a grown shop too, the rerun with the shopkeeper's own round is the year
     decision = whim(edit dice, product)
     if decision is not :count(_) | :hunt(_) { game.decide(decision) }
     game.decide(pick(edit dice, [Decision.promise, :promise, :decline, :buy(:builders_desk)]))
-    for line in books_of(game.shop).lines {
-      if line.round != round { game.decide(:set_round(line.product, round)) }
-    }
-
+    count_every_line(edit game, round)
     game.pass_days(1)
   }
 

@@ -1,3 +1,4 @@
+import ./sample_games { game_counting }
 import ./trade { Today }
 
 // A shop that sells only hinges, and never counts them.
@@ -44,9 +45,9 @@ test "profit, less investments, is what the shop's worth has grown by" {
 }
 
 test "a better round is named only if it beats the shopkeeper" {
-  var idle = Game(1), careful = Game(1)
+  var idle = Game(1)
   best = finish_year(edit idle).better_round() else panic("counting beats never counting")
-  for product in idle.shop.on_sale { careful.decide(:set_round(product, best.round)) }
+  var careful = game_counting(best.round)
   review = finish_year(edit careful)
   expect review.outcome == best.outcome and review.better_round() is none
 }

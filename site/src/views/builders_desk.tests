@@ -1,6 +1,7 @@
 import test_tabs { BrowserTab, becomes_true, css, open_tab, wait }
-import ../helpers { desk_on, game_on, numbers, open_game, open_on_phone, stored_save }
+import ../helpers { numbers, open_game, open_on_phone, stored_save }
 import ../rules/line { Level }
+import ../rules/sample_games { game_on, game_with }
 
 with test_tabs
 
@@ -37,7 +38,7 @@ test "the card gives each day's boxes, and says which would come too late" {
     (16, [77, 81], "12 on Mar 19 12 on Mar 23, too late"),
     (12, [81, 81], "24 on Mar 23, too late"),
   )
-  var game = desk_on(71)
+  var game = game_with(:builders_desk, day: 71)
   game.decide(:set_level(:hammers, level))
   game.pass_days(4)
   game.decide(:set_level(:hammers, 24))
@@ -49,7 +50,7 @@ test "the card gives each day's boxes, and says which would come too late" {
 }
 
 test "he waits while the shelf is counted from the card, and the lost box is hunted" {
-  tab = open_game(desk_on(7))
+  tab = open_game(game_with(:builders_desk, day: 7))
   tab.click(css(".bay-hammers"))
   tab.click("Count first · $20")
   expect numbers(tab, "#wages, .prospects .figure") == [20, 6]
@@ -62,7 +63,7 @@ test "he waits while the shelf is counted from the card, and the lost box is hun
 }
 
 test "a call is declined by its button, or by dropping the line" {
-  tab = open_game(desk_on(7))
+  tab = open_game(game_with(:builders_desk, day: 7))
   for button in each<List<Text>>(
     ["Decline"],
     ["Drop this line", "Drop it", "Stock bay 5", "Stock Hinges for $300"],
@@ -105,7 +106,7 @@ test "ten presses of +1 week end at the first call, which holds the day in every
 
 test "an answer frees the day in every tab, and doesn't start the clock" {
   set_time_limit(120s)
-  (first, second) = (open_game(desk_on(6)), open_tab("/"))
+  (first, second) = (open_game(game_with(:builders_desk, day: 6)), open_tab("/"))
   first.click("Trade")
   wait(1s)
   first.press("p")
@@ -128,7 +129,7 @@ test "an answer frees the day in every tab, and doesn't start the clock" {
 }
 
 test "a reload and a second tab show the same card, and one answer does for both" {
-  first = open_game(desk_on(3))
+  first = open_game(game_with(:builders_desk, day: 3))
   first.click("+1 week")
   first.reload()
   second = open_tab("/")
@@ -143,7 +144,7 @@ test "a reload and a second tab show the same card, and one answer does for both
 }
 
 test "a promise shows on its own bay and clipboard, and holds the line until he has come" {
-  tab = open_game(desk_on(7))
+  tab = open_game(game_with(:builders_desk, day: 7))
   expect tab.texts(css(".bay-hinges .bay-news")) == ["Stock OK"]
   tab.click("Drop this line")
   expect tab.has_text(css("dialog"), "This declines the builder's call.")
@@ -161,7 +162,7 @@ test "a promise shows on its own bay and clipboard, and holds the line until he 
 }
 
 test "a line that's promised in one tab isn't dropped by a question that was open in another" {
-  (first, second) = (open_game(desk_on(7)), open_tab("/"))
+  (first, second) = (open_game(game_with(:builders_desk, day: 7)), open_tab("/"))
   first.click("Drop this line")
   expect first.is_visible("Drop it")
   second.click("Promise")
@@ -170,7 +171,7 @@ test "a line that's promised in one tab isn't dropped by a question that was ope
 }
 
 test "a forfeit stops the clock on the next morning, and only then" {
-  tab = open_game(desk_on(7))
+  tab = open_game(game_with(:builders_desk, day: 7))
   tab.click("Promise")
   tab.click(each("Trade", "+1 week"))
   wait(5s)
@@ -183,7 +184,7 @@ test "a forfeit stops the clock on the next morning, and only then" {
 }
 
 test "a kept promise is told once, and doesn't stop the clock" {
-  var game = desk_on(7)
+  var game = game_with(:builders_desk, day: 7)
   game.decide(:promise)
   game.pass_days(4)
   game.decide(:hunt(:hinges))
@@ -198,7 +199,7 @@ test "a kept promise is told once, and doesn't stop the clock" {
 }
 
 test "on a phone, a call brings the whole card into sight, with buttons that fit a thumb" {
-  tab = open_game(desk_on(3))
+  tab = open_game(game_with(:builders_desk, day: 3))
   tab.resize(360, 640)
   tab.click(css(".bay-hammers"))
   wait(1s)
@@ -262,7 +263,7 @@ test "at every call, a press counts just if it began after the first second, whe
   pointer = each(Pointer.all)
   (begins, lasts) = each((0ms, 50ms), (0ms, 1500ms), (950ms, 100ms), (1050ms, 0ms))
   is_early = begins < 1s
-  (tab, other) = (open_on_phone(desk_on(0)), open_tab("/"))
+  (tab, other) = (open_on_phone(game_with(:builders_desk)), open_tab("/"))
   for i, caller in [tab, other, tab] {
     while not tab.is_visible("Promise") { caller.press("w") }
     saved = stored_save(tab)

@@ -1,6 +1,7 @@
 import test_tabs { css, wait }
-import ../helpers { game_on, has_saved, numbers, open_game }
+import ../helpers { has_saved, numbers, open_game }
 import ../rules/game { Game }
+import ../rules/sample_games { game_counting, game_on }
 
 with test_tabs
 
@@ -33,11 +34,7 @@ test "equipment is bought once, and only with cash in hand" {
 }
 
 test "an extension adds three free bays" {
-  var game = game_on(0)
-  game.decide(:open_line(:padlocks))
-  for product in copy game.shop.on_sale { game.decide(:set_round(product, :four_weekly)) }
-  game.pass_days(360)
-  tab = open_game(game)
+  tab = open_game(game_counting(:four_weekly, new_lines: [:padlocks], day: 360))
   cash = numbers(tab, "#cash")[0]
   tab.click(css(".extend"))
   expect numbers(tab, "#cash") == [cash - 8000] and tab.count(css(".bay.free")) == 1 + 3
@@ -68,12 +65,8 @@ test "dropping a line that has just been counted doesn't ask for another count's
 
 // This shop can afford anything, and its hinges have long been on the books and off the shelf.
 fn rich_game() -> Game {
-  var game = game_on(0)
-  game.decide(:open_line(:padlocks))
-  for product in game.shop.on_sale.filter(it => it != :hinges) {
-    game.decide(:set_round(product, :four_weekly))
-  }
-
+  var game = game_counting(:four_weekly, new_lines: [:padlocks])
+  game.decide(:set_round(:hinges, :no_round))
   game.pass_days(360)
   game
 }

@@ -1,5 +1,6 @@
 import test_tabs { css }
-import ../helpers { game_on, heights, numbers, open_game }
+import ../helpers { heights, numbers, open_game }
+import ../rules/sample_games { game_on }
 
 with test_tabs
 

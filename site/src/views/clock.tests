@@ -1,7 +1,8 @@
 // Undo, which sits in the clock's bar.
 import test_tabs { BoundingBox, BrowserTab, css, open_tab, wait }
-import ../helpers { desk_on, game_on, has_saved, numbers, open_game }
+import ../helpers { has_saved, numbers, open_game }
 import ../rules/game { Game }
+import ../rules/sample_games { game_counting, game_on, game_with }
 
 with test_tabs
 
@@ -88,9 +89,7 @@ test "a paid look at a shelf has no Undo, and ends the offer before it" {
 // Finds a shop with six bays that has just $9,000 on some morning.
 fn with_nine_thousand() -> Game {
   for seed in 0..1000 {
-    var game = Game(seed)
-    game.decide(:open_line(:padlocks))
-    for product in copy game.shop.on_sale { game.decide(:set_round(product, :four_weekly)) }
+    var game = game_counting(:four_weekly, new_lines: [:padlocks], seed: seed)
     while game.shop.day < 350 {
       game.pass_days(1)
       if game.shop.accounts.cash() == 9000 { return game }
@@ -134,7 +133,7 @@ test "equipment stops the clock, whichever tab keeps it, and a count doesn't" {
 }
 
 test "a builder is still waiting after a purchase is undone, and his answer has no Undo" {
-  tab = open_game(desk_on(7))
+  tab = open_game(game_with(:builders_desk, day: 7))
   before = tab.screen()
   tab.click("Buy Silence alarm for $400")
   tab.click("Undo Silence alarm for $400")

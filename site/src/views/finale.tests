@@ -1,5 +1,6 @@
 import test_tabs { css, wait }
-import ../helpers { game_on, missed_in, numbers, open_game }
+import ../helpers { missed_in, numbers, open_game }
+import ../rules/sample_games { game_on }
 
 with test_tabs
 

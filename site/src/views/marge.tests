@@ -1,7 +1,7 @@
 import test_tabs { css, wait }
-import ../helpers { desk_on, game_on, open_game, promising }
+import ../helpers { open_game }
 import ../rules/books { books_of }
-import ../rules/game { Game }
+import ../rules/sample_games { game_counting, game_on, game_with, promising }
 import ../rules/shop { Shop }
 
 with test_tabs
@@ -30,7 +30,7 @@ test "she doesn't stop the clock again for a shopkeeper who ignores her" {
 }
 
 test "she offers a count after a forfeit, until it's made or the shop trades on" {
-  var game = desk_on(7)
+  var game = game_with(:builders_desk, day: 7)
   game.decide(:promise)
   game.pass_days(5)
   tab = open_game(game)
@@ -65,26 +65,21 @@ test "a forfeit on the year's last day is told at once, and she offers its count
   expect tab.texts(css("#date")) == ["Jan 8"]
 }
 
-// A shop that stocks these lines on Jan 1, and counts every line every four weeks.
-fn counting_until(day: Int, seed: Int, new_lines: [Product] = []) -> Game {
-  var game = Game(seed)
-  for product in new_lines { game.decide(:open_line(product)) }
-  for product in copy game.shop.on_sale { game.decide(:set_round(product, :four_weekly)) }
-  game.pass_days(day)
-  game
-}
-
 test "she doesn't blame the till for a line that has no look-alike on sale" {
   (game, date, line) = each(
-    (counting_until(31, 40), "Feb 1", "Hinges"),
-    (counting_until(84, 125, [:white_paint]), "Mar 26", "White paint"),
+    (game_counting(:four_weekly, day: 31, seed: 40), "Feb 1", "Hinges"),
+    (
+      game_counting(:four_weekly, new_lines: [:white_paint], day: 84, seed: 125),
+      "Mar 26",
+      "White paint",
+    ),
   )
   expect open_game(game).texts(css("#date, #remark"))
     == [date, "It says we have less than no {line}. A count would tell us why."]
 }
 
 test "she wonders about the till until the look-alike is dropped" {
-  tab = open_game(counting_until(31, 3))
+  tab = open_game(game_counting(:four_weekly, day: 31, seed: 3))
   expect tab.texts(css("#date, #remark")) == [
     "Feb 1",
     "It says we have less than no Screws #10. Someone may be ringing up the wrong thing.",

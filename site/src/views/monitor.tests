@@ -1,7 +1,8 @@
 import test_tabs { css }
-import ../helpers { game_on, open_game }
+import ../helpers { open_game }
 import ../rules/calendar { date }
 import ../rules/line { Level }
+import ../rules/sample_games { game_on }
 
 with test_tabs
 

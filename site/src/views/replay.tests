@@ -1,9 +1,10 @@
 import test_tabs { css, wait }
-import ../helpers { game_on, heights, missed_in, numbers, open_game }
+import ../helpers { heights, missed_in, numbers, open_game }
 import ../rules/calendar { date }
 import ../rules/game { Game }
 import ../rules/mistakes { Cause }
 import ../rules/products { Product }
+import ../rules/sample_games { count_every_line, game_on }
 import ../rules/trade { Today }
 
 with test_tabs
@@ -101,10 +102,7 @@ fn grown_game() -> Game {
       game.decide(:open_line(product))
     }
 
-    if day % 91 == 0 {
-      for product in Product.all { game.decide(:set_round(product, :four_weekly)) }
-    }
-
+    if day % 91 == 0 { count_every_line(edit game, :four_weekly) }
     if day == 728 + 100 { game.decide(:drop_line(:hammers)) }
     if day == 728 + 200 { game.decide(:open_line(:hammers)) }
     game.pass_days(1)

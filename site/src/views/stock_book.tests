@@ -1,6 +1,6 @@
 import test_tabs { css }
-import ../helpers { game_on, numbers, open_game }
-import ../rules/game { Game }
+import ../helpers { numbers, open_game }
+import ../rules/sample_games { game_on, game_with }
 
 with test_tabs
 
@@ -48,10 +48,7 @@ test "the bay and the stock book both give the days since the last sale" {
 }
 
 test "a line that has never sold has been quiet for every day that it has traded" {
-  var game = Game(100)
-  game.decide(:buy(:silence_alarm))
-  game.pass_days(6)
-  tab = open_game(game)
+  tab = open_game(game_with(:silence_alarm, day: 6, seed: 100))
   expect tab.texts(css(".bay-hammers .quiet")) == ["Quiet 6d"]
   expect tab.has_text(css(".owned"), "shown stock, unsold and uncounted, for 6 days in a row")
   tab.click("Stock book")

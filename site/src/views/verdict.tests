@@ -1,25 +1,18 @@
 import test_tabs { css }
-import ../helpers { game_on, missed_in, numbers, open_game, year_with_builders }
-import ../rules/game { Game }
+import ../helpers { missed_in, numbers, open_game }
 import ../rules/line { Round }
+import ../rules/sample_games { game_counting, game_on, year_with_builders }
 
 with test_tabs
 
-fn year_with(round: Round) -> Game {
-  var game = game_on(0)
-  for product in copy game.shop.on_sale { game.decide(:set_round(product, round)) }
-  game.pass_days(364)
-  game
-}
-
 // The shop begins with $2,500, and stock that cost $336.
 fn profit_with(round: Round) -> Int {
-  shop = year_with(round).shop
+  shop = game_counting(round, day: 364).shop
   shop.accounts.cash() + shop.lines.sum(line => line.stock.shelf * line.product.cost) - 2836
 }
 
 test "each bar is the profit of really playing the year with that round" {
-  tab = open_game(year_with(:weekly))
+  tab = open_game(game_counting(:weekly, day: 364))
   profits = [profit_with(:weekly)] + Round.all.map(profit_with)
   expect numbers(tab, ".verdict li b") == profits
   for i, profit in profits {
@@ -36,14 +29,14 @@ test "each bar is the profit of really playing the year with that round" {
 }
 
 test "the accounts add up to the profit" {
-  game = year_with(:weekly)
+  game = game_counting(:weekly, day: 364)
   sums = numbers(open_game(game), ".accounts dd")
   expect sums[..6].sum() == sums[6] and sums[6] == profit_with(:weekly)
   expect (sums[3], sums[5], sums[7], sums[8]) == (-52 * 85, -52 * 90, 0, game.shop.accounts.cash())
 }
 
 test "the table puts the worst line first, and its columns add up to the year" {
-  game = year_with(:quarterly)
+  game = game_counting(:quarterly, day: 364)
   tab = open_game(game)
   unseen = numbers(tab, ".line-results td b")
   expect unseen.size == 4 and unseen == unseen.sorted().reversed()
@@ -57,9 +50,9 @@ test "the table puts the worst line first, and its columns add up to the year" {
 }
 
 test "each bar is labeled with its own wages and missed sales" {
-  labels = open_game(year_with(:weekly)).texts(css(".verdict li small"))
+  labels = open_game(game_counting(:weekly, day: 364)).texts(css(".verdict li small"))
   for i, wages in ["$0", "$340", "$1,105", "$2,210", "$4,420"] {
-    missed = missed_in(year_with(Round.all[i]))
+    missed = missed_in(game_counting(Round.all[i], day: 364))
     expect labels[i + 1] == "{wages} in wages, ${missed.with_commas()} missed"
   }
 
@@ -67,7 +60,7 @@ test "each bar is labeled with its own wages and missed sales" {
 }
 
 test "the table and the chart's legend give the days on which stock was only on the books" {
-  game = year_with(:quarterly)
+  game = game_counting(:quarterly, day: 364)
   days =
     game.shop.diary(:hinges).closings.count(it => it.audit.recorded > 0 and it.audit.shelf == 0)
   tab = open_game(game)

@@ -1,5 +1,6 @@
 import test_tabs { BrowserTab, css, wait }
-import ../helpers { game_on, numbers, open_game, year_with_builders }
+import ../helpers { numbers, open_game }
+import ../rules/sample_games { game_on, year_with_builders }
 
 with test_tabs
 
