@@ -1,4 +1,4 @@
-import test_tabs { BrowserTab, css }
+import test_tabs { BrowserTab, css, wait }
 import ./helpers { has_saved, open_game, stored_save }
 import ./rules/sample_games { count_every_line, game_on, game_with }
 
@@ -62,4 +62,23 @@ test "the arrow keys still choose a round" {
   tab.reload()
   tab.click("Stock book")
   expect tab.value(list) == "quarterly"
+}
+
+test "the keys count, skip and trade, but not behind the instructions" {
+  tab = open_game(game_on(0))
+  for key in ["c", "c", "w", "p"] { tab.press(key) }
+  expect tab.texts(css("#date, #wages")) == ["Jan 8", "$20"] and tab.is_visible("Pause")
+  tab.click("How to play")
+  tab.press("w")
+  wait(2s)
+  tab.click("Back to the shop")
+  expect tab.texts(css("#date")) == ["Jan 8"]
+}
+
+test "a key pressed in the replay doesn't start the next year's clock" {
+  tab = open_game(game_on(364))
+  tab.press("p")
+  tab.click("Open year 2")
+  wait(1s)
+  expect tab.texts(css("#date")) == ["Jan 1"] and tab.bounding_box(css("#top")).y == 0.0
 }

@@ -37,6 +37,15 @@ test "it closes when another tab starts a new game, which keeps its hinges" {
   }
 }
 
+test "a line that's promised in one tab isn't dropped by a question that was open in another" {
+  (first, second) = (open_game(game_with(:builders_desk, day: 7)), open_tab("/"))
+  first.click("Drop this line")
+  expect first.is_visible("Drop it")
+  second.click("Promise")
+  expect not first.is_visible("Drop it") and first.is_disabled("Drop this line")
+  for tab in [first, second] { expect tab.texts(css(".promised")) == ["15 promised Jan 12"] }
+}
+
 // The buttons that ask a question, and the answers that go ahead.
 const questions: List<(Text, Text)> = [("Drop this line", "Drop it"), ("New game", "Start over")]
 

@@ -1,4 +1,4 @@
-// What the page does with a save that it can't promise to bring back as it was.
+// A saved game comes back as it was left, or the page says that it may not have.
 import json
 import test_tabs { BrowserTab, css, open_tab, wait }
 import ./helpers { numbers, open_game, open_save, store_save, stored_save, unmarked_save }
@@ -8,6 +8,23 @@ import ./rules/sample_games { game_on }
 with test_tabs
 
 const unread = "Your saved game couldn't be read, so this will be a new one."
+
+test "a reload brings back the same game, paused" {
+  tab = open_tab("/")
+  tab.click("Take the keys")
+  tab.click("+1 week")
+  before = tab.screen()
+  tab.click("Trade")
+  tab.reload()
+  wait(2s)
+  expect tab.screen() == before
+}
+
+test "a damaged save starts a new game" {
+  tab = open_save(each("nonsense", `{"seed":1,"day":99999999,"moves":[]}`))
+  tab.click("Take the keys")
+  expect tab.texts(css("#date, #cash")) == ["Jan 1", "$2,500"]
+}
 
 test "an old save loads with a notice, even if its figures are the same, and can be given up" {
   tab = open_save(unmarked_save(5, 100, [

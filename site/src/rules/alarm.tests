@@ -1,10 +1,18 @@
 // When the silence alarm pays for a count.
 import ./books { books_of }
 import ./decisions { carry_out }
-import ./game { Game }
+import ./game
 import ./mistakes { Mistake }
 import ./sample_games { game_with }
 import ./shop { Shop }
+
+test "the silence alarm counts a line that shows stock after six days without a sale" {
+  var shop = Shop(1)
+  shop.gear = [:silence_alarm]
+  shop.line(:hammers).stock.suffer(Mistake { day: 0, cause: :stolen, units: 12 })
+  while shop.day < 12 { shop.pass_day() }
+  expect shop.line(:hammers).stock.counts.map(count => count.day) == [6]
+}
 
 test "the wait for a new line's first delivery doesn't set off the alarm" {
   var game = game_with(:silence_alarm, seed: 3)

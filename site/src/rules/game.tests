@@ -1,4 +1,3 @@
-import ./pinned { first_release_save }
 import ./sample_games { game_counting }
 
 test "a saved game comes back exactly as it was" (seed: u32, steps: List<(Decision, u8)>) {
@@ -20,14 +19,6 @@ test "a save tells the end of one year from the start of the next" {
   game.decide(:next_year)
   game.decide(:count(:hinges))
   expect game.shop.year == 2 and restore(game.saved()) == game
-}
-
-// A save holds no figures, so if these change, mark the rules as changed. README.md says how.
-test "a save from the first release has these figures under the present rules" {
-  shop = restore(json.decode<Saved>(first_release_save())).shop
-  stocks = shop.on_sale.map(product => shop.line(product).stock)
-  expect shop.accounts.cash() == 6904
-  expect stocks.map(stock => (stock.recorded, stock.shelf)) == [(11, 9), (8, 8), (2, 26), (11, 8)]
 }
 
 test "a save whose moves are out of order, far off or not allowed loads as a game that saves" (

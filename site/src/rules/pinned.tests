@@ -1,5 +1,6 @@
-// Pins what the rules make of four long saves. A save holds no figures, so if these change, so do
-// the games that people have saved. README.md says what to do then.
+// Pins what the rules make of four long saves, and of one from the first release. A save holds no
+// figures, so if these change, so do the games that people have saved. README.md says what to do.
+import json
 import ./builders { Status }
 import ./decisions { Decision }
 import ./game { Game, Move, Saved, present_rules, restore }
@@ -103,4 +104,11 @@ pub fn first_release_save() -> Text {
     `{"day":400,"decision":{"drop_line":"hammers"}}`,
   ]
   `{"seed":77,"day":700,"moves":[` + moves.join(",") + "]\}"
+}
+
+test "a save from the first release has these figures under the present rules" {
+  shop = restore(json.decode<Saved>(first_release_save())).shop
+  stocks = shop.on_sale.map(product => shop.line(product).stock)
+  expect shop.accounts.cash() == 6904
+  expect stocks.map(stock => (stock.recorded, stock.shelf)) == [(11, 9), (8, 8), (2, 26), (11, 8)]
 }

@@ -27,14 +27,6 @@ test "a round skips a line that was counted by hand that morning" {
   expect count_days(shop, :hinges) == [6]
 }
 
-test "the silence alarm counts a line that shows stock after six days without a sale" {
-  var shop = Shop(1)
-  shop.gear = [:silence_alarm]
-  shop.line(:hammers).stock.suffer(Mistake { day: 0, cause: :stolen, units: 12 })
-  pass_days(edit shop, 12)
-  expect count_days(shop, :hammers) == [6]
-}
-
 test "a week's bills are the rent on every bay, and storage on what the books show" {
   var shop = Shop(1)
   shop.on_sale = []

@@ -161,15 +161,6 @@ test "a promise shows on its own bay and clipboard, and holds the line until he 
   expect tab.count(css(".promise, .promised")) == 0 and not tab.is_disabled("Drop this line")
 }
 
-test "a line that's promised in one tab isn't dropped by a question that was open in another" {
-  (first, second) = (open_game(game_with(:builders_desk, day: 7)), open_tab("/"))
-  first.click("Drop this line")
-  expect first.is_visible("Drop it")
-  second.click("Promise")
-  expect not first.is_visible("Drop it") and first.is_disabled("Drop this line")
-  for tab in [first, second] { expect tab.texts(css(".promised")) == ["15 promised Jan 12"] }
-}
-
 test "a forfeit stops the clock on the next morning, and only then" {
   tab = open_game(game_with(:builders_desk, day: 7))
   tab.click("Promise")

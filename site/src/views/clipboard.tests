@@ -1,4 +1,4 @@
-import test_tabs { css }
+import test_tabs { css, wait }
 import ../helpers { heights, numbers, open_game }
 import ../rules/sample_games { game_on }
 
@@ -19,7 +19,7 @@ test "paying for a count shows the empty shelf and its cause, and sets off an or
   expect numbers(tab, ".bay-hinges .figure") == [0] and tab.count(css(".bay-hinges .unit")) == 0
 
   tab.click("Trade")
-  test_tabs.wait(300ms)
+  wait(300ms)
   expect tab.is_visible(css(".bay-hinges .bay-news span", text: "12 due Feb 4"))
 }
 
@@ -50,4 +50,26 @@ test "the clipboard's chart draws the record, and not the shelf" {
   expect tab.attribute(css(".level-line"), "d") == "M0 8H364"
   expect tab.attribute(css(".plot svg"), "viewBox") == "0 -24 364 24"
   expect numbers(tab, ".tick") == [0, 12, 24]
+}
+
+test "dropping a line asks first, and every line can go" {
+  tab = open_game(game_on(0))
+  tab.click("Drop this line")
+  tab.click("Keep it")
+  expect tab.count(css(".bay.free")) == 2
+  for _ in 0..4 {
+    tab.click("Drop this line")
+    tab.click("Drop it")
+  }
+
+  // The stock cost $336, and the four counts cost $85.
+  expect numbers(tab, "#cash") == [2500 + 168 - 85] and tab.count(css(".bay.free")) == 6
+  expect tab.is_visible("Nothing is on sale. Stock a free bay.")
+}
+
+test "dropping a line that has just been counted doesn't ask for another count's wage" {
+  tab = open_game(game_on(0))
+  tab.click("Count · $20")
+  tab.click("Drop this line")
+  expect tab.has_text(css("dialog"), "half its cost") and not tab.has_text(css("dialog"), "You pay")
 }

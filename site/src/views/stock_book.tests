@@ -1,4 +1,4 @@
-import test_tabs { css }
+import test_tabs { css, wait }
 import ../helpers { numbers, open_game }
 import ../rules/sample_games { game_on, game_with }
 
@@ -33,7 +33,7 @@ test "a half-typed level survives the passing days" {
   tab.click("Stock book")
   tab.click("Trade")
   tab.type("Level for Hammers", "2")
-  test_tabs.wait(2s)
+  wait(2s)
   expect tab.value("Level for Hammers") == "2"
 }
 

@@ -1,8 +1,8 @@
-// Undo, which sits in the clock's bar.
+// Undo on the page: when it's offered, what it brings back, and where its button is.
 import test_tabs { BoundingBox, BrowserTab, css, open_tab, wait }
-import ../helpers { has_saved, numbers, open_game }
-import ../rules/game { Game }
-import ../rules/sample_games { game_counting, game_on, game_with }
+import ./helpers { has_saved, numbers, open_game }
+import ./rules/game { Game }
+import ./rules/sample_games { game_counting, game_on, game_with }
 
 with test_tabs
 
@@ -118,18 +118,6 @@ test "taking over next door stops the clock, and undoing it leaves the rent as i
   tab.click("+1 week")
   expect game.shop.accounts.rent == rent + 90
   expect numbers(tab, "#cash") == [game.shop.accounts.cash()] and has_saved(tab, game)
-}
-
-test "equipment stops the clock, whichever tab keeps it, and a count doesn't" {
-  (tab, other) = (open_game(game_on(0)), open_tab("/"))
-  tab.click("Trade")
-  tab.click("Count · $20")
-  expect tab.is_visible("Pause")
-  each(tab, other).click("Buy Silence alarm for $400")
-  wait(2s)
-  for it in [tab, other] {
-    expect it.texts(css("#date, .undo span, .run")) == ["Jan 1", "Silence alarm", "Trade"]
-  }
 }
 
 test "a builder is still waiting after a purchase is undone, and his answer has no Undo" {
