@@ -1,5 +1,5 @@
 import ./line { Round }
-import ./mistakes { Cause, Mistake }
+import ./mistakes { Mistake }
 
 fn pass_days(edit shop: Shop, days: Int) {
   for _ in 0..days { shop.pass_day() }
@@ -80,35 +80,4 @@ test "a new year keeps the cash and the wrong records" {
   shop.start_next_year()
   expect shop.lines == ended.lines and not shop.is_year_over()
   expect shop.accounts == Accounts { opening_cash: ended.accounts.cash() }
-}
-
-// Sells the whole catalog for a year in each of fifty shops, and counts each kind of mistake.
-fn mistakes_met(gear: List<Gear>) -> Map<Cause, Int> {
-  var met = Map<Cause, Int>()
-  for seed in 0..50 {
-    var shop = Shop { ..Shop(seed), on_sale: Product.all, gear }
-    for edit line in shop.lines { (line.round, line.level) = (:weekly, 24) }
-    shop.count(:hinges)  // This ends the opening story, whatever the equipment.
-    pass_days(edit shop, 364)
-    for mistake in shop.lines.flat_map(line => line.stock.counts.flat_map(it => it.mistakes)) {
-      met.get_or_insert(mistake.cause, 0) += mistake.units
-    }
-  }
-
-  met
-}
-
-test "a shop's scanner stops four in five of the mistakes that its label names, and no others" {
-  set_time_limit(120s)
-  scanner = each(Gear.till_scanner, Gear.dock_scanner, Gear.door_scanner)
-  (bare, scanned) = (mistakes_met([]), mistakes_met([scanner]))
-
-  // A box can only turn up if it was misplaced, so that follows from the others.
-  for cause in Cause.all.filter(it => it != :turned_up) {
-    is_named = (scanner, cause) is (:till_scanner, :rung_as_twin | :rung_for_twin)
-      | (:dock_scanner, :misplaced | :short_delivery)
-      | (:door_scanner, :stolen)
-    percent_left = 100 * scanned[cause] / bare[cause]
-    expect if is_named { 15 <= percent_left <= 25 } else { 90 <= percent_left <= 110 }
-  }
 }

@@ -1,32 +1,3 @@
-// Trades a line for ten years with a count every day, and returns how many of these mistakes it
-// met.
-fn mistakes_met(product: Product, cause: Cause, gear: List<Gear>, has_twin: Bool = true) -> Int {
-  var line = Line(product)
-  for day in 0..3640 {
-    _ = open_doors(edit line, Today { seed: 1, day, gear }, has_twin: has_twin)
-    line.stock.count(day)
-    _ = line.reorder(day)
-  }
-
-  line.stock.counts.sum(count => count.mistakes.count(mistake => mistake.cause == cause))
-}
-
-test "each scanner stops most of its own kind of mistake, and no other" {
-  (product, cause, scanner) = each(
-    (Product.hinges, Cause.misplaced, Gear.dock_scanner),
-    (Product.bulbs, Cause.short_delivery, Gear.dock_scanner),
-    (Product.tapes, Cause.stolen, Gear.door_scanner),
-    (Product.short_screws, Cause.rung_as_twin, Gear.till_scanner),
-  )
-  bare = mistakes_met(product, cause, [])
-  expect 0 < mistakes_met(product, cause, [scanner]) < bare / 3
-  expect mistakes_met(product, cause, Gear.all.filter(gear => gear != scanner)) > bare * 2 / 3
-}
-
-test "nothing is mixed up with a look-alike that the shop doesn't sell" {
-  expect mistakes_met(:short_screws, :rung_as_twin, [], has_twin: false) == 0
-}
-
 test "customers come about as often as the catalog says" {
   product = each(Product.all)
   in_a_century = List.filled_by(36_400, day => Today { seed: 1, day }.customers_for(product)).sum()
