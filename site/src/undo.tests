@@ -2,7 +2,7 @@
 import test_tabs { BoundingBox, BrowserTab, css, open_tab, wait }
 import ./helpers { has_saved, numbers, open_game }
 import ./rules/game { Game }
-import ./rules/sample_games { game_counting, game_on, game_with }
+import ./rules/sample_games { game_counting, game_on, game_with, padlock_shop_after }
 
 with test_tabs
 
@@ -41,6 +41,14 @@ test "two purchases are undone one at a time, and the line isn't in the year's r
   for _ in 0..52 { tab.press("w") }
   expect tab.is_visible("Open year 2")
   expect tab.has_text(css("main"), "Hammers") and not tab.has_text(css("main"), "Padlocks")
+}
+
+test "when a new line is undone, the clipboard goes back to the first line" {
+  tab = open_game(game_on(0))
+  for button in ["Stock bay 5", "Stock Light bulbs for $500"] { tab.click(button) }
+  expect tab.texts(css("#clipboard h2")) == ["Light bulbs"]
+  tab.click(css(undo))
+  expect tab.texts(css("#cash, #clipboard h2")) == ["$2,500", "Hinges"]
 }
 
 test "looking around keeps the offer, and a free decision ends it for good" {
@@ -118,6 +126,21 @@ test "taking over next door stops the clock, and undoing it leaves the rent as i
   tab.click("+1 week")
   expect game.shop.accounts.rent == rent + 90
   expect numbers(tab, "#cash") == [game.shop.accounts.cash()] and has_saved(tab, game)
+}
+
+test "the second extension costs more and is the last, and each is undone at its own price" {
+  var game = padlock_shop_after(3)
+  game.decide(:next_year)
+  tab = open_game(game)
+  expect tab.is_visible("Year 4 of 5") and offer(tab) == ["$29,391"]
+  tab.click(css(".extend"))
+  expect numbers(tab, "#cash") == [21_391] and tab.has_text(css(".extend"), "for $18,000,")
+  tab.click(css(".extend"))
+  expect offer(tab) == ["$3,391", "Undo · $18,000", "Take over next door"]
+  expect tab.count(css(".bay")) == 12 and tab.count(css(".extend")) == 0
+  tab.click(css(undo))
+  expect offer(tab) == ["$21,391", "Undo · $8,000", "Take over next door"]
+  expect tab.count(css(".bay:not(.extend)")) == 9
 }
 
 test "a builder is still waiting after a purchase is undone, and his answer has no Undo" {

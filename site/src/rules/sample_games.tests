@@ -35,6 +35,17 @@ pub fn game_counting(round: Round, new_lines: [Product] = [], day: Int = 0, seed
   game
 }
 
+// This shop stocked padlocks, counted every four weeks, and did nothing else for these years.
+pub fn padlock_shop_after(years: Int) -> Game {
+  var game = game_counting(:four_weekly, new_lines: [:padlocks], day: 364)
+  for _ in 1..years {
+    game.decide(:next_year)
+    game.pass_days(364)
+  }
+
+  game
+}
+
 // Finds a shop that gets such a call in this period, and promises it.
 pub fn promising(period: Int, is_wanted: fn(Call) -> Bool) -> Game {
   opening_lines = Game(0).shop.on_sale

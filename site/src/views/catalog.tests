@@ -24,3 +24,14 @@ test "the clock stops for the catalog, and closing it buys nothing" {
   tab.press("escape")
   expect tab.texts(css("#date, #cash")) == ["Jan 1", "$2,500"] and tab.count(css("dialog")) == 0
 }
+
+test "an offer's badge names its look-alike, or else its weakness" {
+  tab = open_game(game_on(0))
+  tab.click("Stock bay 5")
+  for (line, badge) in [
+    ("White paint", "Looks like Ivory paint"),
+    ("Light bulbs", "Breaks easily"),
+  ] {
+    expect tab.texts(css(".offer:has([aria-label^='Stock {line}']) .badge")) == [badge]
+  }
+}

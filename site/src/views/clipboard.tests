@@ -30,6 +30,25 @@ test "a hunt brings back the lost box" {
   expect numbers(tab, "#wages, .bay-hinges .figure") == [50, 12]
 }
 
+test "hunts that find nothing say so, and go on the overdraft, which Marge notices" {
+  tab = open_game(game_on(0))
+  tab.click("Buy Delivery scanner for $2,400")
+  for (line, price) in [
+    ("hinges", 50), ("short_screws", 55), ("long_screws", 55), ("hammers", 45),
+  ] {
+    tab.click(css(".bay-{line}"))
+    tab.click("Hunt lost boxes · ${price}")
+  }
+
+  expect tab.texts(css("#cash, #wages")) == ["−$105", "$205"]
+  expect tab.texts(css(".slip li, .hunt-result"))
+    == ["No mistakes to account for.", "The hunt on Jan 1 found no lost boxes."]
+  tab.click("Trade")
+  wait(300ms)
+  expect tab.texts(css("#date, #cash, #remark"))
+    == ["Jan 2", "−$49", "We're overdrawn. The bank will cover orders and wages, but nothing new."]
+}
+
 test "settings belong to the line that was picked, and take effect" {
   tab = open_game(game_on(0))
   tab.click(css(".bay-hammers"))

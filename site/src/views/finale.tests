@@ -1,6 +1,6 @@
 import test_tabs { css, wait }
 import ../helpers { missed_in, numbers, open_game }
-import ../rules/sample_games { game_on }
+import ../rules/sample_games { game_on, padlock_shop_after }
 
 with test_tabs
 
@@ -40,4 +40,12 @@ test "the rank is the first thing in year 5's review, and in no other" {
   expect tab.count(css(".final-rank")) == if year == 5 { 1 } else { 0 }
   first = css(if year == 5 { ".final-rank h2" } else { ".headline h2" })
   expect tab.is_focused(first) and 0.0 < tab.bounding_box(first).y < 200.0
+}
+
+test "a middling shop gets its rank, and is told what the next one takes" {
+  tab = open_game(padlock_shop_after(5))
+  expect tab.texts(css(".final-rank h2, .final-rank h2 + p")) == [
+    "“Worth a try on the way home”",
+    "You leave with $50,025 in cash and real stock. They'd say better of you at $70,000.",
+  ]
 }

@@ -29,6 +29,37 @@ test "she doesn't stop the clock again for a shopkeeper who ignores her" {
   expect tab.is_visible("Pause")
 }
 
+const clock_stopped = "Marge has stopped the clock for a word."
+
+test "she says that it was she who stopped the clock, at the fastest speed too" {
+  tab = open_game(game_on(0))
+  for button in ["Fast", "Trade"] { tab.click(button) }
+  wait(730ms)
+  expect tab.texts(css("#date, .run")) == ["Jan 11", "Pause"] and not tab.is_visible(clock_stopped)
+  wait(2s)
+  expect tab.texts(css("#date, .run")) == ["Jan 21", "Trade"] and tab.is_visible(clock_stopped)
+}
+
+test "she doesn't stop the clock if her day went by in a skipped week" {
+  tab = open_game(game_on(0))
+  for _ in 0..4 { tab.press("w") }
+  tab.click("Trade")
+  wait(3s)
+  expect tab.texts(css("#date, .run")) == ["Feb 8", "Pause"] and tab.count(css(".toast")) == 0
+}
+
+test "with nothing to report she makes small talk, which changes after six weeks" {
+  tab = open_game(game_counting(:weekly, new_lines: [:bulbs, :tapes], day: 41))
+  expect tab.texts(css("#date, #remark"))
+    == ["Feb 11", "The computer has never once walked down aisle two."]
+  tab.click("Trade")
+  wait(300ms)
+  expect tab.texts(css("#date, #remark")) == [
+    "Feb 12",
+    "A high reorder level forgives a wrong record, but you pay storage on every spare.",
+  ]
+}
+
 test "she offers a count after a forfeit, until it's made or the shop trades on" {
   var game = game_with(:builders_desk, day: 7)
   game.decide(:promise)

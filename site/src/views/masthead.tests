@@ -25,3 +25,14 @@ test "the instructions explain builders and Undo, and open at their top on a pho
   expect tab.has_text(css("dialog"), "Undo takes back a purchase")
   expect tab.bounding_box(css("dialog h2")).y > 0.0
 }
+
+test "a new game stops the clock and puts the hinges on the clipboard, and keeps the speed" {
+  tab = open_game(game_on(0))
+  for button in [css(".bay-hammers"), "Fast", "Trade", "New game", "Start over"] {
+    tab.click(button)
+  }
+
+  wait(2s)
+  expect tab.texts(css("#date, #cash, #clipboard h2")) == ["Jan 1", "$2,500", "Hinges"]
+  expect tab.texts(css(".segmented [aria-pressed=true]")) == ["Fast"]
+}

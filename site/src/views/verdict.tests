@@ -1,7 +1,8 @@
 import test_tabs { css }
 import ../helpers { missed_in, numbers, open_game }
 import ../rules/line { Round }
-import ../rules/sample_games { game_counting, game_on, year_with_builders }
+import ../rules/products { Product }
+import ../rules/sample_games { count_every_line, game_counting, game_on, year_with_builders }
 
 with test_tabs
 
@@ -26,6 +27,23 @@ test "each bar is the profit of really playing the year with that round" {
   expect tab.is_visible(
     "Counting each line {best.label.lower_ascii()} would have made you ${gain} more."
   )
+}
+
+test "a round that no other would have beaten was well judged" {
+  expect open_game(game_counting(:four_weekly, day: 364)).texts(css(".verdict .answer, .total dd"))
+    == ["You judged it well. No single round for the whole shop would have made more.", "$5,284"]
+}
+
+test "a shop that sells only hammers would have lost less by never counting" {
+  var game = game_on(0)
+  for product in [Product.hinges, :short_screws, :long_screws] { game.decide(:drop_line(product)) }
+  count_every_line(edit game, :weekly)
+  game.pass_days(364)
+  tab = open_game(game)
+  expect tab.texts(css(".verdict .answer, .total dd"))
+    == ["With no counting rounds, you'd have made $776 more.", "−$3,347"]
+  expect tab.has_text(css(".verdict li:nth-child(2)"), "Never")
+  expect numbers(tab, ".verdict li b")[..2] == [-3347, -2571]
 }
 
 test "the accounts add up to the profit" {
