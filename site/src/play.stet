@@ -54,7 +54,7 @@ pub live refund = if @have_rules_changed { none } else { @game.refund() }
 
 pub live books = books_of(@game.shop)
 pub live review = review_of(@game)
-pub live picked_line = @books.lines.get(@books.lines.find_where(it => it.product == @picked) else 0)
+pub live picked_line = @books.line(@picked) else @books.lines.first()
 
 task keep_time {
   run while @is_running
@@ -174,6 +174,12 @@ pub fn decide(decision: Decision) {
   // This leaves time to notice a slip. The catalog has already stopped the clock for a new line.
   if decision is :buy(_) | :extend { @is_running = false }
   save()
+}
+
+// Puts the line on the clipboard too, since that's where the count's slip appears.
+pub fn pick_and_count(product: Product) {
+  pick(product)
+  decide(:count(product))
 }
 
 pub fn undo() {

@@ -42,11 +42,9 @@ pub fn advice_on(books: Books) -> Advice {
   if books.day == 0 { return :welcome }
 
   if books.last_call is some(call)
-      and call.status == :broken
-      and books.day == call.due + 1
-      and books.lines.any(
-        line => line.product == call.product and line.last_count?.day != books.day
-      ) {
+      and call.is_morning_after_forfeit(books.day)
+      and books.sells(call.product)
+      and not books.was_counted_today(call.product) {
     return :let_a_builder_down(call.product)
   }
 

@@ -1,7 +1,7 @@
 // All that the shopkeeper can know during the year. The shop's screen is drawn from this, so the
 // only real figures on it are ones that a count or a hunt has paid for.
 import ./accounts { Accounts }
-import ./builders { Call, promise_of }
+import ./builders { Call, promise_of, waiting_call_of }
 import ./decisions { Decision, is_allowed, price_of }
 import ./gear { Gear }
 import ./line { Level, Round, Hunt }
@@ -37,6 +37,19 @@ pub data Books {
   lines: List<LineBook>,
   last_call: Call?,
 }
+
+// This is none if the product isn't on sale.
+pub fn Books.line(self, product: Product) -> read LineBook? {
+  @lines.first_where(line => line.product == product)
+}
+
+pub fn Books.sells(self, product: Product) -> Bool { @line(product) is not none }
+
+pub fn Books.was_counted_today(self, product: Product) -> Bool {
+  @line(product)?.last_count?.day == @day
+}
+
+pub fn Books.waiting_call(self) -> Call? { waiting_call_of(@last_call) }
 
 pub fn Books.promise(self, product: Product) -> Call? { promise_of(product, @last_call) }
 

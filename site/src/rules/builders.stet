@@ -16,14 +16,24 @@ pub fn Call.price(self) -> Int { @units * @product.price * 3 / 2 }
 // Whether a box that's ordered on the evening of the call would come before he does.
 pub fn Call.leaves_time_to_order(self) -> Bool { @day + @product.lead <= @due }
 
+pub fn Call.is_morning_after_forfeit(self, day: Int) -> Bool {
+  @status == :broken and day == @due + 1
+}
+
 // The clock stops on the morning of a call, and on the one after a forfeit.
 pub fn Call.stops_clock_on(self, day: Int) -> Bool {
-  @status == :waiting or (@status == :broken and day == @due + 1)
+  @status == :waiting or @is_morning_after_forfeit(day)
 }
 
 // What he met when he came. The call is now kept or broken, and the rest is secret until the
 // review.
 pub data Visit { call: Call, recorded: Int, shelf: Int }
+
+// The call that's still to be answered, which can only be the last.
+pub fn waiting_call_of(last_call: Call?) -> Call? {
+  call = try last_call
+  if call.status == :waiting { call } else { none }
+}
 
 // The promise of this product that's still to be settled, which can only be the last call.
 pub fn promise_of(product: Product, last_call: Call?) -> Call? {

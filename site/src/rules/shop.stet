@@ -1,7 +1,7 @@
 // The whole shop, and how a day passes in it.
 import ./accounts { Accounts }
 import ./books { has_same_paperwork }
-import ./builders { Call, Status, call_on, promise_of }
+import ./builders { Call, Status, call_on, promise_of, waiting_call_of }
 import ./calendar { days_in_year }
 import ./gear { Gear, alarm_days }
 import ./line { Line }
@@ -71,10 +71,7 @@ pub fn Shop.diary(self, product: Product) -> edit Diary { @diaries[Int(product)]
 
 pub fn Shop.is_year_over(self) -> Bool { @day >= @year * days_in_year }
 
-pub fn Shop.waiting_call(self) -> Call? {
-  call = try @calls.last()
-  if call.status == :waiting { call } else { none }
-}
+pub fn Shop.waiting_call(self) -> Call? { waiting_call_of(@calls.last()) }
 
 pub fn Shop.mark_call(edit self, status: Status) { @calls[@calls.size - 1].status = status }
 

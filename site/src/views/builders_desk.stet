@@ -11,6 +11,7 @@ import ./goods { Portrait }
 
 pub view BuildersDesk() {
   live last_call = play.books.last_call
+  live waiting_call = play.books.waiting_call()
 
   // The player may have been looking further down the page.
   task show_why_the_clock_stopped {
@@ -23,7 +24,7 @@ pub view BuildersDesk() {
   <section
     id="builders"
     class="builders"
-    class.ringing={@last_call?.status == :waiting}
+    class.ringing={@waiting_call is not none}
     class.broken={@last_call?.status == :broken}
     aria-label="Builders' desk"
     tabindex="-1"
@@ -37,9 +38,8 @@ pub view BuildersDesk() {
         }
       </p>
     </header>
-    if @last_call is some(call) and call.status == :waiting {
-      line = play.books.lines.first_where(it => it.product == call.product)
-        else panic("dropping a line declines its call")
+    if @waiting_call is some(call) {
+      line = play.books.line(call.product) else panic("dropping a line declines its call")
       <Card key={call.day} call={call} line={line}/>
     }
   </section>
@@ -53,11 +53,6 @@ view Card(call: Call, line: LineBook) {
 
   // A key's click has no count, and no pointer began it.
   fn is_meant(click: PointerEvent) -> Bool { @began_in_time or click.click_count == 0 }
-
-  fn count() {
-    play.pick(@product)
-    play.decide(:count(@product))
-  }
 
   <div class="call" on.pointerdown={@began_in_time = not play.is_call_new}>
     <div class="order">
@@ -86,11 +81,11 @@ view Card(call: Call, line: LineBook) {
       <button
         class="look"
         disabled={play.is_call_new or not play.can(:count(@product))}
-        on.click={if is_meant(event) { count() }}
+        on.click={if is_meant(event) { play.pick_and_count(@product) }}
       >
         <Icon name={icons.eye}/>
         // Once it's counted, the record is the shelf, even after a hunt.
-        if line.last_count?.day == call.day {
+        if play.books.was_counted_today(@product) {
           "Counted: {line.recorded} on the shelf"
         } else {
           "Count first · {dollars(play.price(:count(@product)))}"

@@ -6,8 +6,7 @@ import ../rules/products { Product, twin_of }
 import ./goods { Portrait }
 
 pub view Catalog(on.close) {
-  live on_offer =
-    Product.all.filter(product => not play.books.lines.any(line => line.product == product))
+  live on_offer = Product.all.filter(product => not play.books.sells(product))
 
   fn stock(product: Product) {
     play.decide(:open_line(product))

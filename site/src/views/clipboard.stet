@@ -15,8 +15,7 @@ import ./slider { Slider }
 action offer_to_drop(product: Product) {
   skip if running
 
-  is_wanted =
-    play.books.last_call is some(call) and call.status == :waiting and call.product == product
+  is_wanted = play.books.waiting_call()?.product == product
   warning = if is_wanted { " This declines the builder's call." } else { "" }
   wage = play.price(:drop_line(product))
   cost = if wage > 0 { "You pay {dollars(wage)} for a last count. " } else { "" }

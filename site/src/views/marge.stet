@@ -34,7 +34,7 @@ fn remark(advice: Advice, books: Books) -> Text {
     }
     :needs_a_round(product, recorded, found) => "{product.label}: the computer said {recorded}, and I found {found}. It'll drift again. Set a counting round, and I'll look without being asked."
     :below_zero(product) => {
-      guess = if books.lines.any(line => twin_of(product) == line.product) {
+      guess = if twin_of(product) is some(twin) and books.sells(twin) {
         "Someone may be ringing up the wrong thing."
       } else {
         "A count would tell us why."
@@ -51,16 +51,13 @@ fn remark(advice: Advice, books: Books) -> Text {
 pub view Marge() {
   live advice = advice_on(play.books)
 
-  fn count(product: Product) {
-    play.pick(product)
-    play.decide(:count(product))
-  }
-
   <aside class="marge" aria-label="Marge's advice">
     <Face/>
     <p><b>"Marge "</b><span id="remark">{remark(@advice, play.books)}</span></p>
     if @advice is :too_quiet(product, _, _) | :let_a_builder_down(product) {
-      <button on.click={count(product)}>"Go and look · {dollars(product.wage)}"</button>
+      <button on.click={play.pick_and_count(product)}>
+        "Go and look · {dollars(product.wage)}"
+      </button>
     }
   </aside>
 }

@@ -73,6 +73,15 @@ test "she offers a count after a forfeit, until it's made or the shop trades on"
   expect not tab.has_text(css("#remark"), "builder")
 }
 
+test "she offers no such count once the line has been dropped" {
+  var game = game_with(:builders_desk, day: 7)
+  game.decide(:promise)
+  game.pass_days(5)
+  game.decide(:drop_line(:hinges))
+  expect open_game(game).texts(css("#date, #remark"))
+    == ["Jan 13", "We pay rent on an empty bay, same as a full one."]
+}
+
 test "she doesn't say that a promised line won't be ordered, or stop the clock afresh after it" {
   tab = open_game(promising(1, call => call.product == :hinges and call.day == 48))
   expect tab.has_text(css("#remark"), "The computer says twelve, and a builder is counting on it.")
