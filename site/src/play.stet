@@ -17,9 +17,6 @@ pub table Speed | label: Str | day_length: Duration {
   fast          | "Fast"     | 70ms
 }
 
-// A builder's card opens where the bays were, so this long passes before it takes a press.
-const time_to_notice_a_call = 1s
-
 live slot = storage.slot(
   "twelve.game",
   Saved { seed: 0, day: 0, moves: [] },
@@ -36,10 +33,6 @@ pub var is_running = false
 pub var speed = Speed.steady
 var picked = Product.hinges
 
-live waiting_call = @game.shop.waiting_call()
-var noticed_call = @waiting_call
-pub live is_call_new = @waiting_call is not none and @waiting_call != @noticed_call
-
 pub live is_save_unreadable = @slot.is_unreadable
 
 // A save from other rules is shown but not played on, until `carry_on` or `start_over` replaces it.
@@ -47,7 +40,7 @@ pub live have_rules_changed = @slot.found is some(saved) and saved.rules != pres
 pub live lost_decisions = @slot.value.moves.size - @game.saved().moves.size
 
 // A builder who is waiting for an answer holds the day, and so does the notice of other rules.
-pub live can_trade = not @have_rules_changed and @waiting_call is none
+pub live can_trade = not @have_rules_changed and @books.waiting_call() is none
 
 // What Undo would take back, if it's on offer.
 pub live refund = if @have_rules_changed { none } else { @game.refund() }
@@ -69,13 +62,6 @@ task keep_time {
       @is_running = false
     }
   }
-}
-
-task notice_call {
-  restart on @waiting_call
-
-  await sleep(time_to_notice_a_call)
-  @noticed_call = @waiting_call
 }
 
 // This isn't a press of the clock, so it leaves a tab that's keeping time alone.

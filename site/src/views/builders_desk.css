@@ -25,7 +25,7 @@ h2 { display: flex; align-items: center; gap: 0.4rem; font-size: 1.5rem; }
 .late { color: var(--amber); }
 
 footer { display: grid; grid-column: 1 / -1; grid-template-columns: 1fr 1fr 2fr; gap: 0.5rem; }
-button { height: 2.75rem; font-size: 1rem; }
+footer :global(button) { height: 2.75rem; font-size: 1rem; }
 .look { border-color: var(--pine); background: var(--pine); color: var(--sheet); }
 .ready .look:disabled { border-color: var(--rule); background: #fdf5cf; color: var(--ink); opacity: 1; }
 

@@ -7,6 +7,7 @@ import ../rules/books { LineBook }
 import ../rules/builders { Call }
 import ../rules/calendar { date }
 import ../rules/products { box_size }
+import ./first_second { CardButton, press_timing }
 import ./goods { Portrait }
 
 pub view BuildersDesk() {
@@ -47,14 +48,9 @@ pub view BuildersDesk() {
 
 view Card(call: Call, line: LineBook) {
   live product = call.product
+  live timing = press_timing()
 
-  // A press that began on a greyed-out button is still a click, if it's held until that's enabled.
-  var began_in_time = false
-
-  // A key's click has no count, and no pointer began it.
-  fn is_meant(click: PointerEvent) -> Bool { @began_in_time or click.click_count == 0 }
-
-  <div class="call" on.pointerdown={@began_in_time = not play.is_call_new}>
+  <div class="call" on.pointerdown={@timing.note_start()}>
     <div class="order">
       <h2><Portrait product={@product}/>{goods_in(call)}</h2>
       <dl class="terms">
@@ -67,21 +63,16 @@ view Card(call: Call, line: LineBook) {
       </p>
     </div>
     <Prospects call={call} line={line}/>
-    <footer class.ready={not play.is_call_new}>
-      <button
-        class="primary"
-        disabled={play.is_call_new}
-        on.click={if is_meant(event) { play.decide(:promise) }}
-      >
+    <footer class.ready={not first_second.is_call_new}>
+      <CardButton class="primary" timing={@timing} on.press={play.decide(:promise)}>
         "Promise"
-      </button>
-      <button disabled={play.is_call_new} on.click={if is_meant(event) { play.decide(:decline) }}>
-        "Decline"
-      </button>
-      <button
+      </CardButton>
+      <CardButton timing={@timing} on.press={play.decide(:decline)}>"Decline"</CardButton>
+      <CardButton
         class="look"
-        disabled={play.is_call_new or not play.can(:count(@product))}
-        on.click={if is_meant(event) { play.pick_and_count(@product) }}
+        timing={@timing}
+        is_allowed={play.can(:count(@product))}
+        on.press={play.pick_and_count(@product)}
       >
         <Icon name={icons.eye}/>
         // Once it's counted, the record is the shelf, even after a hunt.
@@ -90,7 +81,7 @@ view Card(call: Call, line: LineBook) {
         } else {
           "Count first · {dollars(play.price(:count(@product)))}"
         }
-      </button>
+      </CardButton>
     </footer>
   </div>
 }

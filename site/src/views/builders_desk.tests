@@ -1,15 +1,15 @@
-import test_tabs { BrowserTab, becomes_true, css, open_tab, wait }
-import ../helpers { numbers, open_game, open_on_phone, stored_save }
+import test_tabs { BrowserTab, css, open_tab, wait }
+import ../helpers { numbers, open_game, stored_save }
 import ../rules/line { Level }
 import ../rules/sample_games { game_on, game_with }
 
 with test_tabs
 
-fn news(tab: BrowserTab) -> Text { tab.texts(css("#builders-news")).join("") }
+pub fn news(tab: BrowserTab) -> Text { tab.texts(css("#builders-news")).join("") }
 
-fn card(tab: BrowserTab) -> List<Text> { tab.texts(css(".call h2, .call dd")) }
+pub fn card(tab: BrowserTab) -> List<Text> { tab.texts(css(".call h2, .call dd")) }
 
-const first_card: List<Text> = [
+pub const first_card: List<Text> = [
   "15 × Hinges",
   "$315",
   "Jan 12",
@@ -203,72 +203,4 @@ test "on a phone, a call brings the whole card into sight, with buttons that fit
   }
 
   expect not tab.overflows_horizontally(css("html"))
-}
-
-type Pointer = finger | mouse
-
-// This doesn't wait for the target to be enabled, as `tap` and `click` do.
-fn press_down(tab: BrowserTab, pointer: Pointer, target: Str) {
-  (box, card) = (tab.bounding_box(target), tab.bounding_box(css(".call")))
-  (x, y) = (box.x - card.x + box.width / 2.0, box.y - card.y + box.height / 2.0)
-  match pointer {
-    :finger => tab.finger_down(css(".call"), x, y)
-    :mouse => {
-      tab.point_at(css(".call"), x, y)
-      tab.pointer_down()
-    }
-  }
-}
-
-fn let_go(tab: BrowserTab, pointer: Pointer) {
-  match pointer {
-    :finger => tab.finger_up()
-    :mouse => tab.pointer_up()
-  }
-}
-
-const answers: List<Text> = ["Promise", "Decline", "Count first · $20"]
-
-test "presses in a call's first second do nothing, and a later one answers him" {
-  set_time_limit(120s)
-  pointer = each(Pointer.all)
-  tab = open_on_phone(game_on(0))
-  tab.click("Buy Builders' desk for $2,000")
-  tab.click(each("Trade", "+1 week"))
-  expect becomes_true(3s, () => tab.is_visible("Promise"))
-  for i, pause in [100ms, 400ms, 400ms] {
-    wait(pause)
-    press_down(tab, pointer, answers[i])
-    let_go(tab, pointer)
-    expect card(tab) == first_card and numbers(tab, "#cash, #wages") == [620, 0]
-  }
-
-  wait(600ms)
-  press_down(tab, pointer, "Promise")
-  let_go(tab, pointer)
-  expect news(tab) == "You've promised 15 × Hinges for Jan 12, at $315."
-}
-
-test "at every call, a press counts just if it began after the first second, whenever it ends" {
-  set_time_limit(120s)
-  pointer = each(Pointer.all)
-  (begins, lasts) = each((0ms, 50ms), (0ms, 1500ms), (950ms, 100ms), (1050ms, 0ms))
-  is_early = begins < 1s
-  (tab, other) = (open_on_phone(game_with(:builders_desk)), open_tab("/"))
-  for i, caller in [tab, other, tab] {
-    while not tab.is_visible("Promise") { caller.press("w") }
-    saved = stored_save(tab)
-    button = css(".call button:nth-child({i + 1})")
-    wait(begins)
-    expect tab.count(css(".call button:disabled")) == if is_early { 3 } else { 0 }
-    press_down(tab, pointer, button)
-    wait(lasts)
-    let_go(tab, pointer)
-    wait(1s)
-    expect (stored_save(tab) == saved) == is_early
-
-    // The keyboard works too, whatever came of that press.
-    if tab.is_visible("Decline") { tab.press_in("Decline", "enter") }
-    expect card(tab) == []
-  }
 }
