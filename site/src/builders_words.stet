@@ -1,4 +1,5 @@
 // How the page speaks of a builder's call.
+import widgets/toasts
 import ./rules/accounts { dollars }
 import ./rules/builders { Call }
 import ./rules/calendar { date_seen_from }
@@ -15,4 +16,10 @@ pub fn news_of(call: Call, today: Int) -> Text {
     :broken =>
       "The builder came for {goods} on {day}, and left with nothing. You paid a forfeit of {price}."
   }
+}
+
+// The desk has this news too, but it may be out of sight, or gone with the year.
+pub fn announce_visit(call: Call) {
+  kind: toasts.Kind = if call.status == :kept { :success } else { :warning }
+  toasts.show(news_of(call, call.due), kind: kind)
 }

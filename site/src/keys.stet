@@ -1,6 +1,7 @@
 // The keyboard's shortcuts on the shop floor.
 import page
 import widgets/shortcuts { Command }
+import ./clock
 import ./play
 
 pub type Shortcut = trade_or_pause | skip_week | count
@@ -26,8 +27,8 @@ pub fn press(key: KeyEvent) {
 
 fn run(shortcut: Shortcut) {
   match shortcut {
-    :trade_or_pause => play.set_running(not play.is_running)
-    :skip_week => play.pass_days(7)
+    :trade_or_pause => clock.trade_or_pause()
+    :skip_week => play.trade_for(7)
     :count => if play.picked_line is some(line) { play.decide(:count(line.product)) }
   }
 }

@@ -2,6 +2,7 @@
 import icons { Icon }
 import widgets/dialog
 import widgets/shortcuts
+import ../clock
 import ../keys
 import ../play
 import ../rules/accounts { dollars }
@@ -25,7 +26,7 @@ pub view Masthead() {
   var shows_help = false
 
   fn show_help() {
-    play.set_running(false)
+    clock.pause()
     @shows_help = true
   }
 

@@ -1,5 +1,6 @@
 // The shop as the computer believes it to be.
 import widgets/tabs
+import ../clock
 import ../play
 import ../rules/accounts { dollars }
 import ../rules/books { LineBook }
@@ -22,7 +23,7 @@ pub view Monitor() {
   var is_choosing = false
 
   fn open_catalog() {
-    play.set_running(false)
+    clock.pause()
     @is_choosing = true
   }
 

@@ -2,7 +2,7 @@
 import ../play
 import ./builders_desk { BuildersDesk }
 import ./clipboard { LineSheet }
-import ./clock { ClockBar }
+import ./clock_bar { ClockBar }
 import ./equipment { Equipment }
 import ./marge { Marge }
 import ./monitor { Monitor }

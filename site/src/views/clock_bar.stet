@@ -1,6 +1,7 @@
 // The date, the cash, Undo, and the buttons that make time pass.
 import icons { Icon }
-import ../play { Speed }
+import ../clock { Speed }
+import ../play
 import ../rules/accounts { dollars }
 import ../rules/calendar { date, days_in_year, years_in_lease }
 import ../rules/decisions { Decision }
@@ -32,18 +33,14 @@ pub view ClockBar() {
     <div class="row">
       <div class="segmented" role="group" aria-label="Speed">
         for speed in Speed.all {
-          <button aria-pressed={speed == play.speed} on.click={play.set_speed(speed)}>
+          <button aria-pressed={speed == clock.speed} on.click={clock.set_speed(speed)}>
             {speed.label}
           </button>
         }
       </div>
-      <button disabled={not play.can_trade} on.click={play.pass_days(7)}>"+1 week"</button>
-      <button
-        class="primary run"
-        disabled={not play.can_trade}
-        on.click={play.set_running(not play.is_running)}
-      >
-        if play.is_running {
+      <button disabled={not play.can_trade} on.click={play.trade_for(7)}>"+1 week"</button>
+      <button class="primary run" disabled={not play.can_trade} on.click={clock.trade_or_pause()}>
+        if clock.is_running {
           <Icon name={icons.pause}/> "Pause"
         } else {
           <Icon name={icons.play}/> "Trade"
