@@ -3,6 +3,7 @@ import widgets/toasts
 import widgets/tooltips
 import ./keys
 import ./play
+import ./questions
 import ./rules/game { Game, restore }
 import ./views/masthead { Masthead }
 import ./views/rules_notice { RulesNotice }
@@ -14,7 +15,7 @@ import ./views/year_end { YearEnd }
 claim never uses Game.pass_days except [Game.trade_for, Game.catch_up, restore]
 
 // Every yes-or-no question is asked in the way that closes it when another tab changes the game.
-claim never uses dialog.confirm except [play.confirm]
+claim never uses dialog.confirm except [questions.confirm]
 
 live is_on_shop_floor = play.has_started and play.review is none
 

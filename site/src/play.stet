@@ -1,6 +1,5 @@
 // The game in progress. It's private to this file, so the shop's screen can only draw the books.
 import storage
-import widgets/dialog
 import ./builders_words { announce_visit }
 import ./clock
 import ./rules/books { books_of }
@@ -73,30 +72,10 @@ pub fn trade_for(days: Int) {
   }
 }
 
-// Stops the clock and asks a question about the game as it stands. If another tab changes that, the
-// terms may no longer hold, so the question closes as if it had been declined.
-pub fn confirm(
-  title: Str,
-  detail: Str,
-  accept: Str,
-  decline: Str? = none,
-  is_destructive: Bool = false,
-) -> Bool {
-  clock.pause()
-  asked_about = copy @slot.found
-  await race(
-    () => await dialog.confirm(
-      title,
-      detail: detail,
-      accept: accept,
-      decline: decline,
-      is_destructive: is_destructive,
-    ),
-    () => {
-      await until @slot.found != asked_about
-      false
-    },
-  )
+// Waits for the save to change, without saying what's in it.
+pub fn wait_for_new_save() {
+  current = copy @slot.found
+  await until @slot.found != current
 }
 
 pub fn pick(product: Product) { @picked = product }

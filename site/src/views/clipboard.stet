@@ -1,6 +1,7 @@
 // One line's page on the clipboard: its record, its settings and its last count.
 import icons { Icon }
 import ../play
+import ../questions
 import ../rules/accounts { dollars }
 import ../rules/books { LineBook }
 import ../rules/calendar { date, date_seen_from, days_in_year }
@@ -20,7 +21,7 @@ action offer_to_drop(product: Product) {
   wage = play.price(:drop_line(product))
   cost = if wage > 0 { "You pay {dollars(wage)} for a last count. " } else { "" }
   terms = "{cost}The wholesaler buys back what's on the shelf at half its cost. The fittings aren't refunded.{warning}"
-  if await play.confirm(
+  if await questions.confirm(
     "Stop selling {product.label}?",
     detail: terms,
     accept: "Drop it",

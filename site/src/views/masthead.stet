@@ -5,6 +5,7 @@ import widgets/shortcuts
 import ../clock
 import ../keys
 import ../play
+import ../questions
 import ../rules/accounts { dollars }
 import ../rules/calendar { years_in_lease }
 import ../rules/shop { storage_percent, weekly_rent_per_bay }
@@ -12,7 +13,7 @@ import ../rules/shop { storage_percent, weekly_rent_per_bay }
 action offer_new_game() {
   skip if running
 
-  if await play.confirm(
+  if await questions.confirm(
     "Start a new game?",
     detail: "This shop will be lost.",
     accept: "Start over",
