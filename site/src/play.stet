@@ -1,29 +1,16 @@
-// The game in progress. It's private to this file, so the shop's screen can only draw the books.
-import storage
+// What the page may know of the game in progress, and do to it. `game` is private to this file and
+// saves.stet, which loads it, so the shop's screen can only draw the books.
 import ./builders_words { announce_visit }
 import ./clock
 import ./rules/books { books_of }
 import ./rules/decisions { Decision, is_allowed, price_of }
-import ./rules/game { Game, Saved, present_rules, restore }
+import ./rules/game { Game }
 import ./rules/products { Product }
 import ./rules/review { review_of }
 
-live slot = storage.slot(
-  "twelve.game",
-  Saved { seed: 0, day: 0, moves: [] },
-  on.outside_change: follow_other_tab(),
-)
+part saves
 
-var game = if @slot.found is some(saved) { restore(saved) } else { new_game() }
-
-pub var has_started = @slot.found is not none
 var picked = Product.hinges
-
-pub live is_save_unreadable = @slot.is_unreadable
-
-// A save from other rules is shown but not played on, until `carry_on` or `start_over` replaces it.
-pub live have_rules_changed = @slot.found is some(saved) and saved.rules != present_rules
-pub live lost_decisions = @slot.value.moves.size - @game.saved().moves.size
 
 // A builder who is waiting for an answer holds the day, and so does the notice of other rules.
 pub live can_trade = not @have_rules_changed and @books.waiting_call() is none
@@ -37,23 +24,6 @@ pub live picked_line = @books.line(@picked) else @books.lines.first()
 
 fn new_game() -> Game { Game(Random.below(1_000_000)) }
 
-fn save() { @slot.set(@game.saved()) }
-
-// Whichever tab moved last has the game, and this one stops its clock.
-fn follow_other_tab() {
-  clock.stop_this_tab()
-  saved = @slot.found else return
-  @game.catch_up(saved)
-  @has_started = true
-}
-
-pub fn start() {
-  @has_started = true
-  save()
-}
-
-pub fn carry_on() { save() }
-
 pub fn start_over() {
   @game = new_game()
   clock.stop_this_tab()
@@ -61,6 +31,7 @@ pub fn start_over() {
   save()
 }
 
+// Passes these days, or as many as come before a call, a forfeit or the year's end.
 pub fn trade_for(days: Int) {
   if not @can_trade { return }
   was_promised = @books.last_call?.status == :promised
@@ -70,12 +41,6 @@ pub fn trade_for(days: Int) {
   if was_promised and @books.last_call is some(call) and call.status != :promised {
     announce_visit(call)
   }
-}
-
-// Waits for the save to change, without saying what's in it.
-pub fn wait_for_new_save() {
-  current = copy @slot.found
-  await until @slot.found != current
 }
 
 pub fn pick(product: Product) { @picked = product }

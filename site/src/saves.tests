@@ -134,9 +134,8 @@ test "the notice can be answered when nothing can be saved" {
 }
 
 test "whatever is stored, the game comes back as it was or the page says that it may not have" {
-  game = game_on(40)
   (text, words) = each<(Text, List<Text>)>(
-    (json.encode(game.saved()), []),
+    (json.encode(game_on(40).saved()), []),
     (save_by(none, 40), ["The rules have changed"]),
     (save_by(1000, 40, [`{"day":3,"decision":"a_later_invention"}`]), [unread]),
     ("nonsense", [unread]),
