@@ -6,7 +6,7 @@ import ./decisions { Decision, is_allowed, price_of }
 import ./gear { Gear }
 import ./line { Level, Round, Hunt }
 import ./products { Product }
-import ./promises { Bay, bay, has_every_line }
+import ./proved_rules { ProductState, has_every_line, state_of }
 import ./shop { Shop }
 import ./stock { Audit }
 
@@ -113,10 +113,10 @@ pub spec fn has_same_paperwork(a: Shop, b: Shop) -> Bool {
     and a.gear == b.gear
     and a.accounts == b.accounts
     and a.calls == b.calls
-    and every product: Product { has_same_pages(bay(a, product), bay(b, product)) }
+    and every product: Product { has_same_pages(state_of(a, product), state_of(b, product)) }
 }
 
-spec fn has_same_pages(a: Bay, b: Bay) -> Bool {
+spec fn has_same_pages(a: ProductState, b: ProductState) -> Bool {
   a.line.product == b.line.product
     and a.line.stock.recorded == b.line.stock.recorded
     and a.line.level == b.line.level

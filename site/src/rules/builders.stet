@@ -1,7 +1,7 @@
 // Builders, who telephone for a large lot and collect it a few days later.
 import random { Rng }
 import ./products { Product }
-import ./promises { is_fair_call }
+import ./proved_rules { is_fair_call }
 
 pub const days_in_period = 28
 

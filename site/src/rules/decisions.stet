@@ -5,8 +5,8 @@ import ./calendar { years_in_lease }
 import ./gear { Gear }
 import ./line { Level, Round, Hunt }
 import ./products { Product }
-import ./promises {
-  bay, is_fair_clearance, is_fair_decision, is_fair_hunt, is_in_order, touches_only,
+import ./proved_rules {
+  is_fair_clearance, is_fair_decision, is_fair_hunt, is_in_order, state_of, touches_only,
 }
 import ./shop { Shop, starting_bays }
 
@@ -133,7 +133,7 @@ fn make_sure(edit shop: Shop, product: Product) {
 fn hunt(edit shop: Shop, product: Product) {
   proved require is_in_order(shop)
   claim touches_only(product, old shop, shop)
-  claim is_fair_hunt(bay(old shop, product), bay(shop, product), shop.day)
+  claim is_fair_hunt(state_of(old shop, product), state_of(shop, product), shop.day)
 
   // A hunt can only find what was lost.
   spec before = (old shop).line(product).stock
@@ -159,7 +159,7 @@ fn drop_line(edit shop: Shop, product: Product) {
   require promise_of(product, shop.calls.last()) is none
   proved require is_in_order(shop)
   claim touches_only(product, Shop { ..old shop, on_sale: shop.on_sale, calls: shop.calls }, shop)
-  claim is_fair_clearance(bay(old shop, product), bay(shop, product), shop.day)
+  claim is_fair_clearance(state_of(old shop, product), state_of(shop, product), shop.day)
 
   make_sure(edit shop, product)
   shop.on_sale.retain(other => other != product)

@@ -4,7 +4,7 @@ import ./calendar { days_in_lease, days_in_year }
 import ./decisions { Decision, can_be_undone, carry_out, costs_its_price, is_allowed, price_of }
 import ./line { Round }
 import ./outcome { Outcome, outcome_of }
-import ./promises {
+import ./proved_rules {
   has_no_loose_ends, is_fair_day, is_fair_decision, is_in_order, is_untouched, nobody_has_looked,
 }
 import ./settling { day_leaves_no_loose_ends }

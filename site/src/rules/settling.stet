@@ -1,6 +1,6 @@
 // What follows from fair days: every promise is settled exactly once, on its day.
 import ./calendar { days_in_year }
-import ./promises { bay, has_no_loose_ends, is_fair_day, lot_taken, settled_as }
+import ./proved_rules { has_no_loose_ends, is_fair_day, lot_taken, settled_as, state_of }
 import ./shop { Shop }
 
 pub proof fn day_leaves_no_loose_ends(was: Shop, now: Shop) {
@@ -17,14 +17,15 @@ pub proof fn is_settled_once_on_its_day(was: Shop, now: Shop, at: Int) {
   spec price = call.units * call.product.price * 3 / 2
   spec forfeit = now.accounts.forfeits - was.accounts.forfeits
   claim if call.status == :promised and call.due == was.day {
-    bay(now, call.product).diary.closings.last() is some(closing) and match now.calls[at].status {
-      :kept => lot_taken(closing.trade) == call.units
-        and settled_as(:kept, was, now) == price
-        and forfeit == 0
-      :broken =>
-        lot_taken(closing.trade) == 0 and settled_as(:kept, was, now) == 0 and forfeit == price
-      else => false
-    }
+    state_of(now, call.product).diary.closings.last() is some(closing)
+      and match now.calls[at].status {
+        :kept => lot_taken(closing.trade) == call.units
+          and settled_as(:kept, was, now) == price
+          and forfeit == 0
+        :broken =>
+          lot_taken(closing.trade) == 0 and settled_as(:kept, was, now) == 0 and forfeit == price
+        else => false
+      }
   } else {
     call.status == :waiting or now.calls[at] == call
   }
@@ -36,7 +37,7 @@ pub proof fn nobody_comes_unpromised(was: Shop, now: Shop) {
   require every call in was.calls { call.status != :promised or call.due != was.day }
   claim now.accounts.forfeits == was.accounts.forfeits and settled_as(:kept, was, now) == 0
   claim every product in was.on_sale {
-    bay(now, product).diary.closings.last() is some(closing) and closing.trade.visit is none
+    state_of(now, product).diary.closings.last() is some(closing) and closing.trade.visit is none
   }
 
   if not was.calls.is_empty() { is_settled_once_on_its_day(was, now, was.calls.size - 1) }

@@ -6,9 +6,9 @@ import ./calendar { days_in_year }
 import ./gear { Gear, alarm_days }
 import ./line { Line }
 import ./products { Product, box_size, twin_of }
-import ./promises {
-  bay, has_every_line, is_fair_count, is_fair_day, is_in_order, is_untouched, keeps_premises,
-  mixed_up, promise_for, touches_only, was_counted,
+import ./proved_rules {
+  has_every_line, is_fair_count, is_fair_day, is_in_order, is_untouched, keeps_premises, mixed_up,
+  promise_for, state_of, touches_only, was_counted,
 }
 import ./stages {
   has_booked, has_booked_trades, has_closed, has_closed_desk, has_closed_lines, has_made_rounds,
@@ -84,7 +84,7 @@ pub fn Shop.pay_wages(edit self, product: Product, amount: Int) {
 pub fn Shop.count(edit self, product: Product) {
   proved require is_in_order(self)
   claim touches_only(product, old self, self)
-  claim is_fair_count(bay(old self, product), bay(self, product), @day)
+  claim is_fair_count(state_of(old self, product), state_of(self, product), @day)
   claim @line(product).stock.recorded == @line(product).stock.shelf
   claim @lines.size == old @lines.size
   claim every i in 0..@lines.size { has_same_goods(@lines[i].stock, (old @lines)[i].stock) }
@@ -187,7 +187,8 @@ fn Shop.is_due_a_count(self, line: Line) -> Bool {
 
 spec fn counts_just_those_due(was: Shop, now: Shop, products: [Product]) -> Bool {
   has_every_line(was) and has_every_line(now) and every product in products {
-    was_counted(bay(was, product), bay(now, product)) == was.is_due_a_count(bay(was, product).line)
+    was_counted(state_of(was, product), state_of(now, product))
+      == was.is_due_a_count(state_of(was, product).line)
   }
 }
 
@@ -201,8 +202,8 @@ fn Shop.close_line(edit self, product: Product, today: Today, trade: Trade, rung
   proved require is_in_order(self) and rung_for_twin >= 0
   claim touches_only(product, old self, self)
   claim has_closed(
-    bay(old self, product),
-    bay(self, product),
+    state_of(old self, product),
+    state_of(self, product),
     today.day,
     trade,
     rung_for_twin,

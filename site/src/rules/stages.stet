@@ -1,14 +1,14 @@
 // The proof that a day is fair: what each of its stages does, and that together they keep the
-// promises. To see what's proved, read promises.stet instead.
+// rules. To see what's proved, read proved_rules.stet instead.
 import ./accounts { Accounts }
 import ./builders { Call }
 import ./line { Line }
 import ./products { Product, box_size, twin_of }
-import ./promises {
-  Bay, accounts_for_goods, bay, customers, has_every_line, invoiced_for, is_fair_count, is_fair_day,
-  is_fair_day_for, is_in_order, is_written_up, keeps_premises, logged, lot_taken, mixed_up,
-  mixed_up_by_twin, only_adds_to_log, orders_from_record, pays_for_any_count, promise_for,
-  rung_up_for, sells_twin_of, serves_builder_first, serves_from_shelf, still_promised,
+import ./proved_rules {
+  ProductState, accounts_for_goods, customers, has_every_line, invoiced_for, is_fair_count,
+  is_fair_day, is_fair_day_for, is_in_order, is_written_up, keeps_premises, logged, lot_taken,
+  mixed_up, mixed_up_by_twin, only_adds_to_log, orders_from_record, pays_for_any_count, promise_for,
+  rung_up_for, sells_twin_of, serves_builder_first, serves_from_shelf, state_of, still_promised,
   takes_any_call, tells_misses_apart, was_counted,
 }
 import ./shop { Shop, storage_percent, weekly_rent_per_bay }
@@ -49,8 +49,8 @@ pub spec fn has_opened(
 }
 
 pub spec fn has_closed(
-  was: Bay,
-  now: Bay,
+  was: ProductState,
+  now: ProductState,
   day: Int,
   trade: Trade,
   from_twin: Int,
@@ -81,8 +81,9 @@ pub spec fn pays_only_wages(was: Shop, now: Shop) -> Bool {
 // In these three, `done` has the lines that the stage has reached.
 pub spec fn has_made_rounds(was: Shop, now: Shop, done: [Product]) -> Bool {
   is_in_order(was) and is_in_order(now) and pays_only_wages(was, now) and every product: Product {
-    identical(bay(now, product), bay(was, product))
-      or (done.has(product) and is_fair_count(bay(was, product), bay(now, product), was.day))
+    identical(state_of(now, product), state_of(was, product))
+      or (done.has(product)
+        and is_fair_count(state_of(was, product), state_of(now, product), was.day))
   }
 }
 
@@ -100,8 +101,8 @@ pub spec fn has_opened_lines(
       if done.has(product) {
         trades.get(product) is some(trade)
           and has_opened(
-            bay(was, product).line,
-            bay(now, product).line,
+            state_of(was, product).line,
+            state_of(now, product).line,
             was.day,
             customers(was, product),
             trade,
@@ -110,7 +111,7 @@ pub spec fn has_opened_lines(
           and trade.rung_as_twin >= 0
           and (sells_twin_of(was, product) or trade.rung_as_twin == 0)
       } else {
-        not trades.has(product) and identical(bay(now, product), bay(was, product))
+        not trades.has(product) and identical(state_of(now, product), state_of(was, product))
       }
     }
 }
@@ -139,8 +140,8 @@ pub spec fn has_closed_lines(
     if done.has(product) {
       trades.get(product) is some(trade)
         and has_closed(
-          bay(was, product),
-          bay(now, product),
+          state_of(was, product),
+          state_of(now, product),
           was.day,
           trade,
           twins_share(trades, product),
@@ -148,7 +149,7 @@ pub spec fn has_closed_lines(
         )
         and mixed_up(now, product) == trade.rung_as_twin
     } else {
-      identical(bay(now, product), bay(was, product))
+      identical(state_of(now, product), state_of(was, product))
     }
   }
 }
@@ -229,10 +230,10 @@ spec fn pays_any_bills(was: Accounts, now: Shop) -> Bool {
 }
 
 proof fn stages_make_a_day_for(
-  dawn: Bay,
-  morning: Bay,
-  evening: Bay,
-  night: Bay,
+  dawn: ProductState,
+  morning: ProductState,
+  evening: ProductState,
+  night: ProductState,
   day: Int,
   customers: Int,
   trade: Trade,
@@ -272,8 +273,8 @@ pub proof fn stages_make_a_day(
   sum_same(dawn.on_sale, it => invoiced_for(dawn, it), it => bought_for(trades, it))
   prove every product in dawn.on_sale {
     is_fair_day_for(
-      bay(dawn, product),
-      bay(night, product),
+      state_of(dawn, product),
+      state_of(night, product),
       dawn.day,
       customers(dawn, product),
       mixed_up_by_twin(night, product),
@@ -281,10 +282,10 @@ pub proof fn stages_make_a_day(
     )
   } by {
     stages_make_a_day_for(
-      bay(dawn, product),
-      bay(morning, product),
-      bay(evening, product),
-      bay(night, product),
+      state_of(dawn, product),
+      state_of(morning, product),
+      state_of(evening, product),
+      state_of(night, product),
       dawn.day,
       customers(dawn, product),
       trades[product],

@@ -1,5 +1,5 @@
-// The brief's rules, as what a step of the game may do to a shop. None of this runs. It's written
-// apart from the code that it judges, so that one slip can't change both.
+// The rules that are proved, as what a day, a decision or an Undo may do to a shop. None of this
+// runs. It's written apart from the code that it judges, so that one slip can't change both.
 import ./builders { Call, Status, morning_in }
 import ./decisions { Decision, bays_per_aisle, hunt_wage }
 import ./line { Hunt, Line }
@@ -9,13 +9,13 @@ import ./shop { Closing, Diary, Shop, storage_percent, weekly_rent_per_bay }
 import ./stock { Audit, Stock, has_same_goods }
 import ./trade { Today, Trade }
 
-// All that the shop holds about one product.
-pub data Bay { line: Line, diary: Diary }
+// All that the shop holds about one product, whether or not it's on sale.
+pub data ProductState { line: Line, diary: Diary }
 
-pub spec fn bay(shop: Shop, product: Product) -> Bay {
+pub spec fn state_of(shop: Shop, product: Product) -> ProductState {
   require has_every_line(shop)
 
-  Bay { line: shop.lines[Int(product)], diary: shop.diaries[Int(product)] }
+  ProductState { line: shop.lines[Int(product)], diary: shop.diaries[Int(product)] }
 }
 
 pub spec fn has_every_line(shop: Shop) -> Bool {
@@ -25,7 +25,7 @@ pub spec fn has_every_line(shop: Shop) -> Bool {
 // Each product has its own line, none is on sale twice, and each wage is charged to some line.
 pub spec fn is_in_order(shop: Shop) -> Bool {
   has_every_line(shop)
-    and (every product: Product { bay(shop, product).line.product == product })
+    and (every product: Product { state_of(shop, product).line.product == product })
     and (every i, product in shop.on_sale {
       every j in 0..i { shop.on_sale[j] != product }
     })
@@ -46,7 +46,7 @@ pub spec fn keeps_premises(was: Shop, now: Shop) -> Bool {
 
 pub spec fn touches_only(product: Product, was: Shop, now: Shop) -> Bool {
   has_every_line(was) and is_in_order(now) and keeps_premises(was, now) and every other: Product {
-    other == product or identical(bay(now, other), bay(was, other))
+    other == product or identical(state_of(now, other), state_of(was, other))
   }
 }
 
@@ -61,15 +61,15 @@ pub spec fn is_fair_day(was: Shop, now: Shop) -> Bool {
     and takes_any_call(was, now)
     and pays_by_the_books(was, now)
     and (every product: Product {
-      was.on_sale.has(product) or identical(bay(now, product), bay(was, product))
+      was.on_sale.has(product) or identical(state_of(now, product), state_of(was, product))
     })
     and (every product in was.on_sale {
       sells_twin_of(was, product) or mixed_up(now, product) == 0
     })
     and every product in was.on_sale {
       is_fair_day_for(
-        bay(was, product),
-        bay(now, product),
+        state_of(was, product),
+        state_of(now, product),
         was.day,
         customers(was, product),
         mixed_up_by_twin(now, product),
@@ -106,20 +106,20 @@ pub spec fn pays_by_the_books(was: Shop, now: Shop) -> Bool {
 pub spec fn rung_up_for(now: Shop, product: Product) -> Int {
   require has_every_line(now)
 
-  closing = bay(now, product).diary.closings.last() else return 0
+  closing = state_of(now, product).diary.closings.last() else return 0
   product.price * (closing.rung_up - lot_taken(closing.trade))
 }
 
 pub spec fn invoiced_for(was: Shop, product: Product) -> Int {
   require has_every_line(was)
 
-  product.cost * box_size * bay(was, product).line.boxes_due.count(due => due <= was.day)
+  product.cost * box_size * state_of(was, product).line.boxes_due.count(due => due <= was.day)
 }
 
 // `from_twin` is how many of the look-alike's sales were rung up as this line's.
 pub spec fn is_fair_day_for(
-  was: Bay,
-  now: Bay,
+  was: ProductState,
+  now: ProductState,
   day: Int,
   customers: Int,
   from_twin: Int,
@@ -169,7 +169,7 @@ pub spec fn sells_twin_of(shop: Shop, product: Product) -> Bool {
 pub spec fn mixed_up(shop: Shop, product: Product) -> Int {
   require has_every_line(shop)
 
-  bay(shop, product).diary.closings.last()?.trade.rung_as_twin else 0
+  state_of(shop, product).diary.closings.last()?.trade.rung_as_twin else 0
 }
 
 pub spec fn mixed_up_by_twin(shop: Shop, product: Product) -> Int {
@@ -245,7 +245,12 @@ pub spec fn orders_from_record(
 }
 
 // The diary gains a true closing, and the line's dates go by the till and the record.
-pub spec fn is_written_up(was: Bay, now: Bay, day: Int, closing: Closing) -> Bool {
+pub spec fn is_written_up(
+  was: ProductState,
+  now: ProductState,
+  day: Int,
+  closing: Closing,
+) -> Bool {
   quiet_since = if closing.rung_up > 0 { day + 1 } else { was.line.quiet_since }
   last_sold_out = if closing.audit.recorded <= 0 { some(day) } else { was.line.last_sold_out }
   now.diary.closings == was.diary.closings + [closing]
@@ -267,12 +272,17 @@ spec fn is_true_of(audit: Audit, stock: Stock, day: Int) -> Bool {
     and audit.mistakes == stock.mistakes
 }
 
-pub spec fn was_counted(was: Bay, now: Bay) -> Bool {
+pub spec fn was_counted(was: ProductState, now: ProductState) -> Bool {
   now.line.stock.counts.size > was.line.stock.counts.size
 }
 
 // Either there was no count, or there was one, which was paid for and left a true slip.
-pub spec fn pays_for_any_count(was: Bay, now: Bay, day: Int, other_wages: Int) -> Bool {
+pub spec fn pays_for_any_count(
+  was: ProductState,
+  now: ProductState,
+  day: Int,
+  other_wages: Int,
+) -> Bool {
   counts = now.line.stock.counts
   if was_counted(was, now) {
     slip = counts[counts.size - 1]
@@ -288,7 +298,7 @@ pub spec fn pays_for_any_count(was: Bay, now: Bay, day: Int, other_wages: Int) -
 }
 
 // A count corrects the record, and does nothing else.
-pub spec fn is_fair_count(was: Bay, now: Bay, day: Int) -> Bool {
+pub spec fn is_fair_count(was: ProductState, now: ProductState, day: Int) -> Bool {
   opaque
   stock = now.line.stock
   was_counted(was, now)
@@ -311,12 +321,12 @@ pub spec fn is_fair_decision(was: Shop, now: Shop, decision: Decision) -> Bool {
     and does_just_as_asked(was, now, decision)
     and answers_only_a_waiting_call(was, now, decision)
     and every product: Product {
-      (before, after) = (bay(was, product), bay(now, product))
+      (before, after) = (state_of(was, product), state_of(now, product))
       match decision {
         :count(chosen) if chosen == product => is_fair_count(before, after, was.day)
         :hunt(chosen) if chosen == product => is_fair_hunt(before, after, was.day)
         :drop_line(chosen) if chosen == product => is_fair_clearance(before, after, was.day)
-        :next_year => identical(after, Bay { line: before.line, diary: Diary {} })
+        :next_year => identical(after, ProductState { line: before.line, diary: Diary {} })
         else => moves_nothing(before, after)
       }
     }
@@ -329,7 +339,7 @@ spec fn does_just_as_asked(was: Shop, now: Shop, decision: Decision) -> Bool {
   now.bays == was.bays + (if decision is :extend { bays_per_aisle } else { 0 })
     and (if decision is :buy(gear) { now.gear == was.gear + [gear] } else { now.gear == was.gear })
     and every product: Product {
-      (before, after) = (bay(was, product).line, bay(now, product).line)
+      (before, after) = (state_of(was, product).line, state_of(now, product).line)
       level = if decision is :set_level(chosen, to) and chosen == product {
         to
       } else {
@@ -348,7 +358,7 @@ spec fn does_just_as_asked(was: Shop, now: Shop, decision: Decision) -> Bool {
     }
 }
 
-spec fn moves_nothing(was: Bay, now: Bay) -> Bool {
+spec fn moves_nothing(was: ProductState, now: ProductState) -> Bool {
   identical(now.line.stock, was.line.stock)
     and now.line.boxes_due == was.line.boxes_due
     and now.line.last_hunt == was.line.last_hunt
@@ -356,7 +366,7 @@ spec fn moves_nothing(was: Bay, now: Bay) -> Bool {
 }
 
 // The line has been counted today, and the goods that have moved since then are on its record.
-spec fn follows_a_count(was: Bay, now: Bay, day: Int, other_wages: Int) -> Bool {
+spec fn follows_a_count(was: ProductState, now: ProductState, day: Int, other_wages: Int) -> Bool {
   stock = now.line.stock
   pays_for_any_count(was, now, day, other_wages)
     and stock.counts.last()?.day == day
@@ -369,7 +379,7 @@ spec fn follows_a_count(was: Bay, now: Bay, day: Int, other_wages: Int) -> Bool 
 }
 
 // A hunt is paid for, and shelves just what was misplaced.
-pub spec fn is_fair_hunt(was: Bay, now: Bay, day: Int) -> Bool {
+pub spec fn is_fair_hunt(was: ProductState, now: ProductState, day: Int) -> Bool {
   found = was.line.stock.misplaced
   follows_a_count(was, now, day, hunt_wage)
     and now.line.stock.shelf == was.line.stock.shelf + found
@@ -382,7 +392,7 @@ pub spec fn is_fair_hunt(was: Bay, now: Bay, day: Int) -> Bool {
 }
 
 // Dropping a line empties its shelf and cancels its orders. Its lost boxes stay lost.
-pub spec fn is_fair_clearance(was: Bay, now: Bay, day: Int) -> Bool {
+pub spec fn is_fair_clearance(was: ProductState, now: ProductState, day: Int) -> Bool {
   follows_a_count(was, now, day, 0)
     and now.line.stock.shelf == 0
     and now.line.stock.misplaced == was.line.stock.misplaced
@@ -436,7 +446,7 @@ pub spec fn call_by_night(call: Call, was: Shop, now: Shop) -> Call {
 
   if call.status == :waiting { return Call { ..call, status: :declined } }
   if not was.on_sale.has(call.product) { return call }
-  bay(now, call.product).diary.closings.last()?.trade.visit?.call else call
+  state_of(now, call.product).diary.closings.last()?.trade.visit?.call else call
 }
 
 // The price of a promise that has just ended in this way, or else nothing.
@@ -509,5 +519,7 @@ pub spec fn nobody_has_looked(was: Shop, now: Shop) -> Bool {
   has_every_line(was)
     and has_every_line(now)
     and now.accounts.purchases == was.accounts.purchases
-    and every product: Product { moves_nothing(bay(was, product), bay(now, product)) }
+    and every product: Product {
+      moves_nothing(state_of(was, product), state_of(now, product))
+    }
 }
