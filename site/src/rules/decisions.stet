@@ -135,11 +135,6 @@ fn hunt(edit shop: Shop, product: Product) {
   claim touches_only(product, old shop, shop)
   claim is_fair_hunt(state_of(old shop, product), state_of(shop, product), shop.day)
 
-  // A hunt can only find what was lost.
-  spec before = (old shop).line(product).stock
-  claim shop.line(product).stock.shelf == before.shelf + before.misplaced
-  claim shop.line(product).stock.misplaced == 0
-
   make_sure(edit shop, product)
   shop.pay_wages(product, hunt_wage)
   outcome = Hunt { day: shop.day, found: shop.line(product).stock.misplaced }

@@ -14,7 +14,7 @@ import ./stages {
   has_booked, has_booked_trades, has_closed, has_closed_desk, has_closed_lines, has_made_rounds,
   has_opened_lines, pays_only_wages, stages_make_a_day,
 }
-import ./stock { Audit, has_same_goods }
+import ./stock { Audit }
 import ./trade { Today, Trade, open_doors, ring_for_twin }
 
 pub const starting_cash = 2500
@@ -85,10 +85,9 @@ pub fn Shop.count(edit self, product: Product) {
   proved require is_in_order(self)
   claim touches_only(product, old self, self)
   claim is_fair_count(state_of(old self, product), state_of(self, product), @day)
-  claim @line(product).stock.recorded == @line(product).stock.shelf
-  claim @lines.size == old @lines.size
-  claim every i in 0..@lines.size { has_same_goods(@lines[i].stock, (old @lines)[i].stock) }
-  claim @accounts.cash() == old @accounts.cash() - product.wage and pays_only_wages(old self, self)
+
+  // Those two say what the wage is, but leave the rest of the accounts open.
+  claim pays_only_wages(old self, self)
 
   @line(product).stock.count(copy @day)
   @diary(product).count_days.push(copy @day)

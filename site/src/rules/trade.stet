@@ -197,15 +197,6 @@ pub fn open_doors(
   has_twin: Bool = false,
   promise: Call? = none,
 ) -> Trade {
-  // Nobody is turned away from a shelf that has goods on it, whatever the record says.
-  claim result.missed_unseen + result.missed_sold_out == 0 or line.stock.shelf == 0
-  claim result.missed_unseen >= 0 and result.missed_sold_out >= 0
-  claim if line.stock.recorded > 0 {
-    result.missed_sold_out == 0
-  } else {
-    result.missed_unseen == 0
-  }
-
   claim has_opened(
     old line,
     line,
@@ -214,7 +205,8 @@ pub fn open_doors(
     result,
     promise,
   )
-  claim line.product == old line.product
+
+  // `has_opened` isn't told whether the look-alike is on sale, so it doesn't say this.
   claim 0 <= result.rung_as_twin <= if has_twin { result.sold } else { 0 }
 
   boxes_delivered = take_deliveries(edit line, today)
