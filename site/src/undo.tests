@@ -1,6 +1,6 @@
 // Undo on the page: when it's offered, what it brings back, and where its button is.
 import test_tabs { BoundingBox, BrowserTab, css, open_tab, wait }
-import ./helpers { has_saved, numbers, open_game }
+import ./helpers { has_saved, numbers, open_game, open_on_phone }
 import ./rules/game { Game }
 import ./rules/sample_games { game_counting, game_on, game_with, padlock_shop_after }
 
@@ -128,10 +128,14 @@ test "taking over next door stops the clock, and undoing it leaves the rent as i
   expect numbers(tab, "#cash") == [game.shop.accounts.cash()] and has_saved(tab, game)
 }
 
-test "the second extension costs more and is the last, and each is undone at its own price" {
-  var game = padlock_shop_after(3)
+fn padlock_shop_opening(year: Int) -> Game {
+  var game = padlock_shop_after(year - 1)
   game.decide(:next_year)
-  tab = open_game(game)
+  game
+}
+
+test "the second extension costs more and is the last, and each is undone at its own price" {
+  tab = open_game(padlock_shop_opening(4))
   expect tab.is_visible("Year 4 of 5") and offer(tab) == ["$29,391"]
   tab.click(css(".extend"))
   expect numbers(tab, "#cash") == [21_391] and tab.has_text(css(".extend"), "for $18,000,")
@@ -223,6 +227,30 @@ test "at any size, a second tap on a purchase or on its Undo does nothing, and t
   }
 
   expect not tab.overflows_horizontally(css("html"))
+}
+
+test "a tap on what has taken a purchase's place is ignored for just half a second" {
+  set_time_limit(120s)
+  pause = each(450ms, 550ms)
+  tab = open_on_phone(padlock_shop_opening(4))
+  tab.resize(740, 360)
+  tab.hover(css(".extend"))
+  (box, page) = (tab.bounding_box(css(".extend")), tab.bounding_box(css("body")))
+  tab.tap(css(".extend"))
+  wait(pause)
+
+  // A free bay is there now, which opens the catalog.
+  tab.finger_down(css("body"), box.x + box.width / 2.0, box.y + box.height / 2.0 - page.y)
+  tab.finger_up()
+  expect numbers(tab, "#cash") == [21_391] and tab.is_visible(css("dialog")) == (pause > 500ms)
+}
+
+test "two quick taps on Undo take back two purchases" {
+  tab = open_on_phone(game_with(:silence_alarm))
+  tab.tap("Buy Till scanner for $900")
+  wait(1s)
+  for _ in 0..2 { tab.tap(css(undo)) }
+  expect offer(tab) == ["$2,500"]
 }
 
 test "no button of the catalog can be where Undo appears" {
